@@ -1,13 +1,58 @@
 // Packs latency histograms into a fixed number of bytes, and reads back bounds on their
-// percentiles.
+// percentiles. Every delay is in microseconds.
 
-// A panic would abort the C++ program that made the call.
+// A panic would abort the C++ program that made the call. For the same reason the exports take
+// plain numbers, and fail if one is out of range.
 must not panic
 
-import ./core/buckets
+import ./core/buckets { Level }
+import ./core/histogram { Histogram }
+import ./core/problem { Problem }
 
-// How many buckets a histogram has at its finest.
+// How many buckets a histogram has at level 0, which is the finest.
 export const slot_count = buckets.slot_count
 
-// Returns which of the finest buckets counts a delay of this many microseconds.
+// Returns which bucket of level 0 counts a delay. Its bucket at level n is `slot_of(delay) >> n`.
 export fn slot_of(delay: u64) -> Int { buckets.slot_of(delay) }
+
+// The delays from `low` to `high`, including both.
+pub data DelayRange { low: u64, high: u64 }
+
+// This many samples had delays somewhere in this range.
+pub data BucketCount { delays: DelayRange, count: Int }
+
+// The histograms of one message, which are known by their positions.
+pub type Report { pub readonly histograms: List<Histogram> }
+
+// Returns a report with no histograms.
+export fn Report.new() -> Report { Report { histograms: [] } }
+
+// Appends a histogram, given the counts of one level's buckets, fastest first. Level n has
+// `slot_count >> n` buckets, and any that are left off the end are empty.
+export fn Report.add(edit self, counts: [u64], level: Int) fails Problem {
+  claim if fails { @histograms == old @histograms }
+
+  @histograms.push(histogram.from_counts(counts, Level.of(level) else fail :no_such_level))
+}
+
+// Returns how many histograms there are.
+export fn Report.size(self) -> Size { @histograms.size }
+
+// Returns how many samples a histogram has.
+export fn Report.total(self, position: Int) -> Int fails Problem { @histogram_at(position).total }
+
+// Returns a histogram's buckets that have samples, ordered by their low ends.
+export fn Report.buckets(self, position: Int) -> List<BucketCount> fails Problem {
+  @histogram_at(position).entries.map(entry => BucketCount {
+    delays: delays_of(entry.bucket.first, entry.bucket.last()),
+    count: entry.count,
+  })
+}
+
+fn Report.histogram_at(self, position: Int) -> read Histogram fails Problem {
+  @histograms.get(position) else fail :no_such_histogram
+}
+
+fn delays_of(first: buckets.Slot, last: buckets.Slot) -> DelayRange {
+  DelayRange { low: buckets.lowest_delay(first), high: buckets.highest_delay(last) }
+}

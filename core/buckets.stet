@@ -53,6 +53,16 @@ pub fn Bucket.is_before(self, other: Bucket) -> Bool {
   @first < other.first or (@first == other.first and @level > other.level)
 }
 
+// How many buckets a level has.
+pub fn count_at(level: Level) -> Size { slot_count >> level }
+
+// Returns one of a level's buckets, counting from 0.
+pub fn nth(index: Size, level: Level) -> Bucket {
+  require index < count_at(level)
+
+  Bucket { first: index << level, level }
+}
+
 // Returns the bucket of this level that has the slot.
 pub fn around(slot: Slot, level: Level) -> Bucket {
   claim result.level == level and result.first <= slot <= result.last()
