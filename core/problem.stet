@@ -1,13 +1,7 @@
 // Why a call was refused. A call that's refused changes nothing.
-pub type Problem = no_such_level | too_many_buckets | total_too_large | no_such_histogram
-
-Problem is Shown {
-  fn text(self) -> Text {
-    match self {
-      :no_such_level => "a level has to be from 0 to 10"
-      :too_many_buckets => "there are more counts than that level has buckets"
-      :total_too_large => "a histogram's total would be over 2^63 - 1"
-      :no_such_histogram => "the report has no histogram at that position"
-    }
-  }
+pub table Problem   | message: Str {
+  no_such_level     | "a level has to be from 0 to 10"
+  too_many_buckets  | "there are more counts than that level has buckets"
+  total_too_large   | "a histogram's total would be over 2^63 - 1"
+  no_such_histogram | "the report has no histogram at that position"
 }

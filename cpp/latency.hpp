@@ -1,0 +1,103 @@
+// The C++20 interface of the latency library. It wraps the generated latency.h, so that values free
+// themselves and a refusal is an exception. A program built without exceptions can use latency.h.
+//
+// Every delay is in microseconds.
+#pragma once
+
+#include <array>
+#include <cstdint>
+#include <span>
+#include <stdexcept>
+#include <string>
+#include <utility>
+#include <vector>
+
+// Otherwise the C types have hidden visibility, and GCC warns about each class that holds one.
+#ifndef STET_HIDES_NOTHING
+#define STET_HIDES_NOTHING
+#endif
+#include "latency.h"
+
+namespace latency {
+
+using DelayRange = latency_DelayRange;
+using BucketCount = latency_BucketCount;
+
+// A count for each of the finest buckets. To count a packet, write `++counts[slot_of(delay)]`.
+using Counts = std::array<uint64_t, latency_slot_count>;
+
+inline size_t slot_of(uint64_t delay) { return static_cast<size_t>(latency_slot_of(delay)); }
+
+// The library refused a call, and changed nothing.
+class Error : public std::runtime_error {
+ public:
+  explicit Error(latency_Problem reason) : std::runtime_error(explain(reason)), problem(reason) {}
+
+  // One of the latency_Problem_ constants.
+  latency_Problem problem;
+
+ private:
+  static std::string explain(latency_Problem reason) {
+    latency_Str text = latency_explain(reason);
+    return std::string(text.data, text.size);
+  }
+};
+
+namespace detail {
+
+// Throws if a call failed. Every result's `kind` has the same two values.
+template <class Result>
+Result checked(Result result) {
+  if (result.kind == latency_NothingOrProblem_failed) throw Error(result.failed);
+  return result;
+}
+
+// Copies a list that the library returned, and frees it even if the copy throws.
+template <class List>
+auto to_vector(List list, void (*drop)(List *)) {
+  struct Owner {
+    List *list;
+    void (*drop)(List *);
+    ~Owner() { drop(list); }
+  } owner{&list, drop};
+  return std::vector(list.data, list.data + list.size);
+}
+
+}  // namespace detail
+
+// The histograms of one message, which are known by their positions. As with a standard container,
+// several threads may call const methods at once, but any other call needs the report to itself.
+class Report {
+ public:
+  Report() { latency_Report_new(&handle_); }
+  Report(Report &&other) noexcept : Report() { std::swap(handle_, other.handle_); }
+  Report &operator=(Report &&other) noexcept {
+    std::swap(handle_, other.handle_);
+    return *this;
+  }
+  ~Report() { latency_drop_Report(&handle_); }
+
+  // Appends a histogram. At level n, a delay is counted in `counts[slot_of(delay) >> n]`.
+  void add(std::span<const uint64_t> counts, int64_t level = 0) {
+    detail::checked(latency_Report_add(&handle_, {counts.data(), counts.size()}, level));
+  }
+
+  // How many histograms there are.
+  int64_t size() const { return latency_Report_size(&handle_); }
+
+  // How many samples a histogram has.
+  int64_t total(int64_t position) const {
+    return detail::checked(latency_Report_total(&handle_, position)).ok;
+  }
+
+  // A histogram's buckets that have samples, ordered by their low ends.
+  std::vector<BucketCount> buckets(int64_t position) const {
+    auto found = detail::checked(latency_Report_buckets(&handle_, position));
+    return detail::to_vector(found.ok, latency_drop_BucketCountList);
+  }
+
+ private:
+  latency_Report handle_;
+};
+
+}  // namespace latency

@@ -1,0 +1,78 @@
+// Tests the built library as a C++ program sees it.
+#include <cstdio>
+#include <cstdlib>
+
+#include "latency.hpp"
+
+#define EXPECT(condition) expect((condition), #condition, __LINE__)
+
+namespace {
+
+using latency::Counts;
+using latency::Report;
+
+void expect(bool is_true, const char *condition, int line) {
+  if (is_true) return;
+  std::fprintf(stderr, "tests.cpp:%d: failed: %s\n", line, condition);
+  std::exit(1);
+}
+
+template <class Call>
+bool is_refused(latency_Problem problem, Call call) {
+  try {
+    call();
+  } catch (const latency::Error &error) {
+    return error.problem == problem;
+  }
+  return false;
+}
+
+Counts counts_of(const std::vector<uint64_t> &delays) {
+  Counts counts{};
+  for (uint64_t delay : delays) ++counts[latency::slot_of(delay)];
+  return counts;
+}
+
+Report report_of(const std::vector<uint64_t> &delays) {
+  Report report;
+  report.add(counts_of(delays));
+  return report;
+}
+
+void counts_go_in_and_come_out() {
+  Report report = report_of({20'000, 20'100, UINT64_MAX});
+  EXPECT(report.size() == 1 && report.total(0) == 3);
+
+  auto buckets = report.buckets(0);
+  EXPECT(buckets.size() == 2 && buckets[0].count == 2);
+  EXPECT(buckets[0].delays.low == 19'968 && buckets[0].delays.high == 20'479);
+  EXPECT(buckets[1].delays.high == UINT64_MAX);
+}
+
+void a_report_can_be_moved() {
+  Report first = report_of({1, 2});
+  Report second = std::move(first);
+  EXPECT(second.total(0) == 2);
+  second = report_of({3});
+  EXPECT(second.total(0) == 1);
+}
+
+void bad_arguments_throw_and_change_nothing() {
+  Report report = report_of({1});
+  EXPECT(is_refused(latency_Problem_no_such_level, [&] { report.add(Counts{}, -1); }));
+  EXPECT(is_refused(latency_Problem_too_many_buckets, [&] { report.add(Counts{}, 1); }));
+  EXPECT(is_refused(latency_Problem_no_such_histogram, [&] { report.total(1); }));
+  EXPECT(report.size() == 1);
+
+  latency::Error error(latency_Problem_no_such_level);
+  EXPECT(std::string(error.what()) == "a level has to be from 0 to 10");
+}
+
+}  // namespace
+
+int main() {
+  counts_go_in_and_come_out();
+  a_report_can_be_moved();
+  bad_arguments_throw_and_change_nothing();
+  std::puts("The C++ tests passed.");
+}
