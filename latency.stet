@@ -7,6 +7,7 @@ must not panic
 
 import ./core/buckets { Level }
 import ./core/histogram { Histogram }
+import ./core/percentile { PerMillion }
 import ./core/problem { Problem }
 
 // How many buckets a histogram has at level 0, which is the finest.
@@ -43,6 +44,21 @@ export fn Report.size(self) -> Size { @histograms.size }
 
 // Returns how many samples a histogram has.
 export fn Report.total(self, position: Int) -> Int fails Problem { @histogram_at(position).total }
+
+// Returns a range that has a percentile of a histogram's original samples. The percentile is in
+// parts per million, so the median is 500,000, and 99.9% is 999,000.
+export fn Report.percentile(self, position: Int, per_million: Int) -> DelayRange fails Problem {
+  claim succeeds
+    == (0 <= position < @histograms.size
+      and 0 <= per_million <= 1_000_000
+      and @histograms[position].total > 0)
+
+  chosen = @histogram_at(position)
+  share = PerMillion.of(per_million) else fail :no_such_percentile
+  if chosen.total == 0 { fail :no_samples }
+  (first, last) = percentile.slots_of_rank(chosen, percentile.rank_of(share, chosen.total))
+  delays_of(first, last)
+}
 
 // Returns a histogram's buckets that have samples, ordered by their low ends.
 export fn Report.buckets(self, position: Int) -> List<BucketCount> fails Problem {

@@ -45,3 +45,55 @@ test "a position with no histogram is refused" {
   expect report_of([1]).total(position) fails :no_such_histogram
   expect report_of([1]).buckets(position) fails :no_such_histogram
 }
+
+// ## Percentiles
+
+fn counts_of(delays: [u64], level: Level = 0) -> List<u64> {
+  var counts = List.filled(slot_count >> level, u64(0))
+  for delay in delays { counts[slot_of(delay) >> level] += 1 }
+  counts
+}
+
+// The first sample, in order, by which that share of them has been seen.
+fn true_percentile(delays: [u64], per_million: Int) -> u64 {
+  for i, delay in delays.sorted() {
+    if (i + 1) * 1_000_000 >= delays.size * per_million { return delay }
+  }
+
+  panic("there are no samples")
+}
+
+fn exactly(delay: u64) -> DelayRange { DelayRange { low: delay, high: delay } }
+
+test "a percentile is the sample at the nearest rank" {
+  report = report_of(counts_of([10, 20, 30, 40]))
+  expect report.percentile(0, 0) == exactly(10)
+  expect report.percentile(0, 250_000) == exactly(10)
+  expect report.percentile(0, 250_001) == exactly(20)
+  expect report.percentile(0, 500_000) == exactly(20)
+  expect report.percentile(0, 1_000_000) == exactly(40)
+}
+
+test "a rank is exact at the largest total" {
+  report = report_of([max_total - 1, 1])
+  expect report.percentile(0, 999_999) == exactly(0)
+  expect report.percentile(0, 1_000_000) == exactly(1)
+}
+
+test "a percentile that doesn't exist is refused" {
+  expect report_of([1]).percentile(0, each(-1, 1_000_001)) fails :no_such_percentile
+  expect report_of([1]).percentile(1, 0) fails :no_such_histogram
+  expect report_of([0, 0]).percentile(0, 500_000) fails :no_samples
+}
+
+test "the range is the true percentile's bucket" (
+  delays: List<u64>,
+  level: Level,
+  share: PerMillion,
+) {
+  if delays.is_empty() { return }
+  truth = true_percentile(delays, share)
+  range = report_of(counts_of(delays, level), level).percentile(0, share)
+  expect range.low <= truth <= range.high
+  expect slot_of(range.high) - slot_of(range.low) + 1 == 1 << level
+}

@@ -15,6 +15,16 @@ pub type Histogram { pub readonly entries: List<Entry>, pub readonly total: Tota
 
 pub spec fn total_of(entries: [Entry]) -> Int { entries.sum(entry => entry.count) }
 
+// How many samples have to be in this slot or an earlier one.
+pub spec fn surely_up_to(entries: [Entry], slot: Int) -> Int {
+  entries.sum(entry => if entry.bucket.last() <= slot { entry.count } else { 0 })
+}
+
+// How many samples could be in this slot or an earlier one.
+pub spec fn maybe_up_to(entries: [Entry], slot: Int) -> Int {
+  entries.sum(entry => if entry.bucket.first <= slot { entry.count } else { 0 })
+}
+
 pub spec fn is_in_order(entries: [Entry]) -> Bool {
   every i in 1..entries.size { entries[i - 1].bucket.is_before(entries[i].bucket) }
 }

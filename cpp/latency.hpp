@@ -90,6 +90,12 @@ class Report {
     return detail::checked(latency_Report_total(&handle_, position)).ok;
   }
 
+  // A range that has a percentile of a histogram's original samples. The percentile is in parts per
+  // million, so the median is 500'000, and 99.9% is 999'000.
+  DelayRange percentile(int64_t position, int64_t per_million) const {
+    return detail::checked(latency_Report_percentile(&handle_, position, per_million)).ok;
+  }
+
   // A histogram's buckets that have samples, ordered by their low ends.
   std::vector<BucketCount> buckets(int64_t position) const {
     auto found = detail::checked(latency_Report_buckets(&handle_, position));

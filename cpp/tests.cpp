@@ -47,6 +47,9 @@ void counts_go_in_and_come_out() {
   EXPECT(buckets.size() == 2 && buckets[0].count == 2);
   EXPECT(buckets[0].delays.low == 19'968 && buckets[0].delays.high == 20'479);
   EXPECT(buckets[1].delays.high == UINT64_MAX);
+
+  latency::DelayRange median = report.percentile(0, 500'000);
+  EXPECT(median.low == 19'968 && median.high == 20'479);
 }
 
 void a_report_can_be_moved() {
@@ -62,6 +65,8 @@ void bad_arguments_throw_and_change_nothing() {
   EXPECT(is_refused(latency_Problem_no_such_level, [&] { report.add(Counts{}, -1); }));
   EXPECT(is_refused(latency_Problem_too_many_buckets, [&] { report.add(Counts{}, 1); }));
   EXPECT(is_refused(latency_Problem_no_such_histogram, [&] { report.total(1); }));
+  EXPECT(is_refused(latency_Problem_no_such_percentile, [&] { report.percentile(0, -1); }));
+  EXPECT(is_refused(latency_Problem_no_samples, [&] { report_of({}).percentile(0, 0); }));
   EXPECT(report.size() == 1);
 
   latency::Error error(latency_Problem_no_such_level);
