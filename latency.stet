@@ -39,6 +39,46 @@ export fn Report.add(edit self, counts: [u64], level: Int) fails Problem {
   @histograms.push(histogram.from_counts(counts, Level.of(level) else fail :no_such_level))
 }
 
+// Adds the samples of each of another report's histograms to the one at the same position here. A
+// report with no histograms combines with any other, so a running total can start as a new report.
+export fn Report.combine(edit self, other: Report) fails Problem {
+  spec before = old @histograms
+  spec added = other.histograms
+
+  claim if fails or added.is_empty() { @histograms == before }
+  claim if before.is_empty() { succeeds and @histograms == added }
+  claim if not before.is_empty() and not added.is_empty() {
+    succeeds
+      == (before.size == added.size
+        and every i in 0..before.size { before[i].total + added[i].total <= Int.max_value() })
+  }
+
+  claim if succeeds and before.size == added.size {
+    @histograms.size == before.size and every i in 0..before.size {
+      histogram.is_sum_of(@histograms[i].entries, before[i].entries, added[i].entries)
+    }
+  }
+
+  if other.histograms.is_empty() { return }
+  if @histograms.is_empty() {
+    @histograms = other.histograms
+    return
+  }
+
+  if other.histograms.size != @histograms.size { fail :different_sizes }
+
+  var sums = List<Histogram>()
+  for i, own in @histograms {
+    invariant sums.size == i and every k in 0..i {
+      histogram.is_sum_of(sums[k].entries, before[k].entries, added[k].entries)
+    }
+
+    sums.push(histogram.combined(own, other.histograms[i]))
+  }
+
+  @histograms = sums
+}
+
 // Returns how many histograms there are.
 export fn Report.size(self) -> Size { @histograms.size }
 
@@ -60,7 +100,8 @@ export fn Report.percentile(self, position: Int, per_million: Int) -> DelayRange
   delays_of(first, last)
 }
 
-// Returns a histogram's buckets that have samples, ordered by their low ends.
+// Returns a histogram's buckets that have samples, ordered by their low ends. After combining, one
+// may be inside another, but each sample is counted in just one.
 export fn Report.buckets(self, position: Int) -> List<BucketCount> fails Problem {
   @histogram_at(position).entries.map(entry => BucketCount {
     delays: delays_of(entry.bucket.first, entry.bucket.last()),

@@ -97,3 +97,44 @@ test "the range is the true percentile's bucket" (
   expect range.low <= truth <= range.high
   expect slot_of(range.high) - slot_of(range.low) + 1 == 1 << level
 }
+
+// ## Combining
+
+fn sum_of(reports: [Report]) -> Report {
+  var sum = Report.new()
+  for report in reports { sum.combine(report) }
+  sum
+}
+
+test "a coarse histogram doesn't blur a fine one that it's combined with" {
+  sum = sum_of([report_of(counts_of([3, 3, 30])), report_of([1], 3), report_of(counts_of([3]))])
+  expect rows(sum) == [(0, 7, 1), (3, 3, 3), (30, 30, 1)]
+  expect sum.percentile(0, 0) == DelayRange { low: 0, high: 3 }
+  expect sum.percentile(0, 500_000) == exactly(3)
+  expect sum.percentile(0, 800_000) == DelayRange { low: 3, high: 7 }
+  expect sum.percentile(0, 1_000_000) == exactly(30)
+}
+
+test "a refusal to combine changes no histogram" {
+  var report = report_of([1])
+  report.add([max_total], 0)
+  before = report
+
+  expect report.combine(report_of([1])) fails :different_sizes
+  expect report.combine(before) fails :total_too_large
+  expect report == before
+}
+
+data Measured { delays: List<u64>, level: Level }
+
+test "combining keeps every sample, in any order" (matches: List<Measured>, share: PerMillion) {
+  delays = matches.flat_map(it => it.delays)
+  if delays.is_empty() { return }
+  reports = matches.map(it => report_of(counts_of(it.delays, it.level), it.level))
+  sum = sum_of(reports)
+  range = sum.percentile(0, share)
+
+  expect sum.total(0) == delays.size
+  expect range.low <= true_percentile(delays, share) <= range.high
+  expect sum == sum_of(reports.reversed() + [Report.new()])
+}

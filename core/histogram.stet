@@ -9,6 +9,8 @@ pub type Total = Int where it >= 0
 // This many samples are somewhere in this bucket.
 pub data Entry { bucket: Bucket, count: Count }
 
+// One bucket may be inside another, if histograms of different coarseness were combined. Each
+// sample is still counted in just one entry.
 pub type Histogram { pub readonly entries: List<Entry>, pub readonly total: Total }
   claim @total == total_of(@entries)
   claim is_in_order(@entries)
@@ -46,6 +48,51 @@ pub fn from_counts(counts: [u64], level: Level) -> Histogram fails Problem {
     if count > u64(Int.max_value() - total) { fail :total_too_large }
     total += Int(count)
     entries.push(Entry { bucket: buckets.nth(i, level), count: Int(count) })
+  }
+
+  Histogram { entries, total }
+}
+
+// Whether `sum` says all that the other two say about their samples, and no more.
+pub spec fn is_sum_of(sum: [Entry], a: [Entry], b: [Entry]) -> Bool {
+  total_of(sum) == total_of(a) + total_of(b)
+    and (every slot: Int {
+      surely_up_to(sum, slot) == surely_up_to(a, slot) + surely_up_to(b, slot)
+    })
+    and (every slot: Int {
+      maybe_up_to(sum, slot) == maybe_up_to(a, slot) + maybe_up_to(b, slot)
+    })
+}
+
+// Returns a histogram with the samples of both. A fine bucket stays apart from a coarse one that
+// contains it, or else one coarse message would blur the slow tail of all the others.
+pub fn combined(a: Histogram, b: Histogram) -> Histogram fails Problem {
+  claim succeeds == (a.total + b.total <= Int.max_value())
+  claim if succeeds { is_sum_of(result.entries, a.entries, b.entries) }
+
+  total = a.total.checked_add(b.total) else fail :total_too_large
+  (left, right) = (a.entries[..], b.entries[..])
+
+  var entries = List<Entry>(), i: Size = 0, j: Size = 0
+  while i < left.size or j < right.size {
+    invariant i <= left.size and j <= right.size
+    invariant is_sum_of(entries, left[..i], right[..j]) and is_in_order(entries)
+    invariant if entries.last() is some(last) {
+      (i == left.size or last.bucket.is_before(left[i].bucket))
+        and (j == right.size or last.bucket.is_before(right[j].bucket))
+    }
+
+    if j == right.size or (i < left.size and left[i].bucket.is_before(right[j].bucket)) {
+      entries.push(left[i])
+      i += 1
+    } else if i == left.size or right[j].bucket.is_before(left[i].bucket) {
+      entries.push(right[j])
+      j += 1
+    } else {
+      entries.push(Entry { bucket: left[i].bucket, count: left[i].count + right[j].count })
+      i += 1
+      j += 1
+    }
   }
 
   Histogram { entries, total }

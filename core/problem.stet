@@ -6,4 +6,5 @@ pub table Problem    | message: Str {
   no_such_histogram  | "the report has no histogram at that position"
   no_such_percentile | "a percentile has to be from 0 to 1,000,000 parts per million"
   no_samples         | "a histogram with no samples has no percentiles"
+  different_sizes    | "the reports have different numbers of histograms"
 }

@@ -82,6 +82,18 @@ class Report {
     detail::checked(latency_Report_add(&handle_, {counts.data(), counts.size()}, level));
   }
 
+  // Adds the samples of each of another report's histograms to the one at the same position here.
+  // A report with no histograms combines with any other, so a running total can start as one.
+  void combine(const Report &other) {
+    if (&other == this) {
+      // A handle can't be read by the call that edits it.
+      Report copy;
+      copy.combine(other);
+      return combine(copy);
+    }
+    detail::checked(latency_Report_combine(&handle_, &other.handle_));
+  }
+
   // How many histograms there are.
   int64_t size() const { return latency_Report_size(&handle_); }
 
@@ -96,7 +108,8 @@ class Report {
     return detail::checked(latency_Report_percentile(&handle_, position, per_million)).ok;
   }
 
-  // A histogram's buckets that have samples, ordered by their low ends.
+  // A histogram's buckets that have samples, ordered by their low ends. After combining, one may
+  // be inside another, but each sample is counted in just one.
   std::vector<BucketCount> buckets(int64_t position) const {
     auto found = detail::checked(latency_Report_buckets(&handle_, position));
     return detail::to_vector(found.ok, latency_drop_BucketCountList);

@@ -60,6 +60,14 @@ void a_report_can_be_moved() {
   EXPECT(second.total(0) == 1);
 }
 
+void reports_combine_even_with_themselves() {
+  Report sum;
+  sum.combine(report_of({1, 2}));
+  sum.combine(report_of({3}));
+  sum.combine(sum);
+  EXPECT(sum.total(0) == 6 && sum.percentile(0, 500'000).high == 2);
+}
+
 void bad_arguments_throw_and_change_nothing() {
   Report report = report_of({1});
   EXPECT(is_refused(latency_Problem_no_such_level, [&] { report.add(Counts{}, -1); }));
@@ -78,6 +86,7 @@ void bad_arguments_throw_and_change_nothing() {
 int main() {
   counts_go_in_and_come_out();
   a_report_can_be_moved();
+  reports_combine_even_with_themselves();
   bad_arguments_throw_and_change_nothing();
   std::puts("The C++ tests passed.");
 }
