@@ -42,6 +42,9 @@ pub proof fn slots_are_in_order(a: Slot, b: Slot) {
 
 pub data Bucket { first: Slot, level: Level } where first % (1 << level) == 0
 
+// The bucket that contains all the others.
+pub const whole = Bucket { first: 0, level: top_level }
+
 pub fn Bucket.last(self) -> Slot { @first + (1 << @level) - 1 }
 
 pub fn Bucket.contains(self, other: Bucket) -> Bool {

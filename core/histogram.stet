@@ -53,6 +53,22 @@ pub fn from_counts(counts: [u64], level: Level) -> Histogram fails Problem {
   Histogram { entries, total }
 }
 
+// Returns none if the entries are out of order, or their total is too large.
+pub fn from_entries(take entries: List<Entry>) -> Histogram? {
+  claim (result is not none) == (is_in_order(entries) and total_of(entries) <= Int.max_value())
+  claim if result is some(made) { made.entries == entries }
+
+  var total: Total = 0
+  for i, entry in entries {
+    invariant total == total_of(entries[..i]) and is_in_order(entries[..i])
+
+    if i > 0 and not entries[i - 1].bucket.is_before(entry.bucket) { return none }
+    total = try total.checked_add(entry.count)
+  }
+
+  Histogram { entries, total }
+}
+
 // Whether `sum` says all that the other two say about their samples, and no more.
 pub spec fn is_sum_of(sum: [Entry], a: [Entry], b: [Entry]) -> Bool {
   total_of(sum) == total_of(a) + total_of(b)

@@ -7,4 +7,7 @@ pub table Problem    | message: Str {
   no_such_percentile | "a percentile has to be from 0 to 1,000,000 parts per million"
   no_samples         | "a histogram with no samples has no percentiles"
   different_sizes    | "the reports have different numbers of histograms"
+  unknown_version    | "the message isn't in a version of the format that this library reads"
+  truncated          | "the message is cut short"
+  malformed          | "the message isn't one that this library could have written"
 }

@@ -1,0 +1,223 @@
+// A message's bytes. Every number but the version is a LEB128 varint.
+//
+//     message   = version byte, number of histograms, histogram...
+//     histogram = number of entries, entry...
+//     entry     = count * 2                          if its bucket is the last one's next neighbor
+//               | count * 2 + 1, step * 11 + level   otherwise
+//
+// So a run of busy buckets costs only its counts, and a run of empty ones a byte or two. The step
+// is how many buckets of that level this one is past the one that has the previous bucket's first
+// slot.
+//
+// Each part has a spec function that gives its bytes. Its writer claims to append those, and its
+// reader claims that if they come next, it returns the same value and moves past them.
+
+import cursor
+import leb128
+import ./buckets { Bucket }
+import ./histogram { Count, Entry, Histogram }
+import ./problem { Problem }
+
+const version: u8 = 1
+
+// ## A message
+
+pub spec fn message_bytes(histograms: [Histogram]) -> List<u8> {
+  [version] + leb128.encoding(histograms.size) + histograms.flat_map(histogram_bytes)
+}
+
+pub fn write(histograms: [Histogram]) -> List<u8> {
+  claim result == message_bytes(histograms)
+
+  var out: List<u8> = [version]
+  leb128.put(edit out, u64(histograms.size))
+  for i, each in histograms {
+    invariant out
+      == [version] + leb128.encoding(histograms.size) + histograms[..i].flat_map(histogram_bytes)
+
+    put_histogram(edit out, each)
+  }
+
+  out
+}
+
+pub fn read(message: [u8]) -> List<Histogram> fails Problem {
+  claim every sent: List<Histogram> {
+    if message == message_bytes(sent) { succeeds and result == sent }
+  }
+
+  if (message.first() else fail :truncated) != version { fail :unknown_version }
+  var input = cursor.new(message[1..])
+  histograms = read_histograms(edit input)
+  if not input.is_at_end() { fail :malformed }
+  histograms
+}
+
+fn read_histograms(edit input: cursor.Cursor) -> List<Histogram> fails Problem {
+  claim every sent: List<Histogram> {
+    if old input.rest == leb128.encoding(sent.size) + sent.flat_map(histogram_bytes) {
+      succeeds and result == sent and input.rest.is_empty()
+    }
+  }
+
+  size = read_size(edit input)
+  var found = List<Histogram>()
+  for i in 0..size {
+    invariant every sent: List<Histogram> {
+      if old input.rest == leb128.encoding(sent.size) + sent.flat_map(histogram_bytes) {
+        size == sent.size
+          and found == sent[..i]
+          and input.rest == sent[i..].flat_map(histogram_bytes)
+      }
+    }
+
+    found.push(read_histogram(edit input))
+  }
+
+  found
+}
+
+// ## A histogram
+
+spec fn histogram_bytes(sent: Histogram) -> List<u8> {
+  leb128.encoding(sent.entries.size) + entries_bytes(sent.entries, 0)
+}
+
+// The bytes of the entries from this position on.
+spec fn entries_bytes(entries: [Entry], from: Int) -> List<u8> {
+  require histogram.is_in_order(entries)
+  decreases entries.size - from
+
+  if not 0 <= from < entries.size { return [] }
+  entry_bytes(entries[from], bucket_before(entries, from)) + entries_bytes(entries, from + 1)
+}
+
+spec fn bucket_before(entries: [Entry], at: Int) -> Bucket {
+  if 1 <= at <= entries.size { entries[at - 1].bucket } else { buckets.whole }
+}
+
+fn put_histogram(edit out: List<u8>, sent: Histogram) {
+  claim out == old out + histogram_bytes(sent)
+
+  leb128.put(edit out, u64(sent.entries.size))
+  var previous = buckets.whole
+  for i, entry in sent.entries {
+    invariant previous == bucket_before(sent.entries, i)
+    invariant out + entries_bytes(sent.entries, i) == old out + histogram_bytes(sent)
+
+    put_entry(edit out, entry, previous)
+    previous = entry.bucket
+  }
+}
+
+fn read_histogram(edit input: cursor.Cursor) -> Histogram fails Problem {
+  claim every sent: Histogram {
+    if (old input.rest).starts_with(histogram_bytes(sent)) {
+      succeeds and result == sent and old input.rest == histogram_bytes(sent) + input.rest
+    }
+  }
+
+  size = read_size(edit input)
+  var entries = List<Entry>(), previous = buckets.whole
+  for i in 0..size {
+    invariant previous == bucket_before(entries, i)
+    invariant every sent: Histogram {
+      if (old input.rest).starts_with(histogram_bytes(sent)) {
+        size == sent.entries.size
+          and entries == sent.entries[..i]
+          and input.rest
+            == entries_bytes(sent.entries, i) + (old input.rest)[histogram_bytes(sent).size..]
+      }
+    }
+
+    entry = read_entry(edit input, previous)
+    entries.push(entry)
+    previous = entry.bucket
+  }
+
+  histogram.from_entries(entries) else fail :malformed
+}
+
+// ## An entry
+
+spec fn entry_bytes(entry: Entry, previous: Bucket) -> List<u8> {
+  require previous.first <= entry.bucket.first
+
+  place = place_of(entry.bucket, previous)
+  if place == next_place(previous) { return leb128.encoding(entry.count * 2) }
+  leb128.encoding(entry.count * 2 + 1) + leb128.encoding(place)
+}
+
+fn put_entry(edit out: List<u8>, entry: Entry, previous: Bucket) {
+  require previous.first <= entry.bucket.first
+
+  claim out == old out + entry_bytes(entry, previous)
+
+  place = place_of(entry.bucket, previous)
+  if place == next_place(previous) {
+    leb128.put(edit out, u64(entry.count) * 2)
+  } else {
+    leb128.put(edit out, u64(entry.count) * 2 + 1)
+    leb128.put(edit out, u64(place))
+  }
+}
+
+fn read_entry(edit input: cursor.Cursor, previous: Bucket) -> Entry fails Problem {
+  claim every sent: Entry {
+    if previous.first <= sent.bucket.first
+        and (old input.rest).starts_with(entry_bytes(sent, previous)) {
+      succeeds and result == sent and old input.rest == entry_bytes(sent, previous) + input.rest
+    }
+  }
+
+  head = read_number(edit input)
+  count = Count.of(Int(head / 2)) else fail :malformed
+  place = if head % 2 == 0 { next_place(previous) } else { read_size(edit input) }
+  Entry { bucket: bucket_at(place, previous) else fail :malformed, count }
+}
+
+// ## A bucket's place, which is its step and its level in one number
+
+const level_count = buckets.top_level + 1
+
+fn place_of(bucket: Bucket, previous: Bucket) -> Int {
+  step = (bucket.first >> bucket.level) - (previous.first >> bucket.level)
+  step * level_count + bucket.level
+}
+
+// The place that's left out of a message: one step on, at the same level.
+fn next_place(previous: Bucket) -> Size { level_count + previous.level }
+
+fn bucket_at(place: Size, previous: Bucket) -> Bucket? {
+  claim every bucket: Bucket {
+    if place == place_of(bucket, previous) { result == bucket }
+  }
+
+  level = place % level_count
+  index = (previous.first >> level) + place / level_count
+  if index < buckets.count_at(level) { buckets.nth(index, level) } else { none }
+}
+
+// ## A number
+
+fn read_number(edit input: cursor.Cursor) -> u64 fails Problem {
+  claim every sent: u64 {
+    if (old input.rest).starts_with(leb128.encoding(Int(sent))) {
+      succeeds and result == sent and old input.rest == leb128.encoding(Int(sent)) + input.rest
+    }
+  }
+
+  input.varint() catch e {
+    fail if e.kind == :truncated { Problem.truncated } else { Problem.malformed }
+  }
+}
+
+fn read_size(edit input: cursor.Cursor) -> Size fails Problem {
+  claim every sent: Size {
+    if (old input.rest).starts_with(leb128.encoding(sent)) {
+      succeeds and result == sent and old input.rest == leb128.encoding(sent) + input.rest
+    }
+  }
+
+  Size.of(read_number(edit input)) else fail :malformed
+}
