@@ -1,0 +1,199 @@
+// Makes a histogram coarser. A merge replaces the entries inside one bucket, if there are several,
+// with a single entry.
+//
+// Each bucket has a turn to be merged into. All the fast buckets go before any slow one, and within
+// each of those groups the narrow ones go first, from the fastest up. A bucket's turn comes after
+// the turns of those inside it, so one number says how far merging has gone.
+
+import ./buckets { Bucket, enclosing, slot_count }
+import ./histogram { Entry, Histogram, is_in_order, maybe_up_to, surely_up_to, total_of }
+
+// After this many turns, every merge below the slow threshold has been made.
+pub const fast_turns = (buckets.top_level + 1) * slot_count
+
+// After this many, a histogram has one entry at most.
+pub const all_turns = 2 * fast_turns
+
+// A bucket is slow if it can hold a delay above the threshold. So a merge that would cross the
+// threshold waits with the slow ones, and fast samples aren't made to look slow before then.
+pub fn is_slow(bucket: Bucket, threshold: u64) -> Bool {
+  buckets.highest_delay(bucket.last()) > threshold
+}
+
+fn turn_of(bucket: Bucket, threshold: u64) -> Int {
+  claim 0 <= result < all_turns and (result >= fast_turns) == is_slow(bucket, threshold)
+
+  start = if is_slow(bucket, threshold) { fast_turns } else { 0 }
+  start + bucket.level * slot_count + bucket.first
+}
+
+// Whether the entries count the original's samples, and say nothing about them that it doesn't.
+pub spec fn is_coarsening(entries: [Entry], original: [Entry]) -> Bool {
+  total_of(entries) == total_of(original)
+    and (every slot: Int { surely_up_to(entries, slot) <= surely_up_to(original, slot) })
+    and (every slot: Int { maybe_up_to(entries, slot) >= maybe_up_to(original, slot) })
+}
+
+pub spec fn slow_entries(entries: [Entry], threshold: u64) -> List<Entry> {
+  entries.filter(entry => is_slow(entry.bucket, threshold))
+}
+
+// Whether no bucket below the threshold contains two of the entries.
+pub spec fn has_no_fast_merge(entries: [Entry], threshold: u64) -> Bool {
+  every bucket: Bucket {
+    every j in 0..entries.size {
+      every i in 0..j {
+        if bucket.contains(entries[i].bucket) and bucket.contains(entries[j].bucket) {
+          is_slow(bucket, threshold)
+        }
+      }
+    }
+  }
+}
+
+// Returns the histogram as it is after this many turns.
+pub fn merged(original: Histogram, turns: Int, threshold: u64) -> Histogram {
+  claim is_coarsening(result.entries, original.entries)
+  claim if turns <= 0 { result == original }
+  claim if turns <= fast_turns {
+    slow_entries(result.entries, threshold) == slow_entries(original.entries, threshold)
+  }
+
+  claim if turns >= fast_turns { has_no_fast_merge(result.entries, threshold) }
+  claim if turns >= all_turns { result.entries.size <= 1 }
+
+  var entries = List<Entry>()
+  entries.reserve(original.entries.size)
+  for i, entry in original.entries {
+    spec done = original.entries[..i]
+
+    invariant is_coarsening(entries, done)
+      and is_in_order(entries)
+      and is_settled(entries, turns, threshold)
+    invariant if entries.last() is some(last) and i < original.entries.size {
+      last.bucket.is_before(original.entries[i].bucket)
+    }
+
+    invariant if turns <= 0 { entries == done }
+    invariant if turns <= fast_turns {
+      slow_entries(entries, threshold) == slow_entries(done, threshold)
+    }
+
+    push_merging(edit entries, entry, turns, threshold)
+  }
+
+  proof if turns >= fast_turns { neighbors_are_enough(entries, turns, threshold) }
+  histogram.from_entries(entries) else never
+}
+
+// Whether no two neighbors have had their turn to merge.
+spec fn is_settled(entries: [Entry], turns: Int, threshold: u64) -> Bool {
+  every i in 1..entries.size {
+    turn_of(enclosing(entries[i - 1].bucket, entries[i].bucket), threshold) >= turns
+  }
+}
+
+// Appends an entry, after merging it with as many of the last ones as the turns allow.
+fn push_merging(edit entries: List<Entry>, added: Entry, turns: Int, threshold: u64) {
+  proved require is_in_order(entries + [added]) and is_settled(entries, turns, threshold)
+  proved require total_of(entries) + added.count <= Int.max_value()
+
+  spec unmerged = old entries + [added]
+
+  claim is_coarsening(entries, unmerged)
+    and is_in_order(entries)
+    and is_settled(entries, turns, threshold)
+  claim entries.size >= 1 and entries[entries.size - 1].bucket.contains(added.bucket)
+  claim if turns <= 0 { entries == unmerged }
+  claim if turns <= fast_turns {
+    slow_entries(entries, threshold) == slow_entries(unmerged, threshold)
+  }
+
+  var newest = added
+  while entries.last() is some(previous) {
+    invariant is_coarsening(entries + [newest], unmerged) and newest.bucket.contains(added.bucket)
+    invariant is_in_order(entries) and is_settled(entries, turns, threshold)
+    invariant if entries.last() is some(last) and not last.bucket.is_before(newest.bucket) {
+      newest.bucket.contains(last.bucket) and turn_of(newest.bucket, threshold) < turns
+    }
+
+    invariant if turns <= 0 { entries + [newest] == unmerged }
+    invariant if turns <= fast_turns {
+      slow_entries(entries + [newest], threshold) == slow_entries(unmerged, threshold)
+    }
+
+    bucket = enclosing(previous.bucket, newest.bucket)
+    proof buckets.enclosing_is_smallest(previous.bucket, newest.bucket, newest.bucket)
+    if turn_of(bucket, threshold) >= turns { break }
+
+    proof inside_fast_is_fast(bucket, previous.bucket, threshold)
+    proof inside_fast_is_fast(bucket, newest.bucket, threshold)
+    proof if entries.size >= 2 {
+      buckets.nested_or_apart(entries[entries.size - 2].bucket, bucket)
+    }
+
+    both = Entry { bucket, count: previous.count + newest.count }
+    proof merge_coarsens(entries, newest, both, unmerged)
+    newest = both
+    _ = entries.pop()
+  }
+
+  entries.push(newest)
+}
+
+proof fn merge_coarsens(entries: [Entry], newest: Entry, both: Entry, original: [Entry]) {
+  require entries.size >= 1 and is_coarsening(entries + [newest], original)
+  require both.bucket.contains(entries[entries.size - 1].bucket)
+    and both.bucket.contains(newest.bucket)
+  require both.count == entries[entries.size - 1].count + newest.count
+
+  claim is_coarsening(entries[..entries.size - 1] + [both], original)
+}
+
+proof fn inside_fast_is_fast(outer: Bucket, inner: Bucket, threshold: u64) {
+  claim if outer.contains(inner) and is_slow(inner, threshold) { is_slow(outer, threshold) }
+
+  buckets.slots_are_in_order(inner.last(), outer.last())
+}
+
+// A bucket that contains two entries contains all those between them.
+proof fn neighbors_are_enough(entries: [Entry], turns: Int, threshold: u64) {
+  require turns >= fast_turns and is_in_order(entries) and is_settled(entries, turns, threshold)
+
+  claim has_no_fast_merge(entries, threshold)
+
+  prove every bucket: Bucket {
+    every j in 0..entries.size {
+      every i in 0..j {
+        if bucket.contains(entries[i].bucket) and bucket.contains(entries[j].bucket) {
+          is_slow(bucket, threshold)
+        }
+      }
+    }
+  } by {
+    pair_is_slow(entries, turns, threshold, bucket, i, j)
+  }
+}
+
+proof fn pair_is_slow(
+  entries: [Entry],
+  turns: Int,
+  threshold: u64,
+  bucket: Bucket,
+  i: Int,
+  j: Int,
+) {
+  require turns >= fast_turns and is_in_order(entries) and is_settled(entries, turns, threshold)
+  require 0 <= i < j < entries.size
+
+  claim if bucket.contains(entries[i].bucket) and bucket.contains(entries[j].bucket) {
+    is_slow(bucket, threshold)
+  }
+
+  spec earlier = entries[i].bucket
+  spec next = entries[i + 1].bucket
+  prove every k in i + 1..entries.size { next.first <= entries[k].bucket.first }
+  buckets.nested_or_apart(bucket, next)
+  buckets.enclosing_is_smallest(earlier, next, bucket)
+  inside_fast_is_fast(bucket, enclosing(earlier, next), threshold)
+}

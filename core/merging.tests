@@ -1,0 +1,79 @@
+import ./buckets { Level, Slot }
+
+// An entry, as its first slot, its last and its count. Below 64, a slot is the same as its delay.
+type Row = (Int, Int, Int)
+
+fn rows(of: Histogram) -> List<Row> {
+  of.entries.map(entry => (entry.bucket.first, entry.bucket.last(), entry.count))
+}
+
+fn histogram_of(slots: [Slot], level: Level = 0) -> Histogram {
+  var counts = List.filled(slot_count >> level, u64(0))
+  for slot in slots { counts[slot >> level] += 1 }
+  histogram.from_counts(counts, level)
+}
+
+test "narrow merges go first, and all the fast ones before any slow one" {
+  original = histogram_of([0, 1, 2, 3, 12, 16, 17, 20])
+  var stages = List<List<Row>>()
+  for turns in 0..=all_turns { stages.push_unique(rows(merged(original, turns, 15))) }
+
+  tail: List<Row> = [(16, 16, 1), (17, 17, 1), (20, 20, 1)]
+  expect stages == [
+    rows(original),
+    [(0, 1, 2), (2, 2, 1), (3, 3, 1), (12, 12, 1)] + tail,
+    [(0, 1, 2), (2, 3, 2), (12, 12, 1)] + tail,
+    [(0, 3, 4), (12, 12, 1)] + tail,
+    [(0, 15, 5)] + tail,
+    [(0, 15, 5), (16, 17, 2), (20, 20, 1)],
+    [(0, 15, 5), (16, 23, 3)],
+    [(0, 31, 8)],
+  ]
+}
+
+test "a merge that would cross the threshold is a slow one" {
+  original = histogram_of([0, 12])
+  expect rows(merged(original, fast_turns, 15)) == [(0, 15, 2)]
+  expect merged(original, fast_turns, 14) == original
+}
+
+test "fast buckets merge inside a slow one that they were combined with" {
+  original = histogram.combined(histogram_of([4, 5, 30]), histogram_of([0], 5))
+  expect rows(merged(original, fast_turns, 15)) == [(0, 31, 1), (4, 5, 2), (30, 30, 1)]
+}
+
+// Takes each bucket in its turn, and merges whatever is inside it.
+fn plainly_merged(original: List<Row>, turns: Int, threshold: u64) -> List<Row> {
+  var left = original
+  for start, wants_slow in [false, true] {
+    for level in 0..=10 {
+      for first in 0..1024 by 1 << level {
+        last = first + (1 << level) - 1
+        is_due = (start * 11 + level) * 1024 + first < turns
+        if not is_due or (buckets.highest_delay(last) > threshold) != wants_slow { continue }
+
+        inside = left.filter(row => first <= row.0 and row.1 <= last)
+        if inside.size < 2 { continue }
+        left.retain(row => not inside.has(row))
+        left.push((first, last, inside.sum(row => row.2)))
+      }
+    }
+  }
+
+  left.sorted_by(row => (row.0, -row.1))
+}
+
+type Turns = Int where 0 <= it <= all_turns
+
+test "matches merging one bucket at a time" (
+  fine: List<Slot>,
+  coarse: List<Slot>,
+  level: Level,
+  turns: Turns,
+  edge: Slot,
+) {
+  original = histogram.combined(histogram_of(fine), histogram_of(coarse, level))
+  threshold = buckets.lowest_delay(edge)
+  expect rows(merged(original, turns, threshold))
+    == plainly_merged(rows(original), turns, threshold)
+}
