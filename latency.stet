@@ -6,9 +6,11 @@
 must not panic
 
 import ./core/buckets { Level }
+import ./core/fitting
 import ./core/histogram { Histogram }
 import ./core/percentile { PerMillion }
 import ./core/problem { Problem }
+import ./core/wire
 
 // How many buckets a histogram has at level 0, which is the finest.
 export const slot_count = buckets.slot_count
@@ -37,6 +39,21 @@ export fn Report.add(edit self, counts: [u64], level: Int) fails Problem {
   claim if fails { @histograms == old @histograms }
 
   @histograms.push(histogram.from_counts(counts, Level.of(level) else fail :no_such_level))
+}
+
+// Returns a message of at most `allowance` bytes, merging buckets if that's needed. Those that can
+// hold a delay above `slow_threshold` are merged last. 8 bytes, and 13 for each histogram, are
+// always enough.
+export fn Report.encode(self, allowance: u64, slow_threshold: u64) -> List<u8> fails Problem {
+  claim if succeeds { result.size <= allowance }
+  claim if allowance >= 8 + 13 * @histograms.size { succeeds }
+
+  wire.write(fitting.fitted(@histograms, allowance, slow_threshold) else fail :allowance_too_small)
+}
+
+// Reads a message, which has to be exactly the bytes that `encode` returned.
+export fn Report.decode(message: [u8]) -> Report fails Problem {
+  Report { histograms: wire.read(message) }
 }
 
 // Adds the samples of each of another report's histograms to the one at the same position here. A

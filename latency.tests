@@ -138,3 +138,64 @@ test "combining keeps every sample, in any order" (matches: List<Measured>, shar
   expect range.low <= true_percentile(delays, share) <= range.high
   expect sum == sum_of(reports.reversed() + [Report.new()])
 }
+
+// ## Messages
+
+fn received(report: Report, allowance: u64, slow_threshold: u64) -> Report {
+  Report.decode(report.encode(allowance, slow_threshold))
+}
+
+test "a message loses nothing until it has to" {
+  report = report_of(counts_of([0, 2, 4, 6, 40, 42]))
+  expect report.encode(u64.max_value(), 31).size == 16
+  expect received(report, 16, 31) == report
+  expect rows(received(report, 15, 31))
+    == [(0, 3, 2), (4, 4, 1), (6, 6, 1), (40, 40, 1), (42, 42, 1)]
+  expect rows(received(report, 10, 31)) == [(0, 7, 4), (40, 40, 1), (42, 42, 1)]
+  expect rows(received(report, 9, 31)) == [(0, 7, 4), (40, 43, 2)]
+  expect rows(received(report, 5, 31)) == [(0, 63, 6)]
+  expect report.encode(4, 31) fails :allowance_too_small
+}
+
+test "one histogram's slow buckets wait for another's fast ones" {
+  var report = report_of(counts_of([40, 41]))
+  report.add(counts_of([0, 30]), 0)
+
+  tight = received(report, u64(report.encode(u64.max_value(), 31).size - 1), 31)
+  expect rows(tight, 0) == [(40, 40, 1), (41, 41, 1)]
+  expect rows(tight, 1) == [(0, 31, 2)]
+}
+
+test "a merge is made in only as many histograms as it takes" {
+  var report = Report.new()
+  for _ in 0..3 { report.add(counts_of([0, 2]), 0) }
+
+  tight = received(report, 15, 31)
+  expect [rows(tight, 0).size, rows(tight, 1).size, rows(tight, 2).size] == [1, 2, 2]
+}
+
+test "a report with no histograms, or no samples, can be sent" {
+  expect received(Report.new(), 2, 0) == Report.new()
+  expect Report.new().encode(each(0, 1), 0) fails :allowance_too_small
+  expect received(report_of([]), 3, 0) == report_of([])
+}
+
+test "the largest total survives the tightest message" {
+  report = report_of([max_total / 2, 0, 0, max_total / 2 + 1])
+  expect rows(received(report, 14, 0)) == [(0, 3, Int.max_value())]
+}
+
+test "a message with any byte changed is refused, or is a report that can be sent again" {
+  var report = report_of(counts_of([3, 4, 4, 90, 20_000]))
+  report.add([200, 1], 9)
+  message = report.encode(100, 0)
+
+  for at in 0..message.size {
+    for byte in 0..256 {
+      var damaged = copy message
+      damaged[at] = u8(byte)
+      read = Report.decode(damaged) catch _ { continue }
+      expect received(read, u64(damaged.size), 0) == read
+    }
+  }
+}

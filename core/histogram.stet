@@ -31,17 +31,36 @@ pub spec fn is_in_order(entries: [Entry]) -> Bool {
   every i in 1..entries.size { entries[i - 1].bucket.is_before(entries[i].bucket) }
 }
 
+// How many samples a level's counts have in this slot or an earlier one, if each sample is `offset`
+// slots into its bucket.
+pub spec fn counted_up_to(counts: [u64], level: Level, slot: Int, offset: Int) -> Int {
+  last = counts.last() else return 0
+  earlier = counts[..counts.size - 1]
+  counted_up_to(earlier, level, slot, offset)
+    + if (earlier.size << level) + offset <= slot { Int(last) } else { 0 }
+}
+
+spec fn has_counts(entries: [Entry], counts: [u64], level: Level) -> Bool {
+  every slot: Int {
+    maybe_up_to(entries, slot) == counted_up_to(counts, level, slot, 0)
+      and surely_up_to(entries, slot) == counted_up_to(counts, level, slot, (1 << level) - 1)
+  }
+}
+
 // Makes a histogram from the counts of one level's buckets, fastest first. Any that are left off
 // the end are empty.
 pub fn from_counts(counts: [u64], level: Level) -> Histogram fails Problem {
   claim succeeds == (counts.size <= buckets.count_at(level) and counts.sum() <= Int.max_value())
-  claim if succeeds { result.total == counts.sum() }
+  claim if succeeds {
+    result.total == counts.sum() and has_counts(result.entries, counts, level)
+  }
 
   if counts.size > buckets.count_at(level) { fail :too_many_buckets }
 
   var entries = List<Entry>(), total: Total = 0
   for i, count in counts {
     invariant total == counts[..i].sum() and total == total_of(entries)
+    invariant has_counts(entries, counts[..i], level)
     invariant is_in_order(entries) and every entry in entries { entry.bucket.first < i << level }
 
     if count == 0 { continue }

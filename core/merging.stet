@@ -40,6 +40,8 @@ pub spec fn slow_entries(entries: [Entry], threshold: u64) -> List<Entry> {
 
 // Whether no bucket below the threshold contains two of the entries.
 pub spec fn has_no_fast_merge(entries: [Entry], threshold: u64) -> Bool {
+  opaque
+
   every bucket: Bucket {
     every j in 0..entries.size {
       every i in 0..j {

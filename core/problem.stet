@@ -1,13 +1,14 @@
 // Why a call was refused. A call that's refused changes nothing.
-pub table Problem    | message: Str {
-  no_such_level      | "a level has to be from 0 to 10"
-  too_many_buckets   | "there are more counts than that level has buckets"
-  total_too_large    | "a histogram's total would be over 2^63 - 1"
-  no_such_histogram  | "the report has no histogram at that position"
-  no_such_percentile | "a percentile has to be from 0 to 1,000,000 parts per million"
-  no_samples         | "a histogram with no samples has no percentiles"
-  different_sizes    | "the reports have different numbers of histograms"
-  unknown_version    | "the message isn't in a version of the format that this library reads"
-  truncated          | "the message is cut short"
-  malformed          | "the message isn't one that this library could have written"
+pub table Problem     | message: Str {
+  no_such_level       | "a level has to be from 0 to 10"
+  too_many_buckets    | "there are more counts than that level has buckets"
+  total_too_large     | "a histogram's total would be over 2^63 - 1"
+  no_such_histogram   | "the report has no histogram at that position"
+  no_such_percentile  | "a percentile has to be from 0 to 1,000,000 parts per million"
+  no_samples          | "a histogram with no samples has no percentiles"
+  different_sizes     | "the reports have different numbers of histograms"
+  allowance_too_small | "the message doesn't fit its allowance, even with one bucket per histogram"
+  unknown_version     | "the message isn't in a version of the format that this library reads"
+  truncated           | "the message is cut short"
+  malformed           | "the message isn't one that this library could have written"
 }

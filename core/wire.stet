@@ -77,6 +77,42 @@ fn read_histograms(edit input: cursor.Cursor) -> List<Histogram> fails Problem {
   found
 }
 
+// A histogram with one entry needs a byte to say so, 10 at most for its count, and 2 for its place.
+pub proof fn merged_message_is_small(histograms: [Histogram]) {
+  require histograms.size <= 1 << 48 and every each in histograms { each.entries.size <= 1 }
+
+  claim message_bytes(histograms).size <= 8 + 13 * histograms.size
+
+  prove leb128.encoding(histograms.size).size <= 7 by { unfold leb128.encoding 7 }
+
+  merged_histograms_are_small(histograms)
+}
+
+proof fn merged_histograms_are_small(histograms: [Histogram]) {
+  require every each in histograms { each.entries.size <= 1 }
+
+  claim histograms.flat_map(histogram_bytes).size <= 13 * histograms.size
+
+  if histograms.last() is some(last) {
+    merged_histogram_is_small(last)
+    merged_histograms_are_small(histograms[..histograms.size - 1])
+  }
+}
+
+proof fn merged_histogram_is_small(sent: Histogram) {
+  require sent.entries.size <= 1
+
+  claim histogram_bytes(sent).size <= 13
+
+  if sent.entries.first() is some(entry) {
+    prove leb128.encoding(entry.count * 2).size <= 10 by { unfold leb128.encoding 10 }
+    prove leb128.encoding(entry.count * 2 + 1).size <= 10 by { unfold leb128.encoding 10 }
+    prove leb128.encoding(place_of(entry.bucket, buckets.whole)).size <= 2 by {
+      unfold leb128.encoding 2
+    }
+  }
+}
+
 // ## A histogram
 
 spec fn histogram_bytes(sent: Histogram) -> List<u8> {

@@ -82,6 +82,19 @@ class Report {
     detail::checked(latency_Report_add(&handle_, {counts.data(), counts.size()}, level));
   }
 
+  // Returns a message of at most `allowance` bytes, merging buckets if that's needed. Those that can
+  // hold a delay above `slow_threshold` are merged last. 8 bytes, and 13 for each histogram, are
+  // always enough.
+  std::vector<uint8_t> encode(size_t allowance, uint64_t slow_threshold) const {
+    auto message = detail::checked(latency_Report_encode(&handle_, allowance, slow_threshold));
+    return detail::to_vector(message.ok, latency_drop_U8List);
+  }
+
+  // Reads a message, which has to be exactly the bytes that `encode` returned.
+  static Report decode(std::span<const uint8_t> message) {
+    return Report(detail::checked(latency_Report_decode({message.data(), message.size()})).ok);
+  }
+
   // Adds the samples of each of another report's histograms to the one at the same position here.
   // A report with no histograms combines with any other, so a running total can start as one.
   void combine(const Report &other) {
@@ -116,6 +129,8 @@ class Report {
   }
 
  private:
+  explicit Report(latency_Report owned) : handle_(owned) {}
+
   latency_Report handle_;
 };
 

@@ -68,6 +68,19 @@ void reports_combine_even_with_themselves() {
   EXPECT(sum.total(0) == 6 && sum.percentile(0, 500'000).high == 2);
 }
 
+void a_tight_message_keeps_its_slow_tail() {
+  Report report = report_of({10'000, 11'000, 12'000, 13'000, 14'000, 15'000, 250'000});
+  std::vector<uint8_t> message = report.encode(8, 100'000);
+  Report received = Report::decode(message);
+  EXPECT(message.size() == 8 && received.total(0) == 7 && received.buckets(0).size() == 2);
+
+  latency::DelayRange slowest = received.percentile(0, 1'000'000);
+  EXPECT(slowest.low == 249'856 && slowest.high == 253'951);
+
+  EXPECT(is_refused(latency_Problem_allowance_too_small, [&] { report.encode(4, 100'000); }));
+  EXPECT(is_refused(latency_Problem_truncated, [&] { Report::decode({}); }));
+}
+
 void bad_arguments_throw_and_change_nothing() {
   Report report = report_of({1});
   EXPECT(is_refused(latency_Problem_no_such_level, [&] { report.add(Counts{}, -1); }));
@@ -87,6 +100,7 @@ int main() {
   counts_go_in_and_come_out();
   a_report_can_be_moved();
   reports_combine_even_with_themselves();
+  a_tight_message_keeps_its_slow_tail();
   bad_arguments_throw_and_change_nothing();
   std::puts("The C++ tests passed.");
 }

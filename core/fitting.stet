@@ -1,0 +1,106 @@
+// Decides how far a message's histograms have to be merged to fit its allowance.
+//
+// They all go through the same turns, one histogram after another, so none is more than a turn
+// ahead of the rest. A step is one turn of one histogram.
+
+import ./histogram { Histogram }
+import ./merging { all_turns, fast_turns, has_no_fast_merge, is_coarsening, slow_entries }
+import ./wire
+
+// Whether the histograms that are sent are the originals, or coarser.
+pub spec fn is_honest(sent: [Histogram], originals: [Histogram]) -> Bool {
+  sent.size == originals.size
+    and every i in 0..sent.size { is_coarsening(sent[i].entries, originals[i].entries) }
+}
+
+// Whether every slow bucket is as it was.
+pub spec fn keeps_slow_buckets(sent: [Histogram], originals: [Histogram], threshold: u64) -> Bool {
+  sent.size == originals.size and every i in 0..sent.size {
+    slow_entries(sent[i].entries, threshold) == slow_entries(originals[i].entries, threshold)
+  }
+}
+
+// Returns the histograms to send, or none if they don't fit even with one bucket each.
+pub fn fitted(originals: [Histogram], allowance: u64, threshold: u64) -> List<Histogram>? {
+  claim if result is some(sent) {
+    wire.message_bytes(sent).size <= allowance and is_honest(sent, originals)
+  }
+
+  claim if allowance >= 8 + 13 * originals.size { result is not none }
+  claim if wire.message_bytes(originals).size <= allowance {
+    result is some(sent) and sent == originals
+  }
+
+  claim if result is some(sent) {
+    keeps_slow_buckets(sent, originals, threshold)
+      or every each in sent { has_no_fast_merge(each.entries, threshold) }
+  }
+
+  if fits(originals, allowance) { return copy originals }
+
+  // A merge can add a byte, by breaking a run of neighbors. So the search is kept to one side of
+  // the last fast step, or it might end among the slow ones when the fast ones were enough.
+  var too_few = 0, enough = fast_turns * originals.size
+  var best = after_steps(originals, enough, threshold)
+  if not fits(best, allowance) {
+    (too_few, enough) = (enough, all_turns * originals.size)
+    best = after_steps(originals, enough, threshold)
+    proof wire.merged_message_is_small(best)
+    if not fits(best, allowance) { return none }
+  }
+
+  while enough - too_few > 1 {
+    invariant 0 <= too_few <= enough <= all_turns * originals.size
+    invariant wire.message_bytes(best).size <= allowance and is_honest(best, originals)
+    invariant keeps_slow_buckets(best, originals, threshold)
+      or every each in best { has_no_fast_merge(each.entries, threshold) }
+
+    middle = too_few + (enough - too_few) / 2
+    trial = after_steps(originals, middle, threshold)
+    if fits(trial, allowance) { (enough, best) = (middle, trial) } else { too_few = middle }
+  }
+
+  best
+}
+
+fn fits(histograms: [Histogram], allowance: u64) -> Bool {
+  u64(wire.write(histograms).size) <= allowance
+}
+
+fn after_steps(originals: [Histogram], steps: Int, threshold: u64) -> List<Histogram> {
+  require steps >= 0
+
+  claim is_honest(result, originals)
+  claim if steps <= fast_turns * originals.size { keeps_slow_buckets(result, originals, threshold) }
+  claim if steps >= fast_turns * originals.size {
+    every each in result { has_no_fast_merge(each.entries, threshold) }
+  }
+
+  claim if steps >= all_turns * originals.size {
+    every each in result { each.entries.size <= 1 }
+  }
+
+  var coarser = List<Histogram>()
+  for i, original in originals {
+    invariant is_honest(coarser, originals[..i])
+    invariant if steps <= fast_turns * originals.size {
+      keeps_slow_buckets(coarser, originals[..i], threshold)
+    }
+
+    invariant if steps >= fast_turns * originals.size {
+      every each in coarser { has_no_fast_merge(each.entries, threshold) }
+    }
+
+    invariant if steps >= all_turns * originals.size {
+      every each in coarser { each.entries.size <= 1 }
+    }
+
+    turns = (steps - i).ceil_div(originals.size)
+    prove if steps <= fast_turns * originals.size { turns <= fast_turns }
+    prove if steps >= fast_turns * originals.size { turns >= fast_turns }
+    prove if steps >= all_turns * originals.size { turns >= all_turns }
+    coarser.push(merging.merged(original, turns, threshold))
+  }
+
+  coarser
+}

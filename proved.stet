@@ -1,0 +1,193 @@
+// The library's rules, stated of its exports and of the samples that the caller measured.
+//
+// The library never sees the samples, so `describes` says what it means for a histogram to be true
+// to them. Adding counts, sending and combining each give a histogram that is, and any histogram
+// that is gives honest percentiles. So the rules hold after any sequence of those calls.
+
+import ./latency { Report }
+import ./core/buckets { Level }
+import ./core/fitting
+import ./core/histogram { Entry, maybe_up_to, surely_up_to, total_of }
+import ./core/merging { has_no_fast_merge }
+import ./core/percentile
+import ./core/wire
+
+// The entries have as many samples as there were, and are never wrong about how many were as fast
+// as a given slot.
+spec fn describes(entries: [Entry], samples: [u64]) -> Bool {
+  total_of(entries) == samples.size and every slot: Int {
+    surely_up_to(entries, slot) <= samples_up_to(samples, slot) <= maybe_up_to(entries, slot)
+  }
+}
+
+spec fn samples_up_to(samples: [u64], slot: Int) -> Int {
+  samples.count(delay => buckets.slot_of(delay) <= slot)
+}
+
+// ## Adding counts
+
+// The counts are what a caller gets from `counts[slot_of(delay) >> level] += 1`.
+spec fn is_tally(counts: [u64], level: Level, samples: [u64]) -> Bool {
+  (every delay in samples { index_of(delay, level) < counts.size }) and every i in 0..counts.size {
+    counts[i] == samples.count(delay => index_of(delay, level) == i)
+  }
+}
+
+spec fn index_of(delay: u64, level: Level) -> Int { buckets.slot_of(delay) >> level }
+
+pub fn adding_describes_the_samples(
+  take report: Report,
+  counts: [u64],
+  level: Level,
+  samples: [u64],
+) -> ProofOnly<Bool> {
+  proved require is_tally(counts, level, samples) and counts.size <= buckets.slot_count >> level
+
+  claim succeeds and result
+
+  proof tally_adds_up(counts, level, samples, counts.size)
+  prove every slot: Int {
+    histogram.counted_up_to(counts, level, slot, (1 << level) - 1) <= samples_up_to(samples, slot)
+      and samples_up_to(samples, slot) <= histogram.counted_up_to(counts, level, slot, 0)
+  } by {
+    tally_bounds(counts, level, samples, counts.size, slot)
+  }
+
+  spec before = report.histograms
+  report.add(counts, level)
+  proof_only(
+    report.histograms.size == before.size + 1
+      and report.histograms[..before.size] == before
+      and describes(report.histograms[before.size].entries, samples)
+  )
+}
+
+proof fn tally_adds_up(counts: [u64], level: Level, samples: [u64], size: Int) {
+  require is_tally(counts, level, samples) and 0 <= size <= counts.size
+
+  claim counts[..size].sum() == samples.count(delay => index_of(delay, level) < size)
+
+  if size > 0 { tally_adds_up(counts, level, samples, size - 1) }
+}
+
+proof fn tally_bounds(counts: [u64], level: Level, samples: [u64], size: Int, slot: Int) {
+  require is_tally(counts, level, samples) and 0 <= size <= counts.size
+
+  spec seen =
+    samples.count(delay => index_of(delay, level) < size and buckets.slot_of(delay) <= slot)
+
+  claim histogram.counted_up_to(counts[..size], level, slot, (1 << level) - 1) <= seen
+  claim seen <= histogram.counted_up_to(counts[..size], level, slot, 0)
+
+  if size > 0 { tally_bounds(counts, level, samples, size - 1, slot) }
+}
+
+// ## Sending
+
+// What's encoded can be decoded, and is still true to the samples.
+pub proof fn sending_keeps_the_samples(
+  report: Report,
+  allowance: u64,
+  threshold: u64,
+  position: Size,
+  samples: [u64],
+) {
+  require position < report.histograms.size
+    and describes(report.histograms[position].entries, samples)
+
+  claim if report.encode(allowance, threshold) returns message {
+    Report.decode(message).histograms.size == report.histograms.size
+      and describes(Report.decode(message).histograms[position].entries, samples)
+  }
+}
+
+// Either every slow bucket arrives as it was, or no histogram has a fast merge left.
+pub proof fn slow_buckets_are_merged_last(report: Report, allowance: u64, threshold: u64) {
+  claim if report.encode(allowance, threshold) returns message {
+    fitting.keeps_slow_buckets(Report.decode(message).histograms, report.histograms, threshold)
+      or every each in Report.decode(message).histograms {
+        has_no_fast_merge(each.entries, threshold)
+      }
+  }
+}
+
+pub proof fn what_fits_loses_nothing(report: Report, allowance: u64, threshold: u64) {
+  require wire.message_bytes(report.histograms).size <= allowance
+
+  claim Report.decode(report.encode(allowance, threshold)).histograms == report.histograms
+}
+
+// ## Combining
+
+pub fn combining_keeps_the_samples(
+  take report: Report,
+  other: Report,
+  position: Size,
+  own_samples: [u64],
+  other_samples: [u64],
+) -> ProofOnly<Bool> {
+  proved require position < report.histograms.size and position < other.histograms.size
+  proved require describes(report.histograms[position].entries, own_samples)
+  proved require describes(other.histograms[position].entries, other_samples)
+
+  claim if succeeds { result }
+
+  report.combine(other)
+  proof_only(describes(report.histograms[position].entries, own_samples + other_samples))
+}
+
+// ## Reading
+
+pub proof fn the_total_is_exact(report: Report, position: Size, samples: [u64]) {
+  require position < report.histograms.size
+    and describes(report.histograms[position].entries, samples)
+
+  claim report.total(position) == samples.size
+}
+
+// The delay is the first of the samples, in order, by which that share of them has been seen.
+spec fn is_percentile(delay: u64, per_million: Int, samples: [u64]) -> Bool {
+  faster = samples.count(sample => sample < delay)
+  seen = samples.count(sample => sample <= delay)
+  faster < seen
+    and seen * 1_000_000 >= samples.size * per_million
+    and (faster == 0 or faster * 1_000_000 < samples.size * per_million)
+}
+
+pub proof fn the_true_percentile_is_in_range(
+  report: Report,
+  position: Size,
+  per_million: Int,
+  samples: [u64],
+  truth: u64,
+) {
+  require position < report.histograms.size
+    and describes(report.histograms[position].entries, samples)
+  require 0 <= per_million <= 1_000_000 and is_percentile(truth, per_million, samples)
+
+  claim report.percentile(position, per_million).low
+    <= truth
+    <= report.percentile(position, per_million).high
+
+  spec chosen = report.histograms[position]
+  spec slots = percentile.slots_of_rank(chosen, percentile.rank_of(per_million, chosen.total))
+  prove every delay in samples {
+    if delay < buckets.lowest_delay(slots.0) { buckets.slot_of(delay) < slots.0 }
+  } by {
+    buckets.slots_are_in_order(slots.0, buckets.slot_of(delay))
+  }
+
+  prove every delay in samples {
+    if buckets.slot_of(delay) <= slots.1 { delay <= buckets.highest_delay(slots.1) }
+  } by {
+    buckets.slots_are_in_order(buckets.slot_of(delay), slots.1)
+  }
+
+  prove if truth < buckets.lowest_delay(slots.0) {
+    samples.count(sample => sample <= truth) <= samples_up_to(samples, slots.0 - 1)
+  }
+
+  prove if truth > buckets.highest_delay(slots.1) {
+    samples_up_to(samples, slots.1) <= samples.count(sample => sample < truth)
+  }
+}
