@@ -4,10 +4,12 @@ set -eu
 
 stet build --lib c latency.stet -o dist/c
 
-compile() {
+run() {
+  program="dist/$(basename "$1" .cpp)"
   c++ -std=c++20 -O1 -g -Wall -Wextra -Werror -fsanitize=address,undefined -fno-sanitize-recover=all \
-    -Idist/c "cpp/$1.cpp" dist/c/liblatency.a -pthread -o "dist/$1"
+    -Icpp -Idist/c "$1" dist/c/liblatency.a -pthread -o "$program"
+  "$program"
 }
 
-compile tests
-dist/tests
+run cpp/tests/calls.cpp
+run cpp/tests/rules.cpp

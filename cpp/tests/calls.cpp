@@ -1,31 +1,13 @@
 // Tests the built library as a C++ program sees it.
 #include <cstdio>
-#include <cstdlib>
 
+#include "expect.hpp"
 #include "latency.hpp"
-
-#define EXPECT(condition) expect((condition), #condition, __LINE__)
 
 namespace {
 
 using latency::Counts;
 using latency::Report;
-
-void expect(bool is_true, const char *condition, int line) {
-  if (is_true) return;
-  std::fprintf(stderr, "tests.cpp:%d: failed: %s\n", line, condition);
-  std::exit(1);
-}
-
-template <class Call>
-bool is_refused(latency_Problem problem, Call call) {
-  try {
-    call();
-  } catch (const latency::Error &error) {
-    return error.problem == problem;
-  }
-  return false;
-}
 
 Counts counts_of(const std::vector<uint64_t> &delays) {
   Counts counts{};
