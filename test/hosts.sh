@@ -13,3 +13,4 @@ run() {
 
 run cpp/tests/calls.cpp
 run cpp/tests/rules.cpp
+run cpp/match_report.cpp
