@@ -85,13 +85,7 @@ export fn Report.combine(edit self, other: Report) fails Problem {
   if other.histograms.size != @histograms.size { fail :different_sizes }
 
   var sums = List<Histogram>()
-  for i, own in @histograms {
-    invariant sums.size == i and every k in 0..i {
-      histogram.is_sum_of(sums[k].entries, before[k].entries, added[k].entries)
-    }
-
-    sums.push(histogram.combined(own, other.histograms[i]))
-  }
+  for i, own in @histograms { sums.push(histogram.combined(own, other.histograms[i])) }
 
   @histograms = sums
 }

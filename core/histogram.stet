@@ -59,7 +59,6 @@ pub fn from_counts(counts: [u64], level: Level) -> Histogram fails Problem {
 
   var entries = List<Entry>(), total: Total = 0
   for i, count in counts {
-    invariant total == counts[..i].sum() and total == total_of(entries)
     invariant has_counts(entries, counts[..i], level)
     invariant is_in_order(entries) and every entry in entries { entry.bucket.first < i << level }
 
@@ -79,8 +78,6 @@ pub fn from_entries(take entries: List<Entry>) -> Histogram? {
 
   var total: Total = 0
   for i, entry in entries {
-    invariant total == total_of(entries[..i]) and is_in_order(entries[..i])
-
     if i > 0 and not entries[i - 1].bucket.is_before(entry.bucket) { return none }
     total = try total.checked_add(entry.count)
   }

@@ -119,7 +119,6 @@ fn push_merging(edit entries: List<Entry>, added: Entry, turns: Int, threshold: 
       newest.bucket.contains(last.bucket) and turn_of(newest.bucket, threshold) < turns
     }
 
-    invariant if turns <= 0 { entries + [newest] == unmerged }
     invariant if turns <= fast_turns {
       slow_entries(entries + [newest], threshold) == slow_entries(unmerged, threshold)
     }

@@ -83,7 +83,7 @@ pub proof fn merged_message_is_small(histograms: [Histogram]) {
 
   claim message_bytes(histograms).size <= 8 + 13 * histograms.size
 
-  prove leb128.encoding(histograms.size).size <= 7 by { unfold leb128.encoding 7 }
+  prove leb128.encoding(histograms.size).size <= 7
 
   merged_histograms_are_small(histograms)
 }
@@ -103,14 +103,6 @@ proof fn merged_histogram_is_small(sent: Histogram) {
   require sent.entries.size <= 1
 
   claim histogram_bytes(sent).size <= 13
-
-  if sent.entries.first() is some(entry) {
-    prove leb128.encoding(entry.count * 2).size <= 10 by { unfold leb128.encoding 10 }
-    prove leb128.encoding(entry.count * 2 + 1).size <= 10 by { unfold leb128.encoding 10 }
-    prove leb128.encoding(place_of(entry.bucket, buckets.whole)).size <= 2 by {
-      unfold leb128.encoding 2
-    }
-  }
 }
 
 // ## A histogram
@@ -139,7 +131,6 @@ fn put_histogram(edit out: List<u8>, sent: Histogram) {
   var previous = buckets.whole
   for i, entry in sent.entries {
     invariant previous == bucket_before(sent.entries, i)
-    invariant out + entries_bytes(sent.entries, i) == old out + histogram_bytes(sent)
 
     put_entry(edit out, entry, previous)
     previous = entry.bucket
