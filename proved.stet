@@ -33,7 +33,7 @@ spec fn is_tally(counts: [u64], level: Level, samples: [u64]) -> Bool {
   }
 }
 
-spec fn index_of(delay: u64, level: Level) -> Int { buckets.slot_of(delay) >> level }
+spec fn index_of(delay: u64, level: Level) -> Int { latency.slot_of(delay) >> level }
 
 pub fn adding_describes_the_samples(
   take report: Report,
