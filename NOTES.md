@@ -11,3 +11,10 @@
 3. No bucket above the slow threshold is merged while a merge below it remains, in any histogram of the message.
 4. A message is never larger than its allowance, and one that fits as it is loses nothing.
 5. No bytes and no arguments crash the program that calls the library. What's refused changes nothing.
+
+## Other rules that a user would notice
+- Among merges of the same width, the fastest bucket goes first, and then the earliest histogram.
+- A bucket that has nothing to merge with is never widened.
+- A message may be under its allowance. It isn't padded, and bytes after its end are refused.
+- A report with no histograms combines with any other. One that has histograms, even empty ones, has to match in number.
+- Asking for a percentile of an empty histogram is refused. Its total is 0.

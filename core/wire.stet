@@ -2,12 +2,12 @@
 //
 //     message   = version byte, number of histograms, histogram...
 //     histogram = number of entries, entry...
-//     entry     = count * 2                          if its bucket is the last one's next neighbor
+//     entry     = count * 2                          if its step is 1, at the previous entry's level
 //               | count * 2 + 1, step * 11 + level   otherwise
 //
-// So a run of busy buckets costs only its counts, and a run of empty ones a byte or two. The step
-// is how many buckets of that level this one is past the one that has the previous bucket's first
-// slot.
+// An entry's step is its bucket's index in its level, less the index in that level of the previous
+// entry's first slot. The first entry is taken to follow the bucket of level 10. So a run of busy
+// buckets costs only its counts, and a run of empty ones a byte or two.
 //
 // Each part has a spec function that gives its bytes. Its writer claims to append those, and its
 // reader claims that if they come next, it returns the same value and moves past them.
