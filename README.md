@@ -42,7 +42,8 @@ Four histograms of about 200 buckets each take 1,168 bytes unmerged. Fitting the
 These hold for any samples, provided that the caller counts each one where `slot_of` says. Those about the samples are stated in [proved.stet](proved.stet), a call at a time.
 - Each histogram's total is exactly its number of samples, after any adding, encoding, decoding and combining.
 - After any of those, the true percentile of the samples is within the range that's returned.
-- Whatever is encoded can be decoded. Either every slow bucket arrives as it was, or no histogram in the message has two buckets that could still merge below the threshold.
+- Whatever is encoded can be decoded, and nothing else can: any bytes that `decode` accepts are just what `encode` writes for the report that it returns.
+- Either every slow bucket arrives as it was, or no histogram in the message has two buckets that could still merge below the threshold.
 - A message is never over its allowance. If it fits as it is, nothing is merged. An allowance of 8 bytes, and 13 for each histogram, is never refused.
 - A refused `add` or `combine` leaves the report as it was.
 - The Stet code can't panic on any message or arguments, unless memory runs out.
@@ -50,7 +51,7 @@ These hold for any samples, provided that the caller counts each one where `slot
 ## What's only tested
 - That the narrowest merges go first, that merging stops about when the message fits, and that the slow tail is left alone whenever fast merges are enough.
 - That the finest buckets are as narrow as stated, and that ranges are no wider than their buckets make them.
-- That the bytes follow the written format, and that a message that's cut short or impossible is refused.
+- That the bytes follow the written format, and which problem a bad message is refused with.
 - The list that `buckets` returns, and the C++ wrapper. The C++ tests also check totals, percentiles and the slow tail against raw samples, at every allowance for 90 made-up matches.
 
 ## Files

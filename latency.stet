@@ -51,7 +51,7 @@ export fn Report.encode(self, allowance: u64, slow_threshold: u64) -> List<u8> f
   wire.write(fitting.fitted(@histograms, allowance, slow_threshold) else fail :allowance_too_small)
 }
 
-// Reads a message, which has to be exactly the bytes that `encode` returned.
+// Reads a message, and refuses any bytes that `encode` couldn't have returned.
 export fn Report.decode(message: [u8]) -> Report fails Problem {
   Report { histograms: wire.read(message) }
 }

@@ -185,7 +185,7 @@ test "the largest total survives the tightest message" {
   expect rows(received(report, 14, 0)) == [(0, 3, Int.max_value())]
 }
 
-test "a message with any byte changed is refused, or is a report that can be sent again" {
+test "a message with any byte changed is refused, or is what another report encodes to" {
   var report = report_of(counts_of([3, 4, 4, 90, 20_000]))
   report.add([200, 1], 9)
   message = report.encode(100, 0)
@@ -196,6 +196,7 @@ test "a message with any byte changed is refused, or is a report that can be sen
       damaged[at] = u8(byte)
       read = Report.decode(damaged) catch _ { continue }
       expect received(read, u64(damaged.size), 0) == read
+      expect read.encode(u64(damaged.size), 0) == damaged
     }
   }
 }

@@ -117,6 +117,13 @@ pub proof fn what_fits_loses_nothing(report: Report, allowance: u64, threshold: 
   claim Report.decode(report.encode(allowance, threshold)).histograms == report.histograms
 }
 
+// No bytes are accepted but those that `encode` writes for the report that they're read as.
+pub proof fn only_what_is_encoded_is_decoded(message: [u8], threshold: u64) {
+  claim if Report.decode(message) returns report {
+    report.encode(u64(message.size), threshold) == message
+  }
+}
+
 // ## Combining
 
 pub fn combining_keeps_the_samples(

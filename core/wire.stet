@@ -1,4 +1,4 @@
-// A message's bytes. Every number but the version is a LEB128 varint.
+// A message's bytes. Every number but the version is a LEB128 varint, with no padding.
 //
 //     message   = version byte, number of histograms, histogram...
 //     histogram = number of entries, entry...
@@ -10,7 +10,8 @@
 // buckets costs only its counts, and a run of empty ones a byte or two.
 //
 // Each part has a spec function that gives its bytes. Its writer claims to append those, and its
-// reader claims that if they come next, it returns the same value and moves past them.
+// reader claims that if they come next, it returns the same value and moves past them. A reader
+// also claims to accept nothing else, so a report has just one spelling.
 
 import cursor
 import leb128
@@ -46,6 +47,8 @@ pub fn read(message: [u8]) -> List<Histogram> fails Problem {
     if message == message_bytes(sent) { succeeds and result == sent }
   }
 
+  claim if succeeds { message == message_bytes(result) }
+
   if (message.first() else fail :truncated) != version { fail :unknown_version }
   var input = cursor.new(message[1..])
   histograms = read_histograms(edit input)
@@ -60,9 +63,15 @@ fn read_histograms(edit input: cursor.Cursor) -> List<Histogram> fails Problem {
     }
   }
 
+  claim if succeeds {
+    old input.rest == leb128.encoding(result.size) + result.flat_map(histogram_bytes) + input.rest
+  }
+
   size = read_size(edit input)
   var found = List<Histogram>()
   for i in 0..size {
+    invariant found.size == i
+    invariant old input.rest == leb128.encoding(size) + found.flat_map(histogram_bytes) + input.rest
     invariant every sent: List<Histogram> {
       if old input.rest == leb128.encoding(sent.size) + sent.flat_map(histogram_bytes) {
         size == sent.size
@@ -144,9 +153,16 @@ fn read_histogram(edit input: cursor.Cursor) -> Histogram fails Problem {
     }
   }
 
+  claim if succeeds { old input.rest == histogram_bytes(result) + input.rest }
+
   size = read_size(edit input)
   var entries = List<Entry>(), previous = buckets.whole
   for i in 0..size {
+    invariant entries.size == i
+    invariant if histogram.is_in_order(entries) {
+      old input.rest == leb128.encoding(size) + entries_bytes(entries, 0) + input.rest
+    }
+
     invariant previous == bucket_before(entries, i)
     invariant every sent: Histogram {
       if (old input.rest).starts_with(histogram_bytes(sent)) {
@@ -158,11 +174,23 @@ fn read_histogram(edit input: cursor.Cursor) -> Histogram fails Problem {
     }
 
     entry = read_entry(edit input, previous)
+    proof if histogram.is_in_order(entries + [entry]) { bytes_of_one_more(entries, entry, 0) }
     entries.push(entry)
     previous = entry.bucket
   }
 
   histogram.from_entries(entries) else fail :malformed
+}
+
+proof fn bytes_of_one_more(entries: [Entry], added: Entry, from: Int) {
+  require histogram.is_in_order(entries) and histogram.is_in_order(entries + [added])
+  require 0 <= from <= entries.size
+  decreases entries.size - from
+
+  claim entries_bytes(entries + [added], from)
+    == entries_bytes(entries, from) + entry_bytes(added, bucket_before(entries, entries.size))
+
+  if from < entries.size { bytes_of_one_more(entries, added, from + 1) }
 }
 
 // ## An entry
@@ -197,9 +225,15 @@ fn read_entry(edit input: cursor.Cursor, previous: Bucket) -> Entry fails Proble
     }
   }
 
+  claim if succeeds {
+    previous.first <= result.bucket.first
+      and old input.rest == entry_bytes(result, previous) + input.rest
+  }
+
   head = read_number(edit input)
   count = Count.of(Int(head / 2)) else fail :malformed
   place = if head % 2 == 0 { next_place(previous) } else { read_size(edit input) }
+  if head % 2 == 1 and place == next_place(previous) { fail :malformed }
   Entry { bucket: bucket_at(place, previous) else fail :malformed, count }
 }
 
@@ -217,12 +251,18 @@ fn next_place(previous: Bucket) -> Size { level_count + previous.level }
 
 fn bucket_at(place: Size, previous: Bucket) -> Bucket? {
   claim every bucket: Bucket {
-    if place == place_of(bucket, previous) { result == bucket }
+    if place == place_of(bucket, previous) and previous.first <= bucket.first { result == bucket }
+  }
+
+  claim if result is some(bucket) {
+    place == place_of(bucket, previous) and previous.first <= bucket.first
   }
 
   level = place % level_count
   index = (previous.first >> level) + place / level_count
-  if index < buckets.count_at(level) { buckets.nth(index, level) } else { none }
+  if index >= buckets.count_at(level) { return none }
+  found = buckets.nth(index, level)
+  if previous.first <= found.first { found } else { none }
 }
 
 // ## A number
@@ -234,9 +274,40 @@ fn read_number(edit input: cursor.Cursor) -> u64 fails Problem {
     }
   }
 
-  input.varint() catch e {
+  claim if succeeds { old input.rest == leb128.encoding(Int(result)) + input.rest }
+
+  bytes = input.rest
+  number = input.varint() catch e {
     fail if e.kind == :truncated { Problem.truncated } else { Problem.malformed }
   }
+
+  size = bytes.size - input.rest.size
+  is_padded = size > 1 and bytes[size - 1] == 0
+  if is_padded { fail :malformed }
+  proof unpadded_is_as_written(bytes, size)
+  number
+}
+
+proof fn unpadded_is_as_written(bytes: [u8], size: Int) {
+  require 1 <= size <= min(bytes.size, 10) and every i in 0..size - 1 { bytes[i] >= 128 }
+  require bytes[size - 1] < 128 and (size == 1 or bytes[size - 1] != 0)
+  require size < 10 or bytes[9] <= 1
+
+  claim bytes[..size] == leb128.encoding(Int(leb128.value(bytes, size)))
+
+  if size > 1 {
+    unpadded_is_as_written(bytes[1..], size - 1)
+    lowest_bits_come_first(bytes, size)
+  }
+}
+
+proof fn lowest_bits_come_first(bytes: [u8], size: Int) {
+  require 1 <= size <= min(bytes.size, 10) and (size < 10 or bytes[9] <= 1)
+
+  claim leb128.value(bytes, size) % 128 == bytes[0] % 128
+  claim leb128.value(bytes, size) / 128 == leb128.value(bytes[1..], size - 1)
+
+  if size > 1 { lowest_bits_come_first(bytes, size - 1) }
 }
 
 fn read_size(edit input: cursor.Cursor) -> Size fails Problem {
@@ -245,6 +316,8 @@ fn read_size(edit input: cursor.Cursor) -> Size fails Problem {
       succeeds and result == sent and old input.rest == leb128.encoding(sent) + input.rest
     }
   }
+
+  claim if succeeds { old input.rest == leb128.encoding(result) + input.rest }
 
   Size.of(read_number(edit input)) else fail :malformed
 }

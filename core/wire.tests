@@ -47,6 +47,17 @@ test "a message that can't be right is refused" {
   expect read(concat([[1, 1, 2], [0xff; 9], [1, 0, 2]])) fails :malformed
 }
 
+test "a longer spelling of a good message is refused" {
+  expect read([1, 0]) == []
+  expect read([1, 0x80, 0]) fails :malformed  // The number of histograms is padded.
+
+  expect read([1, 1, 2, 3, 0, 2]) == [histogram_of([entry(0, 0, 1), entry(1, 0, 1)])]
+  expect read([1, 1, 0x82, 0, 3, 0, 2]) fails :malformed  // The number of entries is padded.
+  expect read([1, 1, 2, 0x83, 0, 0, 2]) fails :malformed  // A count is padded.
+  expect read([1, 1, 2, 3, 0x80, 0, 2]) fails :malformed  // A place is padded.
+  expect read([1, 1, 2, 3, 0, 3, 11]) fails :malformed    // A place should have been left out.
+}
+
 test "a huge number of histograms or entries isn't believed" {
   expect read(concat([[1], [0xff; 6], [1]])) fails :truncated
   expect read(concat([[1, 1], [0xff; 6], [1]])) fails :truncated

@@ -90,7 +90,7 @@ class Report {
     return detail::to_vector(message.ok, latency_drop_U8List);
   }
 
-  // Reads a message, which has to be exactly the bytes that `encode` returned.
+  // Reads a message, and refuses any bytes that `encode` couldn't have returned.
   static Report decode(std::span<const uint8_t> message) {
     return Report(detail::checked(latency_Report_decode({message.data(), message.size()})).ok);
   }
