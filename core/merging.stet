@@ -16,14 +16,35 @@ pub const all_turns = 2 * fast_turns
 
 // A bucket is slow if it can hold a delay above the threshold. So a merge that would cross the
 // threshold waits with the slow ones, and fast samples aren't made to look slow before then.
-pub fn is_slow(bucket: Bucket, threshold: u64) -> Bool {
-  buckets.highest_delay(bucket.last()) > threshold
+pub spec fn is_slow(bucket: Bucket, threshold: u64) -> Bool {
+  opaque
+
+  any delay: u64 {
+    delay > threshold and bucket.first <= buckets.slot_of(delay) <= bucket.last()
+  }
+}
+
+// The code asks this, and the claims ask `is_slow`, so that one slip can't change both.
+pub fn is_fast(bucket: Bucket, threshold: u64) -> Bool {
+  claim result == not is_slow(bucket, threshold)
+
+  highest = buckets.highest_delay(bucket.last())
+  proof buckets.slots_are_in_order(bucket.last(), buckets.slot_of(highest))
+  proof buckets.slots_are_in_order(buckets.slot_of(highest), bucket.last())
+  prove buckets.slot_of(highest) == bucket.last()
+  prove every delay: u64 {
+    if buckets.slot_of(delay) <= bucket.last() { delay <= highest }
+  } by {
+    buckets.slots_are_in_order(buckets.slot_of(delay), bucket.last())
+  }
+
+  highest <= threshold
 }
 
 fn turn_of(bucket: Bucket, threshold: u64) -> Int {
   claim 0 <= result < all_turns and (result >= fast_turns) == is_slow(bucket, threshold)
 
-  start = if is_slow(bucket, threshold) { fast_turns } else { 0 }
+  start = if is_fast(bucket, threshold) { 0 } else { fast_turns }
   start + bucket.level * slot_count + bucket.first
 }
 

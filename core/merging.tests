@@ -37,6 +37,15 @@ test "a merge that would cross the threshold is a slow one" {
   expect merged(original, fast_turns, 14) == original
 }
 
+test "a bucket is fast only if every delay in it is at the threshold or under" {
+  bucket = buckets.around(buckets.slot_of(20_000), 0)  // It's from 19,968 to 20,479.
+  expect not is_fast(bucket, each(0, 19_967, 19_968, 20_000, 20_478))
+  expect is_fast(bucket, each(20_479, 20_480))
+  expect is_fast(buckets.around(0, 0), 0)
+  expect is_fast(buckets.whole, u64.max_value())
+  expect not is_fast(buckets.whole, u64.max_value() - 1)
+}
+
 test "fast buckets merge inside a slow one that they were combined with" {
   original = histogram.combined(histogram_of([4, 5, 30]), histogram_of([0], 5))
   expect rows(merged(original, fast_turns, 15)) == [(0, 31, 1), (4, 5, 2), (30, 30, 1)]
