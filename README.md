@@ -62,3 +62,4 @@ These hold for any samples, provided that the caller counts each one where `slot
 | proved.stet | The rules, stated of the original samples |
 | cpp/ | The C++ wrapper, the example and the C++ tests |
 | test/hosts.sh | Builds the library and runs the C++ programs, from this folder |
+| test/races.sh | Runs the test of threads under Helgrind, if valgrind is installed |

@@ -13,4 +13,5 @@ run() {
 
 run cpp/tests/calls.cpp
 run cpp/tests/rules.cpp
+run cpp/tests/threads.cpp
 run cpp/match_report.cpp
