@@ -5,7 +5,7 @@
 
 import ./histogram { Histogram }
 import ./merging { all_turns, fast_turns, has_no_fast_merge, is_coarsening, slow_entries }
-import ./wire
+import ./wire { fits }
 
 // Whether the histograms that are sent are the originals, or coarser.
 pub spec fn is_honest(sent: [Histogram], originals: [Histogram]) -> Bool {
@@ -59,10 +59,6 @@ pub fn fitted(originals: [Histogram], allowance: u64, threshold: u64) -> List<Hi
   }
 
   best
-}
-
-fn fits(histograms: [Histogram], allowance: u64) -> Bool {
-  u64(wire.write(histograms).size) <= allowance
 }
 
 fn after_steps(originals: [Histogram], steps: Int, threshold: u64) -> List<Histogram> {

@@ -42,6 +42,21 @@ pub fn write(histograms: [Histogram]) -> List<u8> {
   out
 }
 
+// Whether the message takes at most this many bytes. It's quicker than writing it.
+pub fn fits(histograms: [Histogram], allowance: u64) -> Bool {
+  claim result == (message_bytes(histograms).size <= allowance)
+
+  header = 1 + number_size(u64(histograms.size))
+  var size = i128(header)
+  for i, each in histograms {
+    invariant size == header + histograms[..i].flat_map(histogram_bytes).size
+
+    size += histogram_size(each)
+  }
+
+  size <= allowance
+}
+
 pub fn read(message: [u8]) -> List<Histogram> fails Problem {
   claim every sent: List<Histogram> {
     if message == message_bytes(sent) { succeeds and result == sent }
@@ -133,6 +148,21 @@ spec fn bucket_before(entries: [Entry], at: Int) -> Bucket {
   if 1 <= at <= entries.size { entries[at - 1].bucket } else { buckets.whole }
 }
 
+fn histogram_size(sent: Histogram) -> Size {
+  claim result == histogram_bytes(sent).size
+
+  var size = number_size(u64(sent.entries.size)), previous = buckets.whole
+  for i, entry in sent.entries {
+    invariant previous == bucket_before(sent.entries, i) and 0 <= size <= 10 + 12 * i
+    invariant size + entries_bytes(sent.entries, i).size == histogram_bytes(sent).size
+
+    size += entry_size(entry, previous)
+    previous = entry.bucket
+  }
+
+  size
+}
+
 fn put_histogram(edit out: List<u8>, sent: Histogram) {
   claim out == old out + histogram_bytes(sent)
 
@@ -203,6 +233,15 @@ spec fn entry_bytes(entry: Entry, previous: Bucket) -> List<u8> {
   leb128.encoding(entry.count * 2 + 1) + leb128.encoding(place)
 }
 
+fn entry_size(entry: Entry, previous: Bucket) -> Size {
+  claim 1 <= result <= 12
+  claim if previous.first <= entry.bucket.first { result == entry_bytes(entry, previous).size }
+
+  place = place_of(entry.bucket, previous)
+  place_size = if place == next_place(previous) { 0 } else if place < 128 { 1 } else { 2 }
+  number_size(u64(entry.count) * 2) + place_size
+}
+
 fn put_entry(edit out: List<u8>, entry: Entry, previous: Bucket) {
   require previous.first <= entry.bucket.first
 
@@ -266,6 +305,12 @@ fn bucket_at(place: Size, previous: Bucket) -> Bucket? {
 }
 
 // ## A number
+
+fn number_size(number: u64) -> Size {
+  claim 1 <= result <= 10 and result == leb128.encoding(Int(number)).size
+
+  if number < 128 { 1 } else { (number.bit_width() + 6) / 7 }
+}
 
 fn read_number(edit input: cursor.Cursor) -> u64 fails Problem {
   claim every sent: u64 {

@@ -67,3 +67,10 @@ test "the largest count reads back, in the last slot" {
   sent = [histogram_of([entry(1023, 0, Int.max_value())])]
   expect read(write(sent)) == sent
 }
+
+test "a message fits its own size, and no less" {
+  count = (1 << each(1..63)) - each(0, 1)
+  sent = sample() + [histogram_of([entry(each(11, 12), 0, count)])]
+  size = u64(write(sent).size)
+  expect fits(sent, size) and not fits(sent, size - 1)
+}
