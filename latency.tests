@@ -166,6 +166,30 @@ test "one histogram's slow buckets wait for another's fast ones" {
   expect rows(tight, 1) == [(0, 31, 2)]
 }
 
+fn with_a_costly_merge() -> List<u64> {
+  counts_of(
+    [u64(103_000), 115_000, 117_000, 120_500].flat_map(it => List.filled(40, it)) + [105_000]
+  )
+}
+
+test "the slow tail is kept when some fast merges are enough, though all of them aren't" {
+  expect rows(received(report_of(with_a_costly_merge()), 10, 120_000)) == [
+    (102_400, 106_495, 41),
+    (114_688, 116_735, 40),
+    (116_736, 118_783, 40),
+    (118_784, 120_831, 40),
+  ]
+}
+
+test "a fast merge that would cost bytes is passed over for a wider one that saves them" {
+  var report = report_of(with_a_costly_merge())
+  report.add(counts_of([0, 30]), 0)
+
+  tight = received(report, 13, 120_000)
+  expect rows(tight, 0).last() == (118_784, 120_831, 40)
+  expect rows(tight, 1) == [(0, 31, 2)]
+}
+
 test "a merge is made in only as many histograms as it takes" {
   var report = Report.new()
   for _ in 0..3 { report.add(counts_of([0, 2]), 0) }

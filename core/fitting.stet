@@ -1,10 +1,12 @@
 // Decides how far a message's histograms have to be merged to fit its allowance.
 //
 // They all go through the same turns, one histogram after another, so none is more than a turn
-// ahead of the rest. A step is one turn of one histogram.
+// ahead of the rest. A step is one turn of one histogram. Merges are made out of turn only where
+// that saves the slow buckets.
 
 import ./histogram { Histogram }
 import ./merging { all_turns, fast_turns, has_no_fast_merge, is_coarsening, slow_entries }
+import ./shortest
 import ./wire { fits }
 
 // Whether the histograms that are sent are the originals, or coarser.
@@ -43,6 +45,10 @@ pub fn fitted(originals: [Histogram], allowance: u64, threshold: u64) -> List<Hi
   var too_few = 0, enough = fast_turns * originals.size
   var best = after_steps(originals, enough, threshold)
   if not fits(best, allowance) {
+    // For the same reason, some of the fast merges may be enough when all of them aren't.
+    chosen = originals.map(original => shortest.by_fast_merges(original, threshold))
+    if fits(chosen, allowance) { return chosen }
+
     (too_few, enough) = (enough, all_turns * originals.size)
     best = after_steps(originals, enough, threshold)
     proof wire.merged_message_is_small(best)

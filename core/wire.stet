@@ -233,7 +233,7 @@ spec fn entry_bytes(entry: Entry, previous: Bucket) -> List<u8> {
   leb128.encoding(entry.count * 2 + 1) + leb128.encoding(place)
 }
 
-fn entry_size(entry: Entry, previous: Bucket) -> Size {
+pub fn entry_size(entry: Entry, previous: Bucket) -> Size {
   claim 1 <= result <= 12
   claim if previous.first <= entry.bucket.first { result == entry_bytes(entry, previous).size }
 

@@ -1,0 +1,90 @@
+// Compares fitting with a slow model that tries every sequence of merges.
+
+import random
+import ./buckets { Bucket }
+import ./histogram { Entry }
+
+// Every histogram that's made by one merge into a bucket with no delay above the limit.
+fn after_one_merge(original: Histogram, limit: u64) -> List<Histogram> {
+  var found = List<Histogram>()
+  for j, later in original.entries {
+    for earlier in original.entries[..j] {
+      var bucket = earlier.bucket
+      while not bucket.contains(later.bucket) {
+        bucket = buckets.around(bucket.first, bucket.level + 1)
+      }
+
+      if buckets.highest_delay(bucket.last()) > limit { continue }
+      outside = original.entries.filter(entry => not bucket.contains(entry.bucket))
+      merged = Entry { bucket, count: original.total - outside.sum(entry => entry.count) }
+      entries = (outside + [merged]).sorted_by(entry => (entry.bucket.first, -entry.bucket.level))
+      found.push(histogram.from_entries(entries) else panic("the entries are out of order"))
+    }
+  }
+
+  found
+}
+
+// Every histogram that's made by any number of those merges.
+fn after_any_merges(original: Histogram, limit: u64) -> List<Histogram> {
+  var found: List<Histogram> = [original], done = 0
+  while done < found.size {
+    for next in after_one_merge(found[done], limit) { found.push_unique(next) }
+    done += 1
+  }
+
+  found
+}
+
+fn fewest_bytes(originals: [Histogram], limit: u64) -> u64 {
+  shortest = originals.filter_map(original => {
+    copy after_any_merges(original, limit).min_by(merged => wire.write([merged]).size)
+  })
+
+  u64(wire.write(shortest).size)
+}
+
+// At every allowance, only fast merges are made if any are enough, and the message is refused only
+// if no merges are.
+fn expect_best_fit(originals: [Histogram], threshold: u64) {
+  by_fast_merges = originals.map(original => after_any_merges(original, threshold))
+  by_any_merges = originals.map(original => after_any_merges(original, u64.max_value()))
+  keeps_tail = fewest_bytes(originals, threshold)
+  least = fewest_bytes(originals, u64.max_value())
+
+  expect fitted(originals, least - 1, threshold) is none
+  for allowance in least..=u64(wire.write(originals).size) {
+    sent = fitted(originals, allowance, threshold) else panic("{allowance} bytes were refused")
+    allowed = if allowance >= keeps_tail { by_fast_merges } else { by_any_merges }
+    for i, merged in sent { expect allowed[i].has(merged) }
+  }
+}
+
+// Two counts of 40 take as many bytes together as apart, so their merge often adds a byte.
+const awkward_counts: [u64] = [0, 1, 40]
+
+test "matches the model on every small histogram" {
+  threshold = buckets.highest_delay(each(400..406))
+  for digits in 0..3.pow(6) {
+    counts = List.filled_by(6, i => awkward_counts[digits / 3.pow(i) % 3])
+    expect_best_fit([histogram.from_counts(List.filled(400, u64(0)) + counts, 0)], threshold)
+  }
+}
+
+// Two short runs of buckets near slot 400, which may overlap at different levels.
+fn crowded(edit rng: random.Rng) -> Histogram {
+  var sum = histogram.from_counts([], 0)
+  for level in [0, rng.below(3)] {
+    var counts = List.filled((400 + rng.below(8)) >> level, u64(0))
+    for _ in 0..rng.below(7) { counts.push(awkward_counts[min(rng.below(5), 2)]) }
+    sum = histogram.combined(sum, histogram.from_counts(counts, level))
+  }
+
+  sum
+}
+
+test "matches the model on several histograms, with buckets inside others" (seed: u64) {
+  var rng = random.new(seed)
+  originals = List.filled_by(1 + rng.below(3), _ => crowded(edit rng))
+  for edge in 400..412 { expect_best_fit(originals, buckets.highest_delay(edge)) }
+}
