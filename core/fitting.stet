@@ -42,25 +42,40 @@ pub fn fitted(originals: [Histogram], allowance: u64, threshold: u64) -> List<Hi
 
   // A merge can add a byte, by breaking a run of neighbors. So the search is kept to one side of
   // the last fast step, or it might end among the slow ones when the fast ones were enough.
-  var too_few = 0, enough = fast_turns * originals.size
-  var best = after_steps(originals, enough, threshold)
-  if not fits(best, allowance) {
-    // For the same reason, some of the fast merges may be enough when all of them aren't.
-    chosen = originals.map(original => shortest.by_fast_merges(original, threshold))
-    if fits(chosen, allowance) { return chosen }
-
-    (too_few, enough) = (enough, all_turns * originals.size)
-    best = after_steps(originals, enough, threshold)
-    proof wire.merged_message_is_small(best)
-    if not fits(best, allowance) { return none }
+  fast_steps = fast_turns * originals.size
+  after_fast = after_steps(originals, fast_steps, threshold)
+  if fits(after_fast, allowance) {
+    return just_fitting(originals, 0, fast_steps, after_fast, allowance, threshold)
   }
 
+  // For the same reason, some of the fast merges may be enough when all of them aren't.
+  chosen = originals.map(original => shortest.by_fast_merges(original, threshold))
+  if fits(chosen, allowance) { return chosen }
+
+  all_steps = all_turns * originals.size
+  after_all = after_steps(after_fast, all_steps, threshold)
+  proof wire.merged_message_is_small(after_all)
+  if not fits(after_all, allowance) { return none }
+  just_fitting(after_fast, fast_steps, all_steps, after_all, allowance, threshold)
+}
+
+// Returns the histograms after a step at which they fit, and just before which they don't. They're
+// too large after `first` steps. After `last` they're `coarsest`, which fits.
+fn just_fitting(
+  start: [Histogram],
+  first: Int,
+  last: Int,
+  take coarsest: List<Histogram>,
+  allowance: u64,
+  threshold: u64,
+) -> List<Histogram> {
+  var too_few = first, enough = last, best = coarsest
   while enough - too_few > 1 {
     // Only a trial that fits is kept, so it's no matter that sizes don't fall at every step.
     invariant wire.message_bytes(best).size <= allowance
 
     middle = too_few + (enough - too_few) / 2
-    trial = after_steps(originals, middle, threshold)
+    trial = after_steps(start, middle, threshold)
     if fits(trial, allowance) { (enough, best) = (middle, trial) } else { too_few = middle }
   }
 
