@@ -111,6 +111,17 @@ pub proof fn slow_buckets_are_merged_last(report: Report, allowance: u64, thresh
   }
 }
 
+// If any choice of fast merges would fit, in any order, every slow bucket arrives as it was.
+pub proof fn the_tail_is_kept_if_it_can_be(report: Report, allowance: u64, threshold: u64) {
+  require fitting.fast_merges_are_enough(report.histograms, allowance, threshold)
+
+  claim fitting.keeps_slow_buckets(
+    Report.decode(report.encode(allowance, threshold)).histograms,
+    report.histograms,
+    threshold,
+  )
+}
+
 pub proof fn what_fits_loses_nothing(report: Report, allowance: u64, threshold: u64) {
   require wire.message_bytes(report.histograms).size <= allowance
 

@@ -22,6 +22,22 @@ pub spec fn keeps_slow_buckets(sent: [Histogram], originals: [Histogram], thresh
   }
 }
 
+// Whether each histogram is the original after some choice of fast merges.
+pub spec fn is_by_fast_merges(sent: [Histogram], originals: [Histogram], threshold: u64) -> Bool {
+  sent.size == originals.size and every i in 0..sent.size {
+    shortest.is_by_fast_merges(sent[i].entries, originals[i].entries, threshold)
+  }
+}
+
+// Whether there's any choice of fast merges after which the message would fit.
+pub spec fn fast_merges_are_enough(originals: [Histogram], allowance: u64, threshold: u64) -> Bool {
+  opaque
+
+  any other: List<Histogram> {
+    is_by_fast_merges(other, originals, threshold) and wire.message_bytes(other).size <= allowance
+  }
+}
+
 // Returns the histograms to send, or none if they don't fit even with one bucket each.
 pub fn fitted(originals: [Histogram], allowance: u64, threshold: u64) -> List<Histogram>? {
   claim if result is some(sent) {
@@ -38,6 +54,10 @@ pub fn fitted(originals: [Histogram], allowance: u64, threshold: u64) -> List<Hi
       or every each in sent { has_no_fast_merge(each.entries, threshold) }
   }
 
+  claim if fast_merges_are_enough(originals, allowance, threshold) {
+    result is some(sent) and keeps_slow_buckets(sent, originals, threshold)
+  }
+
   if fits(originals, allowance) { return copy originals }
 
   // A merge can add a byte, by breaking a run of neighbors. So the search is kept to one side of
@@ -49,7 +69,7 @@ pub fn fitted(originals: [Histogram], allowance: u64, threshold: u64) -> List<Hi
   }
 
   // For the same reason, some of the fast merges may be enough when all of them aren't.
-  chosen = originals.map(original => shortest.by_fast_merges(original, threshold))
+  chosen = shortest_by_fast_merges(originals, threshold)
   if fits(chosen, allowance) { return chosen }
 
   all_steps = all_turns * originals.size
@@ -57,6 +77,22 @@ pub fn fitted(originals: [Histogram], allowance: u64, threshold: u64) -> List<Hi
   proof wire.merged_message_is_small(after_all)
   if not fits(after_all, allowance) { return none }
   just_fitting(after_fast, fast_steps, all_steps, after_all, allowance, threshold)
+}
+
+fn shortest_by_fast_merges(originals: [Histogram], threshold: u64) -> List<Histogram> {
+  claim is_honest(result, originals) and keeps_slow_buckets(result, originals, threshold)
+  claim is_by_fast_merges(result, originals, threshold)
+  claim every other: List<Histogram> {
+    if is_by_fast_merges(other, originals, threshold) {
+      wire.message_bytes(result).size <= wire.message_bytes(other).size
+    }
+  } by {
+    wire.shorter_parts_are_shorter(result, other)
+  }
+
+  var chosen = List<Histogram>()
+  for original in originals { chosen.push(shortest.by_fast_merges(original, threshold)) }
+  chosen
 }
 
 // Returns the histograms after a step at which they fit, and just before which they don't. They're
@@ -69,10 +105,17 @@ fn just_fitting(
   allowance: u64,
   threshold: u64,
 ) -> List<Histogram> {
+  proved require 0 <= first <= last and wire.message_bytes(coarsest).size <= allowance
+  proved require is_after_steps(coarsest, start, last, threshold)
+
+  claim wire.message_bytes(result).size <= allowance
+  claim any steps in first..=last { is_after_steps(result, start, steps, threshold) }
+
   var too_few = first, enough = last, best = coarsest
   while enough - too_few > 1 {
     // Only a trial that fits is kept, so it's no matter that sizes don't fall at every step.
     invariant wire.message_bytes(best).size <= allowance
+    invariant first <= too_few <= enough <= last and is_after_steps(best, start, enough, threshold)
 
     middle = too_few + (enough - too_few) / 2
     trial = after_steps(start, middle, threshold)
@@ -82,15 +125,23 @@ fn just_fitting(
   best
 }
 
+spec fn is_after_steps(
+  sent: [Histogram],
+  originals: [Histogram],
+  steps: Int,
+  threshold: u64,
+) -> Bool {
+  is_honest(sent, originals)
+    and (if steps <= fast_turns * originals.size { keeps_slow_buckets(sent, originals, threshold) })
+    and (if steps >= fast_turns * originals.size {
+      every each in sent { has_no_fast_merge(each.entries, threshold) }
+    })
+}
+
 fn after_steps(originals: [Histogram], steps: Int, threshold: u64) -> List<Histogram> {
   require steps >= 0
 
-  claim is_honest(result, originals)
-  claim if steps <= fast_turns * originals.size { keeps_slow_buckets(result, originals, threshold) }
-  claim if steps >= fast_turns * originals.size {
-    every each in result { has_no_fast_merge(each.entries, threshold) }
-  }
-
+  claim is_after_steps(result, originals, steps, threshold)
   claim if steps >= all_turns * originals.size {
     every each in result { each.entries.size <= 1 }
   }

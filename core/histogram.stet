@@ -31,6 +31,15 @@ pub spec fn is_in_order(entries: [Entry]) -> Bool {
   every i in 1..entries.size { entries[i - 1].bucket.is_before(entries[i].bucket) }
 }
 
+// The smallest bucket that contains all the entries, if there are any.
+pub spec fn cover_of(entries: [Entry]) -> Bucket {
+  claim every entry in entries { result.contains(entry.bucket) }
+
+  last = entries.last() else return buckets.whole
+  if entries.size == 1 { return last.bucket }
+  buckets.enclosing(cover_of(entries[..entries.size - 1]), last.bucket)
+}
+
 // How many samples a level's counts have in this slot or an earlier one, if each sample is `offset`
 // slots into its bucket.
 pub spec fn counted_up_to(counts: [u64], level: Level, slot: Int, offset: Int) -> Int {

@@ -172,7 +172,7 @@ proof fn merge_coarsens(entries: [Entry], newest: Entry, both: Entry, original: 
   claim is_coarsening(entries[..entries.size - 1] + [both], original)
 }
 
-proof fn inside_fast_is_fast(outer: Bucket, inner: Bucket, threshold: u64) {
+pub proof fn inside_fast_is_fast(outer: Bucket, inner: Bucket, threshold: u64) {
   claim if outer.contains(inner) and is_slow(inner, threshold) { is_slow(outer, threshold) }
 
   buckets.slots_are_in_order(inner.last(), outer.last())

@@ -129,14 +129,23 @@ proof fn merged_histogram_is_small(sent: Histogram) {
   claim histogram_bytes(sent).size <= 13
 }
 
+pub proof fn shorter_parts_are_shorter(a: [Histogram], b: [Histogram]) {
+  require a.size == b.size
+  require every i in 0..a.size { histogram_bytes(a[i]).size <= histogram_bytes(b[i]).size }
+
+  claim a.flat_map(histogram_bytes).size <= b.flat_map(histogram_bytes).size
+
+  if a.size >= 1 { shorter_parts_are_shorter(a[..a.size - 1], b[..b.size - 1]) }
+}
+
 // ## A histogram
 
-spec fn histogram_bytes(sent: Histogram) -> List<u8> {
+pub spec fn histogram_bytes(sent: Histogram) -> List<u8> {
   leb128.encoding(sent.entries.size) + entries_bytes(sent.entries, 0)
 }
 
 // The bytes of the entries from this position on.
-spec fn entries_bytes(entries: [Entry], from: Int) -> List<u8> {
+pub spec fn entries_bytes(entries: [Entry], from: Int) -> List<u8> {
   require histogram.is_in_order(entries)
   decreases entries.size - from
 
@@ -144,7 +153,7 @@ spec fn entries_bytes(entries: [Entry], from: Int) -> List<u8> {
   entry_bytes(entries[from], bucket_before(entries, from)) + entries_bytes(entries, from + 1)
 }
 
-spec fn bucket_before(entries: [Entry], at: Int) -> Bucket {
+pub spec fn bucket_before(entries: [Entry], at: Int) -> Bucket {
   if 1 <= at <= entries.size { entries[at - 1].bucket } else { buckets.whole }
 }
 
@@ -212,7 +221,7 @@ fn read_histogram(edit input: cursor.Cursor) -> Histogram fails Problem {
   histogram.from_entries(entries) else fail :malformed
 }
 
-proof fn bytes_of_one_more(entries: [Entry], added: Entry, from: Int) {
+pub proof fn bytes_of_one_more(entries: [Entry], added: Entry, from: Int) {
   require histogram.is_in_order(entries) and histogram.is_in_order(entries + [added])
   require 0 <= from <= entries.size
   decreases entries.size - from
