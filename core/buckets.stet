@@ -90,3 +90,19 @@ pub proof fn enclosing_is_smallest(a: Bucket, b: Bucket, other: Bucket) {
 pub proof fn nested_or_apart(a: Bucket, b: Bucket) {
   claim a.contains(b) or b.contains(a) or a.last() < b.first or b.last() < a.first by bits
 }
+
+// Where neither of two buckets contains the other, any parts of them are as far apart as they are.
+pub proof fn parts_have_the_same_enclosing(a: Bucket, b: Bucket, in_a: Bucket, in_b: Bucket) {
+  require a.contains(in_a) and b.contains(in_b)
+
+  claim enclosing(a, b) == a or enclosing(a, b) == b or enclosing(a, b) == enclosing(in_a, in_b)
+
+  spec inner = enclosing(in_a, in_b)
+  nested_or_apart(a, b)
+  nested_or_apart(a, inner)
+  nested_or_apart(b, inner)
+  enclosing_is_smallest(a, b, a)
+  enclosing_is_smallest(a, b, b)
+  enclosing_is_smallest(a, b, inner)
+  enclosing_is_smallest(in_a, in_b, enclosing(a, b))
+}

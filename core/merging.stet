@@ -5,6 +5,8 @@
 // each of those groups the narrow ones go first, from the fastest up. A bucket's turn comes after
 // the turns of those inside it, so one number says how far merging has gone.
 
+part merging_lemmas
+
 import ./buckets { Bucket, enclosing, slot_count }
 import ./histogram { Entry, Histogram, is_in_order, maybe_up_to, surely_up_to, total_of }
 
@@ -48,6 +50,16 @@ fn turn_of(bucket: Bucket, threshold: u64) -> Int {
   start + bucket.level * slot_count + bucket.first
 }
 
+// The claims use `turn_of` too, so this says what its order has to be.
+pub proof fn turns_are_in_order(a: Bucket, b: Bucket, threshold: u64) {
+  claim (turn_of(a, threshold) < turn_of(b, threshold))
+    == if is_slow(a, threshold) != is_slow(b, threshold) {
+      is_slow(b, threshold)
+    } else {
+      a.level < b.level or (a.level == b.level and a.first < b.first)
+    }
+}
+
 // Whether the entries count the original's samples, and say nothing about them that it doesn't.
 pub spec fn is_coarsening(entries: [Entry], original: [Entry]) -> Bool {
   total_of(entries) == total_of(original)
@@ -74,9 +86,54 @@ pub spec fn has_no_fast_merge(entries: [Entry], threshold: u64) -> Bool {
   }
 }
 
+// Whether no bucket is wider than it has to be.
+pub spec fn is_snug(entries: [Entry], original: [Entry]) -> Bool {
+  every entry in entries { is_join(entry.bucket, original) }
+}
+
+// Whether the bucket is one of the original's, or the smallest that contains two of them.
+spec fn is_join(bucket: Bucket, original: [Entry]) -> Bool {
+  opaque
+
+  any a in original {
+    any b in original { bucket == enclosing(a.bucket, b.bucket) }
+  }
+}
+
+// Whether every merge that has had its turn was made, and no other.
+pub spec fn is_after_turns(
+  entries: [Entry],
+  original: [Entry],
+  turns: Int,
+  threshold: u64,
+) -> Bool {
+  opaque
+
+  has_no_due_merge(entries, turns, threshold) and every entry in entries {
+    original.has(entry) or turn_of(entry.bucket, threshold) < turns
+  }
+}
+
+// Whether no bucket that has had its turn contains two of the entries.
+spec fn has_no_due_merge(entries: [Entry], turns: Int, threshold: u64) -> Bool {
+  opaque
+
+  every bucket: Bucket {
+    every j in 0..entries.size {
+      every i in 0..j {
+        if bucket.contains(entries[i].bucket) and bucket.contains(entries[j].bucket) {
+          turn_of(bucket, threshold) >= turns
+        }
+      }
+    }
+  }
+}
+
 // Returns the histogram as it is after this many turns.
 pub fn merged(original: Histogram, turns: Int, threshold: u64) -> Histogram {
   claim is_coarsening(result.entries, original.entries)
+  claim is_snug(result.entries, original.entries)
+  claim is_after_turns(result.entries, original.entries, turns, threshold)
   claim if turns <= 0 { result == original }
   claim if turns <= fast_turns {
     slow_entries(result.entries, threshold) == slow_entries(original.entries, threshold)
@@ -97,15 +154,23 @@ pub fn merged(original: Histogram, turns: Int, threshold: u64) -> Histogram {
       last.bucket.is_before(original.entries[i].bucket)
     }
 
+    invariant is_snug(entries, original.entries)
+    invariant every each in entries {
+      original.entries.has(each) or turn_of(each.bucket, threshold) < turns
+    }
+
     invariant if turns <= 0 { entries == done }
     invariant if turns <= fast_turns {
       slow_entries(entries, threshold) == slow_entries(done, threshold)
     }
 
+    spec unmerged = entries + [entry]
+    proof unmerged_is_snug(original.entries)
     push_merging(edit entries, entry, turns, threshold)
+    proof snug_twice_is_snug(entries, unmerged, original.entries)
   }
 
-  proof if turns >= fast_turns { neighbors_are_enough(entries, turns, threshold) }
+  proof neighbors_are_enough(entries, turns, threshold)
   histogram.from_entries(entries) else never
 }
 
@@ -127,15 +192,25 @@ fn push_merging(edit entries: List<Entry>, added: Entry, turns: Int, threshold: 
     and is_in_order(entries)
     and is_settled(entries, turns, threshold)
   claim entries.size >= 1 and entries[entries.size - 1].bucket.contains(added.bucket)
+  claim is_snug(entries, unmerged)
+  claim every each in entries {
+    unmerged.has(each) or turn_of(each.bucket, threshold) < turns
+  }
+
   claim if turns <= 0 { entries == unmerged }
   claim if turns <= fast_turns {
     slow_entries(entries, threshold) == slow_entries(unmerged, threshold)
   }
 
+  proof unmerged_is_snug(unmerged)
+  prove unmerged[entries.size] == added
   var newest = added
   while entries.last() is some(previous) {
     invariant is_coarsening(entries + [newest], unmerged) and newest.bucket.contains(added.bucket)
     invariant is_in_order(entries) and is_settled(entries, turns, threshold)
+    invariant is_snug(entries, unmerged) and is_join(newest.bucket, unmerged)
+    invariant every each in entries { unmerged.has(each) }
+    invariant newest == added or turn_of(newest.bucket, threshold) < turns
     invariant if entries.last() is some(last) and not last.bucket.is_before(newest.bucket) {
       newest.bucket.contains(last.bucket) and turn_of(newest.bucket, threshold) < turns
     }
@@ -156,66 +231,10 @@ fn push_merging(edit entries: List<Entry>, added: Entry, turns: Int, threshold: 
 
     both = Entry { bucket, count: previous.count + newest.count }
     proof merge_coarsens(entries, newest, both, unmerged)
+    proof joins_make_a_join(previous.bucket, newest.bucket, unmerged)
     newest = both
     _ = entries.pop()
   }
 
   entries.push(newest)
-}
-
-proof fn merge_coarsens(entries: [Entry], newest: Entry, both: Entry, original: [Entry]) {
-  require entries.size >= 1 and is_coarsening(entries + [newest], original)
-  require both.bucket.contains(entries[entries.size - 1].bucket)
-    and both.bucket.contains(newest.bucket)
-  require both.count == entries[entries.size - 1].count + newest.count
-
-  claim is_coarsening(entries[..entries.size - 1] + [both], original)
-}
-
-pub proof fn inside_fast_is_fast(outer: Bucket, inner: Bucket, threshold: u64) {
-  claim if outer.contains(inner) and is_slow(inner, threshold) { is_slow(outer, threshold) }
-
-  buckets.slots_are_in_order(inner.last(), outer.last())
-}
-
-// A bucket that contains two entries contains all those between them.
-proof fn neighbors_are_enough(entries: [Entry], turns: Int, threshold: u64) {
-  require turns >= fast_turns and is_in_order(entries) and is_settled(entries, turns, threshold)
-
-  claim has_no_fast_merge(entries, threshold)
-
-  prove every bucket: Bucket {
-    every j in 0..entries.size {
-      every i in 0..j {
-        if bucket.contains(entries[i].bucket) and bucket.contains(entries[j].bucket) {
-          is_slow(bucket, threshold)
-        }
-      }
-    }
-  } by {
-    pair_is_slow(entries, turns, threshold, bucket, i, j)
-  }
-}
-
-proof fn pair_is_slow(
-  entries: [Entry],
-  turns: Int,
-  threshold: u64,
-  bucket: Bucket,
-  i: Int,
-  j: Int,
-) {
-  require turns >= fast_turns and is_in_order(entries) and is_settled(entries, turns, threshold)
-  require 0 <= i < j < entries.size
-
-  claim if bucket.contains(entries[i].bucket) and bucket.contains(entries[j].bucket) {
-    is_slow(bucket, threshold)
-  }
-
-  spec earlier = entries[i].bucket
-  spec next = entries[i + 1].bucket
-  prove every k in i + 1..entries.size { next.first <= entries[k].bucket.first }
-  buckets.nested_or_apart(bucket, next)
-  buckets.enclosing_is_smallest(earlier, next, bucket)
-  inside_fast_is_fast(bucket, enclosing(earlier, next), threshold)
 }
