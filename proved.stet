@@ -122,6 +122,26 @@ pub proof fn the_tail_is_kept_if_it_can_be(report: Report, allowance: u64, thres
   )
 }
 
+// Merges are made in their order, up to one that takes the message from too large to fitting. The
+// one exception is a choice of fast merges that fits where making all of them doesn't.
+pub proof fn merging_stops_where_it_fits(report: Report, allowance: u64, threshold: u64) {
+  spec originals = report.histograms
+
+  claim if report.encode(allowance, threshold) returns message {
+    received = Report.decode(message).histograms
+    received == originals
+      or fitting.needs_its_last_merge(received, originals, allowance, threshold)
+      or (fitting.all_fast_merges_are_too_few(originals, allowance, threshold)
+        and fitting.is_by_fast_merges(received, originals, threshold))
+  }
+}
+
+pub proof fn no_bucket_is_needlessly_wide(report: Report, allowance: u64, threshold: u64) {
+  claim if report.encode(allowance, threshold) returns message {
+    fitting.is_snug(Report.decode(message).histograms, report.histograms)
+  }
+}
+
 pub proof fn what_fits_loses_nothing(report: Report, allowance: u64, threshold: u64) {
   require wire.message_bytes(report.histograms).size <= allowance
 

@@ -92,7 +92,7 @@ pub spec fn is_snug(entries: [Entry], original: [Entry]) -> Bool {
 }
 
 // Whether the bucket is one of the original's, or the smallest that contains two of them.
-spec fn is_join(bucket: Bucket, original: [Entry]) -> Bool {
+pub spec fn is_join(bucket: Bucket, original: [Entry]) -> Bool {
   opaque
 
   any a in original {

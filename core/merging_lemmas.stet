@@ -119,3 +119,19 @@ proof fn joins_make_a_join(a: Bucket, b: Bucket, original: [Entry]) {
     buckets.parts_have_the_same_enclosing(a, b, in_a.bucket, in_b.bucket)
   }
 }
+
+pub proof fn cover_is_a_join(original: [Entry], from: Int, end: Int) {
+  require 0 <= from < end <= original.size
+
+  claim is_join(histogram.cover_of(original[from..end]), original)
+
+  unmerged_is_snug(original)
+  if end - from > 1 {
+    cover_is_a_join(original, from, end - 1)
+    joins_make_a_join(
+      histogram.cover_of(original[from..end - 1]),
+      original[end - 1].bucket,
+      original,
+    )
+  }
+}

@@ -61,6 +61,7 @@ data Group { entry: Entry, end: Size, rest_cost: Size }
 // Returns the histogram after whichever fast merges make it shortest.
 pub fn by_fast_merges(original: Histogram, threshold: u64) -> Histogram {
   claim is_coarsening(result.entries, original.entries)
+  claim merging.is_snug(result.entries, original.entries)
   claim slow_entries(result.entries, threshold) == slow_entries(original.entries, threshold)
   claim is_by_fast_merges(result.entries, original.entries, threshold)
   claim is_shortest(result, original, threshold)
@@ -85,6 +86,10 @@ pub fn by_fast_merges(original: Histogram, threshold: u64) -> Histogram {
   }
 
   proof cutting_is_honest(cuts, entries, original, threshold)
+  prove every i in 0..entries.size { merging.is_join(entries[i].bucket, original.entries) } by {
+    merging.cover_is_a_join(original.entries, cuts[i], cuts[i + 1])
+  }
+
   chosen = histogram.from_entries(entries) else never
   proof cheapest_is_shortest(chosen, original, groups_at, threshold)
   chosen

@@ -1,0 +1,59 @@
+// The lemmas for the claims about fitting.
+
+part of fitting
+
+proof fn originals_are_after_no_steps(originals: [Histogram], threshold: u64) {
+  claim is_after_steps(originals, originals, 0, threshold)
+
+  prove every i in 0..originals.size { turns_of(i, originals.size, 0) == 0 }
+  prove every each in originals {
+    merging.is_snug(each.entries, each.entries)
+      and merging.is_after_turns(each.entries, each.entries, 0, threshold)
+  } by {
+    merging.unmerged_is_snug(each.entries)
+    merging.nothing_is_due_at_first(each.entries, threshold)
+  }
+}
+
+proof fn steps_add_up(
+  later: [Histogram],
+  earlier: [Histogram],
+  originals: [Histogram],
+  more: Int,
+  fewer: Int,
+  threshold: u64,
+) {
+  require 0 <= fewer <= more and is_after_steps(earlier, originals, fewer, threshold)
+  require is_after_steps(later, earlier, more, threshold)
+
+  claim is_after_steps(later, originals, more, threshold)
+
+  prove every i in 0..later.size { merging.is_snug(later[i].entries, originals[i].entries) } by {
+    merging.snug_twice_is_snug(later[i].entries, earlier[i].entries, originals[i].entries)
+  }
+
+  prove every i in 0..later.size {
+    merging.is_after_turns(
+      later[i].entries,
+      originals[i].entries,
+      turns_of(i, later.size, more),
+      threshold,
+    )
+  } by {
+    more_steps_give_more_turns(i, later.size, more, fewer)
+    merging.turns_add_up(
+      later[i].entries,
+      earlier[i].entries,
+      originals[i].entries,
+      turns_of(i, later.size, more),
+      turns_of(i, later.size, fewer),
+      threshold,
+    )
+  }
+}
+
+proof fn more_steps_give_more_turns(position: Int, histograms: Int, more: Int, fewer: Int) {
+  require 0 <= position < histograms and 0 <= fewer <= more
+
+  claim turns_of(position, histograms, fewer) <= turns_of(position, histograms, more)
+}
