@@ -46,6 +46,7 @@ export fn Report.add(edit self, counts: [u64], level: Int) fails Problem {
 // always enough.
 export fn Report.encode(self, allowance: u64, slow_threshold: u64) -> List<u8> fails Problem {
   claim if succeeds { result.size <= allowance }
+  claim succeeds == (allowance >= wire.size_with_one_bucket_each(@histograms))
   claim if allowance >= 8 + 13 * @histograms.size { succeeds }
 
   wire.write(fitting.fitted(@histograms, allowance, slow_threshold) else fail :allowance_too_small)

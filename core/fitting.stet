@@ -79,6 +79,11 @@ pub fn fitted(originals: [Histogram], allowance: u64, threshold: u64) -> List<Hi
       and is_snug(sent, originals)
   }
 
+  claim if result is not none { allowance >= wire.size_with_one_bucket_each(originals) } by {
+    if result is some(sent) { no_merging_is_smaller(sent, originals) }
+  }
+
+  claim if allowance >= wire.size_with_one_bucket_each(originals) { result is not none }
   claim if allowance >= 8 + 13 * originals.size { result is not none }
   claim if wire.message_bytes(originals).size <= allowance {
     result is some(sent) and sent == originals
@@ -125,6 +130,7 @@ pub fn fitted(originals: [Histogram], allowance: u64, threshold: u64) -> List<Hi
   all_steps = all_turns * originals.size
   after_all = after_steps(after_fast, all_steps, threshold)
   proof steps_add_up(after_all, after_fast, originals, all_steps, fast_steps, threshold)
+  proof no_merging_is_smaller(after_all, originals)
   proof wire.merged_message_is_small(after_all)
   if not fits(after_all, allowance) { return none }
   just_fitting(

@@ -57,3 +57,21 @@ proof fn more_steps_give_more_turns(position: Int, histograms: Int, more: Int, f
 
   claim turns_of(position, histograms, fewer) <= turns_of(position, histograms, more)
 }
+
+// No way of merging makes a smaller message than going all the way does.
+pub proof fn no_merging_is_smaller(sent: [Histogram], originals: [Histogram]) {
+  require is_honest(sent, originals) and is_snug(sent, originals)
+
+  claim wire.message_bytes(sent).size >= wire.size_with_one_bucket_each(originals)
+  claim if every each in sent { each.entries.size <= 1 } {
+    wire.message_bytes(sent).size == wire.size_with_one_bucket_each(originals)
+  }
+
+  prove every i in 0..sent.size {
+    histogram.cover_of(sent[i].entries) == histogram.cover_of(originals[i].entries)
+  } by {
+    merging.merging_keeps_the_cover(sent[i].entries, originals[i].entries)
+  }
+
+  wire.one_bucket_each_is_smallest(sent, originals)
+}

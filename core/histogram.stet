@@ -40,6 +40,18 @@ pub spec fn cover_of(entries: [Entry]) -> Bucket {
   buckets.enclosing(cover_of(entries[..entries.size - 1]), last.bucket)
 }
 
+pub proof fn cover_is_smallest(entries: [Entry], other: Bucket) {
+  require not entries.is_empty() and every entry in entries { other.contains(entry.bucket) }
+
+  claim other.contains(cover_of(entries))
+
+  if entries.size > 1 {
+    spec earlier = entries[..entries.size - 1]
+    cover_is_smallest(earlier, other)
+    buckets.enclosing_is_smallest(cover_of(earlier), entries[earlier.size].bucket, other)
+  }
+}
+
 // How many samples a level's counts have in this slot or an earlier one, if each sample is `offset`
 // slots into its bucket.
 pub spec fn counted_up_to(counts: [u64], level: Level, slot: Int, offset: Int) -> Int {

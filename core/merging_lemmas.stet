@@ -135,3 +135,39 @@ pub proof fn cover_is_a_join(original: [Entry], from: Int, end: Int) {
     )
   }
 }
+
+pub proof fn merging_keeps_the_cover(entries: [Entry], original: [Entry]) {
+  require is_coarsening(entries, original) and is_snug(entries, original)
+
+  spec after = histogram.cover_of(entries)
+  spec before = histogram.cover_of(original)
+
+  claim after == before
+
+  prove entries.is_empty() == original.is_empty()
+  if not entries.is_empty() {
+    // Snug buckets stay inside the original's cover.
+    prove every a in original {
+      every b in original { before.contains(enclosing(a.bucket, b.bucket)) }
+    } by {
+      buckets.enclosing_is_smallest(a.bucket, b.bucket, before)
+    }
+
+    histogram.cover_is_smallest(entries, before)
+
+    // Honest ones leave none of its samples outside theirs.
+    prove maybe_up_to(entries, after.first - 1) == 0
+      and surely_up_to(entries, after.last()) == total_of(entries)
+    all_are_inside(after, original)
+    histogram.cover_is_smallest(original, after)
+  }
+}
+
+proof fn all_are_inside(bucket: Bucket, entries: [Entry]) {
+  require maybe_up_to(entries, bucket.first - 1) <= 0
+  require surely_up_to(entries, bucket.last()) >= total_of(entries)
+
+  claim every entry in entries { bucket.contains(entry.bucket) }
+
+  if entries.size >= 1 { all_are_inside(bucket, entries[..entries.size - 1]) }
+}

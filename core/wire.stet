@@ -13,10 +13,12 @@
 // reader claims that if they come next, it returns the same value and moves past them. A reader
 // also claims to accept nothing else, so a report has just one spelling.
 
+part wire_lemmas
+
 import cursor
 import leb128
 import ./buckets { Bucket }
-import ./histogram { Count, Entry, Histogram }
+import ./histogram { Count, Entry, Histogram, cover_of, total_of }
 import ./problem { Problem }
 
 const version: u8 = 1
@@ -25,6 +27,21 @@ const version: u8 = 1
 
 pub spec fn message_bytes(histograms: [Histogram]) -> List<u8> {
   [version] + leb128.encoding(histograms.size) + histograms.flat_map(histogram_bytes)
+}
+
+// The size of the message that has each histogram in the smallest bucket that holds all of it.
+pub spec fn size_with_one_bucket_each(histograms: [Histogram]) -> Int {
+  1
+    + leb128.encoding(histograms.size).size
+    + histograms.sum(each => 1 + size_as_one_entry(each.entries))
+}
+
+spec fn size_as_one_entry(entries: [Entry]) -> Int {
+  opaque
+
+  if entries.is_empty() { return 0 }
+  place = place_of(cover_of(entries), buckets.whole)
+  leb128.encoding(total_of(entries) * 2 + 1).size + leb128.encoding(place).size
 }
 
 pub fn write(histograms: [Histogram]) -> List<u8> {
