@@ -36,6 +36,8 @@ export fn Report.new() -> Report { Report { histograms: [] } }
 // Appends a histogram, given the counts of one level's buckets, fastest first. Level n has
 // `slot_count >> n` buckets, and any that are left off the end are empty.
 export fn Report.add(edit self, counts: [u64], level: Int) fails Problem {
+  claim terminates
+  claim succeeds == (0 <= level <= 10 and counts.size <= 1024 >> level and counts.sum() < 1 << 63)
   claim if fails { @histograms == old @histograms }
 
   @histograms.push(histogram.from_counts(counts, Level.of(level) else fail :no_such_level))
@@ -45,6 +47,7 @@ export fn Report.add(edit self, counts: [u64], level: Int) fails Problem {
 // hold a delay above `slow_threshold` are merged last. 8 bytes, and 13 for each histogram, are
 // always enough.
 export fn Report.encode(self, allowance: u64, slow_threshold: u64) -> List<u8> fails Problem {
+  claim terminates
   claim if succeeds { result.size <= allowance }
   claim succeeds == (allowance >= wire.size_with_one_bucket_each(@histograms))
   claim if allowance >= 8 + 13 * @histograms.size { succeeds }
@@ -54,6 +57,8 @@ export fn Report.encode(self, allowance: u64, slow_threshold: u64) -> List<u8> f
 
 // Reads a message, and refuses any bytes that `encode` couldn't have returned.
 export fn Report.decode(message: [u8]) -> Report fails Problem {
+  claim terminates
+
   Report { histograms: wire.read(message) }
 }
 
@@ -63,6 +68,7 @@ export fn Report.combine(edit self, other: Report) fails Problem {
   spec before = old @histograms
   spec added = other.histograms
 
+  claim terminates
   claim if fails or added.is_empty() { @histograms == before }
   claim if before.is_empty() { succeeds and @histograms == added }
   claim if not before.is_empty() and not added.is_empty() {
@@ -100,6 +106,7 @@ export fn Report.total(self, position: Int) -> Int fails Problem { @histogram_at
 // Returns a range that has a percentile of a histogram's original samples. The percentile is in
 // parts per million, so the median is 500,000, and 99.9% is 999,000.
 export fn Report.percentile(self, position: Int, per_million: Int) -> DelayRange fails Problem {
+  claim terminates
   claim succeeds
     == (0 <= position < @histograms.size
       and 0 <= per_million <= 1_000_000
@@ -115,6 +122,9 @@ export fn Report.percentile(self, position: Int, per_million: Int) -> DelayRange
 // Returns a histogram's buckets that have samples, ordered by their low ends. After combining, one
 // may be inside another, but each sample is counted in just one.
 export fn Report.buckets(self, position: Int) -> List<BucketCount> fails Problem {
+  claim terminates
+  claim succeeds == (0 <= position < @histograms.size)
+
   @histogram_at(position).entries.map(entry => BucketCount {
     delays: delays_of(entry.bucket.first, entry.bucket.last()),
     count: entry.count,

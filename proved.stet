@@ -183,6 +183,19 @@ pub proof fn the_total_is_exact(report: Report, position: Size, samples: [u64]) 
   claim report.total(position) == samples.size
 }
 
+pub proof fn the_listed_buckets_are_the_entries(report: Report, position: Size) {
+  require position < report.histograms.size
+
+  spec entries = report.histograms[position].entries
+
+  claim report.buckets(position).size == entries.size
+  claim every i, listed in report.buckets(position) {
+    listed.count == entries[i].count
+      and listed.delays.low == buckets.lowest_delay(entries[i].bucket.first)
+      and listed.delays.high == buckets.highest_delay(entries[i].bucket.last())
+  }
+}
+
 // The delay is the first of the samples, in order, by which that share of them has been seen.
 spec fn is_percentile(delay: u64, per_million: Int, samples: [u64]) -> Bool {
   faster = samples.count(sample => sample < delay)
@@ -228,4 +241,25 @@ pub proof fn the_true_percentile_is_in_range(
   prove if truth > buckets.highest_delay(slots.1) {
     samples_up_to(samples, slots.1) <= samples.count(sample => sample < truth)
   }
+}
+
+// A range of every delay would be honest too. But for all that the buckets say, the sample of that
+// rank could be in the range's first slot, or in its last.
+pub proof fn no_narrower_range_is_honest(
+  report: Report,
+  position: Size,
+  share: percentile.PerMillion,
+) {
+  require position < report.histograms.size and report.histograms[position].total >= 1
+
+  spec chosen = report.histograms[position]
+  spec rank = percentile.rank_of(share, chosen.total)
+
+  claim maybe_up_to(chosen.entries, buckets.slot_of(report.percentile(position, share).low)) >= rank
+  claim surely_up_to(chosen.entries, buckets.slot_of(report.percentile(position, share).high) - 1)
+    < rank
+
+  spec slots = percentile.slots_of_rank(chosen, rank)
+  buckets.a_slot_has_its_ends(slots.0)
+  buckets.a_slot_has_its_ends(slots.1)
 }

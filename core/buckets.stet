@@ -38,6 +38,15 @@ pub proof fn slots_are_in_order(a: Slot, b: Slot) {
   claim if a < b { highest_delay(a) < lowest_delay(b) }
 }
 
+pub proof fn a_slot_has_its_ends(slot: Slot) {
+  claim slot_of(lowest_delay(slot)) == slot and slot_of(highest_delay(slot)) == slot
+
+  slots_are_in_order(slot, slot_of(lowest_delay(slot)))
+  slots_are_in_order(slot_of(lowest_delay(slot)), slot)
+  slots_are_in_order(slot, slot_of(highest_delay(slot)))
+  slots_are_in_order(slot_of(highest_delay(slot)), slot)
+}
+
 // ## Buckets
 
 pub data Bucket { first: Slot, level: Level } where first % (1 << level) == 0

@@ -31,9 +31,7 @@ pub fn is_fast(bucket: Bucket, threshold: u64) -> Bool {
   claim result == not is_slow(bucket, threshold)
 
   highest = buckets.highest_delay(bucket.last())
-  proof buckets.slots_are_in_order(bucket.last(), buckets.slot_of(highest))
-  proof buckets.slots_are_in_order(buckets.slot_of(highest), bucket.last())
-  prove buckets.slot_of(highest) == bucket.last()
+  proof buckets.a_slot_has_its_ends(bucket.last())
   prove every delay: u64 {
     if buckets.slot_of(delay) <= bucket.last() { delay <= highest }
   } by {
