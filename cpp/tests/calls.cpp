@@ -63,6 +63,13 @@ void a_tight_message_keeps_its_slow_tail() {
   EXPECT(is_refused(latency_Problem_truncated, [&] { Report::decode({}); }));
 }
 
+void bytes_that_encode_never_writes_throw() {
+  auto decoding = [](std::vector<uint8_t> message) { return [=] { Report::decode(message); }; };
+  EXPECT(is_refused(latency_Problem_unknown_version, decoding({2, 0})));
+  EXPECT(is_refused(latency_Problem_malformed, decoding({1, 0x80, 0})));
+  EXPECT(is_refused(latency_Problem_malformed, decoding({1, 1, 2, 3, 0, 3, 11})));
+}
+
 void bad_arguments_throw_and_change_nothing() {
   Report report = report_of({1});
   EXPECT(is_refused(latency_Problem_no_such_level, [&] { report.add(Counts{}, -1); }));
@@ -70,7 +77,12 @@ void bad_arguments_throw_and_change_nothing() {
   EXPECT(is_refused(latency_Problem_no_such_histogram, [&] { report.total(1); }));
   EXPECT(is_refused(latency_Problem_no_such_percentile, [&] { report.percentile(0, -1); }));
   EXPECT(is_refused(latency_Problem_no_samples, [&] { report_of({}).percentile(0, 0); }));
-  EXPECT(report.size() == 1);
+  EXPECT(is_refused(latency_Problem_no_such_histogram, [&] { report.buckets(INT64_MIN); }));
+
+  Report pair = report_of({1});
+  pair.add({});
+  EXPECT(is_refused(latency_Problem_different_sizes, [&] { report.combine(pair); }));
+  EXPECT(report.size() == 1 && report.total(0) == 1);
 
   latency::Error error(latency_Problem_no_such_level);
   EXPECT(std::string(error.what()) == "a level has to be from 0 to 10");
@@ -83,6 +95,7 @@ int main() {
   a_report_can_be_moved();
   reports_combine_even_with_themselves();
   a_tight_message_keeps_its_slow_tail();
+  bytes_that_encode_never_writes_throw();
   bad_arguments_throw_and_change_nothing();
   std::puts("The C++ tests passed.");
 }

@@ -151,8 +151,10 @@ void the_fullest_histograms_fit() {
   EXPECT(std::ssize(sum.buckets(0)) == buckets);
 
   for (size_t allowance : {size_t{8 + 13 * histograms}, size_t{65'536}, SIZE_MAX}) {
-    Report received = send(sum, allowance, 100'000).value();
-    for (int i = 0; i < histograms; ++i) EXPECT(received.total(i) == buckets * count);
+    for (uint64_t threshold : {uint64_t{0}, uint64_t{100'000}, UINT64_MAX - 1, UINT64_MAX}) {
+      Report received = send(sum, allowance, threshold).value();
+      for (int i = 0; i < histograms; ++i) EXPECT(received.total(i) == buckets * count);
+    }
   }
   EXPECT(is_refused(latency_Problem_total_too_large, [&] { sum.combine(sum); }));
 }
