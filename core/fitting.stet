@@ -251,9 +251,7 @@ fn after_steps(originals: [Histogram], steps: Int, threshold: u64) -> List<Histo
   for i, original in originals {
     turns = (steps - i).ceil_div(originals.size)
     prove turns == turns_of(i, originals.size, steps)
-    prove if steps <= fast_turns * originals.size { turns <= fast_turns }
     prove if steps >= fast_turns * originals.size { turns >= fast_turns }
-    prove if steps >= all_turns * originals.size { turns >= all_turns }
     coarser.push(merging.merged(original, turns, threshold))
   }
 

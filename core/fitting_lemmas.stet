@@ -5,13 +5,11 @@ part of fitting
 proof fn originals_are_after_no_steps(originals: [Histogram], threshold: u64) {
   claim is_after_steps(originals, originals, 0, threshold)
 
-  prove every i in 0..originals.size { turns_of(i, originals.size, 0) == 0 }
   prove every each in originals {
     merging.is_snug(each.entries, each.entries)
       and merging.is_after_turns(each.entries, each.entries, 0, threshold)
   } by {
     merging.unmerged_is_snug(each.entries)
-    merging.nothing_is_due_at_first(each.entries, threshold)
   }
 }
 
@@ -40,7 +38,6 @@ proof fn steps_add_up(
       threshold,
     )
   } by {
-    more_steps_give_more_turns(i, later.size, more, fewer)
     merging.turns_add_up(
       later[i].entries,
       earlier[i].entries,
@@ -50,12 +47,6 @@ proof fn steps_add_up(
       threshold,
     )
   }
-}
-
-proof fn more_steps_give_more_turns(position: Int, histograms: Int, more: Int, fewer: Int) {
-  require 0 <= position < histograms and 0 <= fewer <= more
-
-  claim turns_of(position, histograms, fewer) <= turns_of(position, histograms, more)
 }
 
 // No way of merging makes a smaller message than going all the way does.

@@ -80,6 +80,7 @@ pub fn from_counts(counts: [u64], level: Level) -> Histogram fails Problem {
 
   var entries = List<Entry>(), total: Total = 0
   for i, count in counts {
+    // The entries say just what the counts so far do.
     invariant has_counts(entries, counts[..i], level)
     invariant is_in_order(entries) and every entry in entries { entry.bucket.first < i << level }
 

@@ -201,20 +201,13 @@ fn push_merging(edit entries: List<Entry>, added: Entry, turns: Int, threshold: 
   }
 
   proof unmerged_is_snug(unmerged)
-  prove unmerged[entries.size] == added
   var newest = added
   while entries.last() is some(previous) {
     invariant is_coarsening(entries + [newest], unmerged) and newest.bucket.contains(added.bucket)
     invariant is_in_order(entries) and is_settled(entries, turns, threshold)
-    invariant is_snug(entries, unmerged) and is_join(newest.bucket, unmerged)
-    invariant every each in entries { unmerged.has(each) }
     invariant newest == added or turn_of(newest.bucket, threshold) < turns
     invariant if entries.last() is some(last) and not last.bucket.is_before(newest.bucket) {
       newest.bucket.contains(last.bucket) and turn_of(newest.bucket, threshold) < turns
-    }
-
-    invariant if turns <= fast_turns {
-      slow_entries(entries + [newest], threshold) == slow_entries(unmerged, threshold)
     }
 
     bucket = enclosing(previous.bucket, newest.bucket)
@@ -222,7 +215,6 @@ fn push_merging(edit entries: List<Entry>, added: Entry, turns: Int, threshold: 
     if turn_of(bucket, threshold) >= turns { break }
 
     proof inside_fast_is_fast(bucket, previous.bucket, threshold)
-    proof inside_fast_is_fast(bucket, newest.bucket, threshold)
     proof if entries.size >= 2 {
       buckets.nested_or_apart(entries[entries.size - 2].bucket, bucket)
     }

@@ -13,8 +13,6 @@ proof fn merge_coarsens(entries: [Entry], newest: Entry, both: Entry, original: 
 
 pub proof fn inside_fast_is_fast(outer: Bucket, inner: Bucket, threshold: u64) {
   claim if outer.contains(inner) and is_slow(inner, threshold) { is_slow(outer, threshold) }
-
-  buckets.slots_are_in_order(inner.last(), outer.last())
 }
 
 // ## Turns
@@ -32,12 +30,6 @@ pub proof fn turns_add_up(
   require is_after_turns(later, earlier, more, threshold)
 
   claim is_after_turns(later, original, more, threshold)
-}
-
-pub proof fn nothing_is_due_at_first(entries: [Entry], threshold: u64) {
-  claim is_after_turns(entries, entries, 0, threshold)
-
-  prove has_no_due_merge(entries, 0, threshold)
 }
 
 // A bucket that contains two entries contains all those between them.
@@ -85,14 +77,7 @@ proof fn pair_is_not_due(
 
 // ## No bucket is wider than it has to be
 
-pub proof fn unmerged_is_snug(entries: [Entry]) {
-  claim is_snug(entries, entries)
-
-  prove every entry in entries { is_join(entry.bucket, entries) } by {
-    buckets.enclosing_is_smallest(entry.bucket, entry.bucket, entry.bucket)
-    prove entry.bucket == enclosing(entry.bucket, entry.bucket)
-  }
-}
+pub proof fn unmerged_is_snug(entries: [Entry]) { claim is_snug(entries, entries) }
 
 pub proof fn snug_twice_is_snug(later: [Entry], earlier: [Entry], original: [Entry]) {
   require is_snug(later, earlier) and is_snug(earlier, original)
@@ -110,9 +95,6 @@ proof fn joins_make_a_join(a: Bucket, b: Bucket, original: [Entry]) {
   require is_join(a, original) and is_join(b, original)
 
   claim is_join(enclosing(a, b), original)
-
-  prove any entry in original { a.contains(entry.bucket) }
-  prove any entry in original { b.contains(entry.bucket) }
 
   if original.first_where(entry => a.contains(entry.bucket)) is some(in_a)
       and original.first_where(entry => b.contains(entry.bucket)) is some(in_b) {

@@ -46,8 +46,10 @@ fn slot_of_rank(histogram: Histogram, rank: Int, placing: Placing) -> Slot {
 
   var low: Slot = 0, high: Slot = slot_count - 1
   while low < high {
-    // Too few samples come before `low`, and enough have come by `high`.
+    // Too few samples come before `low`.
     invariant placed_up_to(histogram.entries, low - 1, placing) < rank
+
+    // Enough have come by `high`.
     invariant placed_up_to(histogram.entries, high, placing) >= rank
 
     middle = (low + high) / 2

@@ -78,7 +78,6 @@ pub fn by_fast_merges(original: Histogram, threshold: u64) -> Histogram {
     invariant cost_of(entries) + least_cost(groups_at[at], previous)
       == least_cost(groups_at[0], buckets.whole)
 
-    prove is_complete(groups_at[at], original.entries, at, threshold)
     best = cheapest(groups_at[at], previous)
     entries.push(best.entry)
     spec cuts = cuts + [best.end]
@@ -102,6 +101,7 @@ fn all_groups(original: Histogram, threshold: u64) -> List<List<Group>> {
   size = original.entries.size
   var groups_at = List.filled(size + 1, List<Group>())
   for from in reverse 0..size {
+    // A group's cost depends only on later positions, which are finished.
     invariant is_solved(groups_at, original.entries, from, threshold)
 
     groups_at[from] = groups_from(original, from, groups_at, threshold)

@@ -58,12 +58,7 @@ proof fn no_longer_group(original: [Entry], from: Int, too_far: Int, threshold: 
     every entry: Entry { not is_group(entry, original, from, end, threshold) }
   }
 
-  if too_far < original.size {
-    spec wider = cover_of(original[from..too_far + 1])
-    prove wider.contains(cover_of(original[from..too_far]))
-    merging.inside_fast_is_fast(wider, cover_of(original[from..too_far]), threshold)
-    no_longer_group(original, from, too_far + 1, threshold)
-  }
+  if too_far < original.size { no_longer_group(original, from, too_far + 1, threshold) }
 }
 
 // ## Any cuts make an honest histogram
@@ -80,9 +75,6 @@ proof fn cutting_is_honest(cuts: [Int], entries: [Entry], original: Histogram, t
 
   if entries.size >= 1 {
     spec last = entries.size - 1
-    prove if last >= 1 {
-      is_group(entries[last - 1], original.entries, cuts[last - 1], cuts[last], threshold)
-    }
 
     cutting_is_honest(cuts[..last + 1], entries[..last], original, threshold)
     group_is_honest(
@@ -93,7 +85,6 @@ proof fn cutting_is_honest(cuts: [Int], entries: [Entry], original: Histogram, t
       cuts[last + 1],
       threshold,
     )
-    prove entries == entries[..last] + [entries[last]]
     if last >= 1 {
       groups_are_in_order(
         entries[last - 1],
@@ -167,12 +158,7 @@ proof fn groups_are_in_order(
   claim a.bucket.is_before(b.bucket)
 
   spec before = original.entries[cut - 1].bucket
-  spec after = original.entries[cut].bucket
-  prove a.bucket.contains(original.entries[from..cut][cut - 1 - from].bucket)
-  prove b.bucket.contains(original.entries[cut..end][0].bucket)
-  prove before.is_before(after)
   buckets.nested_or_apart(before, b.bucket)
-  prove before.is_before(b.bucket)
 }
 
 // ## No cuts are cheaper
@@ -259,7 +245,6 @@ proof fn no_group_is_cheaper(
   claim least_cost(groups_at[from], previous)
     <= wire.entry_size(entry, previous) * byte_cost + 1 + least_cost(groups_at[end], entry.bucket)
 
-  prove is_complete(groups_at[from], original, from, threshold)
   prove any group in groups_at[from] { group.end == end and group.entry == entry }
 }
 
@@ -271,6 +256,8 @@ proof fn cheaper_is_no_longer(a: Histogram, b: Histogram) {
 
   entries_are_few(a)
   entries_are_few(b)
+
+  // So the costs compare bytes first, and then numbers of entries.
   cost_counts_bytes(a.entries)
   cost_counts_bytes(b.entries)
 }
@@ -282,7 +269,6 @@ proof fn cost_counts_bytes(entries: [Entry]) {
 
   if entries.last() is some(last) {
     spec earlier = entries[..entries.size - 1]
-    prove entries == earlier + [last]
     cost_counts_bytes(earlier)
     wire.bytes_of_one_more(earlier, last, 0)
   }

@@ -40,7 +40,6 @@ proof fn one_entry_is_smallest(entries: [Entry]) {
 
   if entries.last() is some(last) {
     spec earlier = entries[..entries.size - 1]
-    prove entries == earlier + [last]
     bytes_of_one_more(earlier, last, 0)
     if not earlier.is_empty() {
       one_entry_is_smallest(earlier)
