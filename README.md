@@ -31,7 +31,7 @@ out/match_report
 
 ## How it works
 - **Buckets.** There are 1,024 at the finest level, each no wider than 1/32 of the delays in it, apart from the last, which has everything from about 19 hours up. Each level above joins them in pairs. If you count at level n, in `counts[slot_of(delay) >> n]`, call `add(counts, n)`. A histogram can have up to 2^63 - 1 samples.
-- **Merging.** A message that's too large has its narrowest buckets merged first, evenly across its histograms, until it fits. A bucket that can hold a delay above the slow threshold waits until no merge below the threshold is left. If one bucket per histogram is still too much, the call is refused.
+- **Merging.** A message that's too large has its narrowest buckets merged first, evenly across its histograms, until it fits. A bucket that can hold a delay above the slow threshold waits until no merge below the threshold is left, and is left alone if any choice of those fast merges is enough. If the message is still too large with each histogram in the smallest bucket that holds all of it, the call is refused.
 - **Combining** merges nothing. A fine bucket stays beside a coarse one that covers it, so one coarse message widens a range only by its own samples. Histograms are matched by position. The sum can be encoded and sent on.
 - **Percentiles** go by nearest rank, and a range includes both its ends.
 - **Messages** have no checksum, so the transport has to catch damage. A decoded one takes up to some tens of times its size in memory. Their format is at the top of [core/wire.stet](core/wire.stet).
@@ -41,24 +41,34 @@ Four histograms of about 200 buckets each take 1,168 bytes unmerged. Fitting the
 ## What's proved
 These hold for any samples, provided that the caller counts each one where `slot_of` says. Those about the samples are stated in [proved.stet](proved.stet), a call at a time.
 - Each histogram's total is exactly its number of samples, after any adding, encoding, decoding and combining.
-- After any of those, the true percentile of the samples is within the range that's returned.
+- After any of those, the true percentile of the samples is within the range that's returned, and the range is no wider than the buckets make it. `buckets` lists those buckets and their counts.
 - Whatever is encoded can be decoded, and nothing else can: any bytes that `decode` accepts are just what `encode` writes for the report that it returns.
-- Either every slow bucket arrives as it was, or no histogram in the message has two buckets that could still merge below the threshold.
-- A message is never over its allowance. If it fits as it is, nothing is merged. An allowance of 8 bytes, and 13 for each histogram, is never refused.
-- A refused `add` or `combine` leaves the report as it was.
-- The Stet code can't panic on any message or arguments, unless memory runs out.
+- If any choice of fast merges would make a message fit, every slow bucket arrives as it was. If one doesn't, no histogram in the message has a fast merge left.
+- A message is never over its allowance. If it fits as it is, nothing is merged. Otherwise merges are made in order, and the message was too large until the last of them. The exception is a message that fits after some fast merges but not after all of them, which gets a choice of fast merges instead.
+- Each bucket that's sent is an original one, or the smallest that holds two of them.
+- `encode` refuses just when the message is too large with each histogram in the smallest bucket that holds all of it, and no other merging is smaller than that. An allowance of 8 bytes, and 13 for each histogram, is never refused.
+- `add`, `combine` and `percentile` refuse only what's out of range, mismatched or empty, and a refusal leaves the report as it was.
+- The Stet code can't panic or loop forever on any message or arguments, unless memory runs out.
+
+Where the proofs stop:
+- They don't say that a message has the fewest merges that would fit, and it may not. A merge can add bytes, so an earlier point in the order may have fitted too.
+- They take the definitions of a slot's delays, a bucket's slots and an entry's place in the format from the code. Examples worked by hand test those.
+- They take a "choice of fast merges" to be as `is_by_fast_merges` defines it, in [core/shortest.stet](core/shortest.stet). That this covers every series of single merges is only tested, against a model that tries them all on small histograms.
+- They end at the Stet exports, and assume the claims of Stet's own libraries.
 
 ## What's only tested
-- That the narrowest merges go first, that merging stops about when the message fits, and that the slow tail is left alone whenever fast merges are enough.
-- That the finest buckets are as narrow as stated, and that ranges are no wider than their buckets make them.
-- That the bytes follow the written format, and which problem a bad message is refused with.
-- The list that `buckets` returns, and the C++ wrapper. The C++ tests also check totals, percentiles and the slow tail against raw samples, at every allowance for 90 made-up matches.
+- That the finest buckets are as narrow as stated. The test tries all 1,024.
+- That the bytes follow the written format, and which problem a refusal names.
+- The C++ wrapper. The C++ tests also check totals, percentiles and the slow tail against raw samples, at every allowance for 90 made-up matches.
+- That several threads may call a report's const methods at once. Four threads have to get the answers that one does, and Helgrind has to see no race.
+
+No rule depends on a check of the library's own answer at run time. Times and memory use were only measured by hand.
 
 ## Files
 | File | What it has |
 |-|-|
 | latency.stet | The exports |
-| core/ | Buckets, histograms, percentiles, merging, fitting an allowance, and the format |
+| core/ | Buckets, histograms, percentiles, merging, choosing fast merges, fitting an allowance, and the format. The longer proofs are in the `_lemmas` files |
 | proved.stet | The rules, stated of the original samples |
 | cpp/ | The C++ wrapper, the example and the C++ tests |
 | test/hosts.sh | Builds the library and runs the C++ programs, from this folder |
