@@ -43,7 +43,7 @@ These hold for any samples, provided that the caller counts each one where `slot
 - Each histogram's total is exactly its number of samples, after any adding, encoding, decoding and combining.
 - After any of those, the true percentile of the samples is within the range that's returned, and the range is no wider than the buckets make it. `buckets` lists those buckets and their counts.
 - Whatever is encoded can be decoded, and nothing else can: any bytes that `decode` accepts are just what `encode` writes for the report that it returns.
-- If any choice of fast merges would make a message fit, every slow bucket arrives as it was. If one doesn't, no histogram in the message has a fast merge left.
+- If any choice of fast merges would make a message fit, every slow bucket arrives as it was. If a slow bucket is merged, no histogram in the message has a fast merge left.
 - A message is never over its allowance. If it fits as it is, nothing is merged. Otherwise merges are made in order, and the message was too large until the last of them. The exception is a message that fits after some fast merges but not after all of them, which gets a choice of fast merges instead.
 - Each bucket that's sent is an original one, or the smallest that holds two of them.
 - `encode` refuses just when the message is too large with each histogram in the smallest bucket that holds all of it, and no other merging is smaller than that. An allowance of 8 bytes, and 13 for each histogram, is never refused.
@@ -62,7 +62,7 @@ Where the proofs stop:
 - The C++ wrapper. The C++ tests also check totals, percentiles and the slow tail against raw samples, at every allowance for 90 made-up matches.
 - That several threads may call a report's const methods at once. Four threads have to get the answers that one does, and Helgrind has to see no race.
 
-No rule depends on a check of the library's own answer at run time. Times and memory use were only measured by hand.
+Times and memory use were only measured by hand.
 
 ## Files
 | File | What it has |
