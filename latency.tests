@@ -190,6 +190,19 @@ test "a fast merge that would cost bytes is passed over for a wider one that sav
   expect rows(tight, 1) == [(0, 31, 2)]
 }
 
+// Two buckets of 40, whose merge adds a byte. Merging the narrow pair above them saves two.
+fn with_a_narrow_pair() -> Report {
+  report_of(
+    counts_of([u64(228_000), 230_000, 390_000].flat_map(it => List.filled(40, it)) + [380_000])
+  )
+}
+
+test "merging stops as soon as the message fits, though the next merge would add a byte" {
+  threshold = each(u64(100_000), 2_000_000)  // They're all slow, or all fast.
+  expect rows(received(with_a_narrow_pair(), 9, threshold))
+    == [(225_280, 229_375, 40), (229_376, 233_471, 40), (376_832, 393_215, 41)]
+}
+
 test "a merge is made in only as many histograms as it takes" {
   var report = Report.new()
   for _ in 0..3 { report.add(counts_of([0, 2]), 0) }
