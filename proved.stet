@@ -122,16 +122,16 @@ pub proof fn the_tail_is_kept_if_it_can_be(report: Report, allowance: u64, thres
   )
 }
 
-// Merges are made in their order, up to one that takes the message from too large to fitting. The
-// one exception is a choice of fast merges that fits where making all of them doesn't.
+// Merges are made in their order, up to the first that makes the message fit. The one exception is
+// a choice of fast merges that fits where making them in order never does.
 pub proof fn merging_stops_where_it_fits(report: Report, allowance: u64, threshold: u64) {
   spec originals = report.histograms
 
   claim if report.encode(allowance, threshold) returns message {
     received = Report.decode(message).histograms
     received == originals
-      or fitting.needs_its_last_merge(received, originals, allowance, threshold)
-      or (fitting.all_fast_merges_are_too_few(originals, allowance, threshold)
+      or fitting.is_first_fit(received, originals, allowance, threshold)
+      or (fitting.fast_steps_are_too_few(originals, allowance, threshold)
         and fitting.is_by_fast_merges(received, originals, threshold))
   }
 }

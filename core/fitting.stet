@@ -46,8 +46,8 @@ pub spec fn fast_merges_are_enough(originals: [Histogram], allowance: u64, thres
   }
 }
 
-// Whether merges were made in their order, and the message was too large until the last of them.
-pub spec fn needs_its_last_merge(
+// Whether merges were made in their order, and the message was too large at every earlier step.
+pub spec fn is_first_fit(
   sent: [Histogram],
   originals: [Histogram],
   allowance: u64,
@@ -58,17 +58,13 @@ pub spec fn needs_its_last_merge(
   any steps: Int {
     steps >= 1
       and is_after_steps(sent, originals, steps, threshold)
-      and is_too_few(steps - 1, originals, allowance, threshold)
+      and are_all_too_few(steps, originals, allowance, threshold)
   }
 }
 
-// Whether the message is too large once every fast merge has been made.
-pub spec fn all_fast_merges_are_too_few(
-  originals: [Histogram],
-  allowance: u64,
-  threshold: u64,
-) -> Bool {
-  is_too_few(fast_turns * originals.size, originals, allowance, threshold)
+// Whether the message is too large all the way through the fast merges, made in their order.
+pub spec fn fast_steps_are_too_few(originals: [Histogram], allowance: u64, threshold: u64) -> Bool {
+  are_all_too_few(fast_turns * originals.size + 1, originals, allowance, threshold)
 }
 
 // Returns the histograms to send, or none if they don't fit even with one bucket each.
@@ -99,8 +95,8 @@ pub fn fitted(originals: [Histogram], allowance: u64, threshold: u64) -> List<Hi
   }
 
   claim if result is some(sent) and sent != originals {
-    needs_its_last_merge(sent, originals, allowance, threshold)
-      or (all_fast_merges_are_too_few(originals, allowance, threshold)
+    is_first_fit(sent, originals, allowance, threshold)
+      or (fast_steps_are_too_few(originals, allowance, threshold)
         and is_by_fast_merges(sent, originals, threshold))
   }
 
@@ -179,7 +175,7 @@ fn just_fitting(
 
   claim wire.message_bytes(result).size <= allowance
   claim any steps in first..=last { is_after_steps(result, originals, steps, threshold) }
-  claim needs_its_last_merge(result, originals, allowance, threshold)
+  claim is_first_fit(result, originals, allowance, threshold)
 
   var too_few = first, enough = last, best = coarsest
   while enough - too_few > 1 {
@@ -228,6 +224,11 @@ spec fn turns_of(position: Int, histograms: Int, steps: Int) -> Int {
   require histograms >= 1
 
   steps / histograms + if position < steps % histograms { 1 } else { 0 }
+}
+
+// Whether the message is too large after each number of steps that's under `end`.
+spec fn are_all_too_few(end: Int, originals: [Histogram], allowance: u64, threshold: u64) -> Bool {
+  every steps in 0..end { is_too_few(steps, originals, allowance, threshold) }
 }
 
 spec fn is_too_few(steps: Int, originals: [Histogram], allowance: u64, threshold: u64) -> Bool {

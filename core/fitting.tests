@@ -44,19 +44,44 @@ fn fewest_bytes(originals: [Histogram], limit: u64) -> u64 {
   u64(wire.write(shortest).size)
 }
 
+// The message as it is, and then after each merge. The next is always a fast one if there is one,
+// and then the narrowest, the fastest, and the one in the earliest histogram.
+fn merged_in_order(originals: [Histogram], threshold: u64) -> List<List<Histogram>> {
+  var stages = List<List<Histogram>>(), message = copy originals
+  loop {
+    stages.push(message)
+    var choices = List<((Bool, Int, Int, Int), Histogram)>()
+    for i, before in message {
+      for after in after_one_merge(before, u64.max_value()) {
+        made = after.entries.first_where(entry => not before.entries.has(entry)) else never
+        is_slow = buckets.highest_delay(made.bucket.last()) > threshold
+        choices.push(((is_slow, made.bucket.level, made.bucket.first, i), after))
+      }
+    }
+
+    (order, after) = choices.min_by(choice => choice.0) else return stages
+    message[order.3] = after
+  }
+}
+
 // At every allowance, only fast merges are made if any are enough, and the message is refused only
-// if no merges are.
+// if no merges are. It's the first in order that fits, unless that would cost the tail needlessly.
 fn expect_best_fit(originals: [Histogram], threshold: u64) {
   by_fast_merges = originals.map(original => after_any_merges(original, threshold))
   by_any_merges = originals.map(original => after_any_merges(original, u64.max_value()))
   keeps_tail = fewest_bytes(originals, threshold)
   least = fewest_bytes(originals, u64.max_value())
+  stages = merged_in_order(originals, threshold)
 
   expect fitted(originals, least - 1, threshold) is none
   for allowance in least..=u64(wire.write(originals).size) {
     sent = fitted(originals, allowance, threshold) else panic("{allowance} bytes were refused")
     allowed = if allowance >= keeps_tail { by_fast_merges } else { by_any_merges }
     for i, merged in sent { expect allowed[i].has(merged) }
+
+    first_fit = stages.first_where(stage => wire.write(stage).size <= allowance) else never
+    is_allowed = every i in 0..sent.size { allowed[i].has(first_fit[i]) }
+    if is_allowed { expect sent == first_fit } else { expect wire.write(sent).size == keeps_tail }
   }
 }
 
