@@ -10,13 +10,13 @@
 1. No packet is lost or invented: each histogram's total survives encoding, decoding and combining exactly.
 2. The true percentile of the original samples is always within the range that's returned.
 3. No bucket above the slow threshold is merged while a merge below it remains, in any histogram of the message, or if any choice of merges below it would make the message fit.
-4. A message is never larger than its allowance, and one that fits as it is loses nothing. It's refused only if no merging would make it fit.
+4. A message is never larger than its allowance, and merging stops as soon as it fits. It's refused only if no merging would make it fit.
 5. No bytes and no arguments crash the program that calls the library. What's refused changes nothing.
 6. `decode` accepts just the bytes that `encode` can write.
 
 ## Other rules that a user would notice
 - Among merges of the same width, the fastest bucket goes first, and then the earliest histogram.
-- Where some fast merges are enough but all of them aren't, the message is the shortest that fast merges can make, even if a longer one would fit.
+- Where fast merges are enough only if some are passed over, the message is the shortest that fast merges can make, even if a longer one would fit.
 - A bucket that has nothing to merge with is never widened.
 - A message may be under its allowance. It isn't padded, and bytes after its end are refused.
 - A report with no histograms combines with any other. One that has histograms, even empty ones, has to match in number.

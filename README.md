@@ -36,7 +36,7 @@ out/match_report
 - **Percentiles** go by nearest rank, and a range includes both its ends.
 - **Messages** have no checksum, so the transport has to catch damage. A decoded one takes up to some tens of times its size in memory. Their format is at the top of [core/wire.stet](core/wire.stet).
 
-Four histograms of about 200 buckets each take 1,168 bytes unmerged. Fitting them into 256 took about 160 µs, decoding and combining that message 2 µs, and a percentile 4 µs.
+Four histograms of about 200 buckets each take about 1,170 bytes unmerged. Fitting them into 256 took about 220 µs, decoding and combining that message 2 µs, and a percentile 4 µs.
 
 ## What's proved
 These hold for any samples, provided that the caller counts each one where `slot_of` says. Those about the samples are stated in [proved.stet](proved.stet), a call at a time.
@@ -44,14 +44,13 @@ These hold for any samples, provided that the caller counts each one where `slot
 - After any of those, the true percentile of the samples is within the range that's returned, and the range is no wider than the buckets make it. `buckets` lists those buckets and their counts.
 - Whatever is encoded can be decoded, and nothing else can: any bytes that `decode` accepts are just what `encode` writes for the report that it returns.
 - If any choice of fast merges would make a message fit, every slow bucket arrives as it was. If a slow bucket is merged, no histogram in the message has a fast merge left.
-- A message is never over its allowance. If it fits as it is, nothing is merged. Otherwise merges are made in order, and the message was too large until the last of them. The exception is a message that fits after some fast merges but not after all of them, which gets a choice of fast merges instead.
+- A message is never over its allowance. If it fits as it is, nothing is merged. Otherwise merges are made in order, and stop as soon as it fits. The exception is a message that fast merges can fit only if some are passed over, which gets a choice of fast merges instead.
 - Each bucket that's sent is an original one, or the smallest that holds two of them.
 - `encode` refuses just when the message is too large with each histogram in the smallest bucket that holds all of it, and no other merging is smaller than that. An allowance of 8 bytes, and 13 for each histogram, is never refused.
 - `add`, `combine` and `percentile` refuse only what's out of range, mismatched or empty, and a refusal leaves the report as it was.
 - The Stet code can't panic or loop forever on any message or arguments, unless memory runs out.
 
 Where the proofs stop:
-- They don't say that a message has the fewest merges that would fit, and it may not. A merge can add bytes, so an earlier point in the order may have fitted too.
 - They take the definitions of a slot's delays, a bucket's slots and an entry's place in the format from the code. Examples worked by hand test those.
 - They take a "choice of fast merges" to be as `is_by_fast_merges` defines it, in [core/shortest.stet](core/shortest.stet). That this covers every series of single merges is only tested, against a model that tries them all on small histograms.
 - They end at the Stet exports, and assume the claims of Stet's own libraries.

@@ -6,6 +6,7 @@
 
 part fitting_lemmas
 
+import ./buckets
 import ./histogram { Histogram }
 import ./merging { all_turns, fast_turns, has_no_fast_merge, is_coarsening, slow_entries }
 import ./shortest
@@ -100,44 +101,33 @@ pub fn fitted(originals: [Histogram], allowance: u64, threshold: u64) -> List<Hi
         and is_by_fast_merges(sent, originals, threshold))
   }
 
-  proof originals_are_after_no_steps(originals, threshold)
-  if fits(originals, allowance) { return copy originals }
-
-  // A merge can add a byte, by breaking a run of neighbors. So the search is kept to one side of
-  // the last fast step, or it might end among the slow ones when the fast ones were enough.
-  fast_steps = fast_turns * originals.size
-  after_fast = after_steps(originals, fast_steps, threshold)
-  if fits(after_fast, allowance) {
-    return just_fitting(
-      originals,
-      0,
-      fast_steps,
-      after_fast,
-      allowance,
-      threshold,
-      proof_only(originals),
-    )
+  var sent = copy originals
+  proof originals_are_at_the_start(originals, threshold)
+  proof turns_are_steps(sent, originals, 0, 0, threshold)
+  if fits(sent, allowance) { return sent }
+  if merge_until_it_fits(edit sent, 0, fast_turns, allowance, threshold, proof_only(originals)) {
+    return sent
   }
 
-  // For the same reason, some of the fast merges may be enough when all of them aren't.
+  // A merge can add bytes, so some of the fast merges may be enough if others are passed over.
   chosen = shortest_by_fast_merges(originals, threshold)
   if fits(chosen, allowance) { return chosen }
 
-  all_steps = all_turns * originals.size
-  after_all = after_steps(after_fast, all_steps, threshold)
-  proof steps_add_up(after_all, after_fast, originals, all_steps, fast_steps, threshold)
-  proof no_merging_is_smaller(after_all, originals)
-  proof wire.merged_message_is_small(after_all)
-  if not fits(after_all, allowance) { return none }
-  just_fitting(
-    after_fast,
-    fast_steps,
-    all_steps,
-    after_all,
+  if merge_until_it_fits(
+    edit sent,
+    fast_turns,
+    all_turns,
     allowance,
     threshold,
     proof_only(originals),
-  )
+  ) {
+    return sent
+  }
+
+  proof turns_are_steps(sent, originals, all_turns, 0, threshold)
+  proof no_merging_is_smaller(sent, originals)
+  proof wire.merged_message_is_small(sent)
+  none
 }
 
 fn shortest_by_fast_merges(originals: [Histogram], threshold: u64) -> List<Histogram> {
@@ -156,42 +146,70 @@ fn shortest_by_fast_merges(originals: [Histogram], threshold: u64) -> List<Histo
   chosen
 }
 
-// Returns the histograms after a step at which they fit, and just before which they don't. After
-// `first` steps they're `start`, which is too large, and after `last` they're `coarsest`, which
-// fits.
-fn just_fitting(
-  start: [Histogram],
-  first: Int,
-  last: Int,
-  take coarsest: List<Histogram>,
+// Takes the steps of these turns, up to the first that makes the message fit, and returns whether
+// one did. Sizes don't fall at every step, so a binary search could miss that one.
+fn merge_until_it_fits(
+  edit sent: List<Histogram>,
+  first_turn: Size,
+  end_turn: Size,
   allowance: u64,
   threshold: u64,
   originals: ProofOnly<List<Histogram>>,
-) -> List<Histogram> {
-  proved require is_after_steps(start, originals, first, threshold)
-    and wire.message_bytes(start).size > allowance
-  proved require 0 <= first < last and wire.message_bytes(coarsest).size <= allowance
-  proved require is_after_steps(coarsest, originals, last, threshold)
+) -> Bool {
+  proved require first_turn <= end_turn <= all_turns
+  proved require is_at_turn(sent, originals, first_turn, 0, threshold)
+  proved require wire.message_bytes(sent).size > allowance
+  proved require are_all_too_few(first_turn * sent.size + 1, originals, allowance, threshold)
 
-  claim wire.message_bytes(result).size <= allowance
-  claim any steps in first..=last { is_after_steps(result, originals, steps, threshold) }
-  claim is_first_fit(result, originals, allowance, threshold)
+  spec count = originals.size
 
-  var too_few = first, enough = last, best = coarsest
-  while enough - too_few > 1 {
-    // Only a trial that fits is kept, so it's no matter that sizes don't fall at every step.
-    invariant wire.message_bytes(best).size <= allowance
-    invariant first <= too_few < enough <= last
-      and is_after_steps(best, originals, enough, threshold)
-    invariant is_too_few(too_few, originals, allowance, threshold)
-
-    middle = too_few + (enough - too_few) / 2
-    trial = after_steps(start, middle, threshold)
-    proof steps_add_up(trial, start, originals, middle, first, threshold)
-    if fits(trial, allowance) { (enough, best) = (middle, trial) } else { too_few = middle }
+  claim result == (wire.message_bytes(sent).size <= allowance)
+  claim any steps in first_turn * count..=end_turn * count {
+    is_after_steps(sent, originals, steps, threshold)
   }
 
-  best
+  claim if result {
+    is_first_fit(sent, originals, allowance, threshold)
+  } else {
+    is_at_turn(sent, originals, end_turn, 0, threshold)
+      and are_all_too_few(end_turn * count + 1, originals, allowance, threshold)
+  }
+
+  var size = wire.message_size(sent)
+  for turn in first_turn..end_turn {
+    invariant size == wire.message_bytes(sent).size and size > allowance
+    invariant is_at_turn(sent, originals, turn, 0, threshold)
+    invariant are_all_too_few(turn * count + 1, originals, allowance, threshold)
+
+    bucket = merging.bucket_of_turn(turn, threshold) else {
+      proof idle_steps_are_too_few(sent, originals, turn, allowance, threshold)
+      continue
+    }
+
+    for i in 0..sent.size {
+      invariant size == wire.message_bytes(sent).size and size > allowance
+      invariant is_at_turn(sent, originals, turn, i, threshold)
+      invariant are_all_too_few(turn * count + i + 1, originals, allowance, threshold)
+
+      spec before = sent
+      growth = merging.merge_into(edit sent[i], bucket)
+      proof merging.bucket_has_its_turn(
+        sent[i].entries,
+        before[i].entries,
+        originals[i].entries,
+        bucket,
+        threshold,
+      )
+      proof turns_are_steps(sent, originals, turn, i + 1, threshold)
+      proof wire.one_histogram_changes(sent, before, i)
+      prove size + growth == wire.message_size(sent)
+      size += growth
+      if size <= allowance { return true }
+    }
+  }
+
+  proof turns_are_steps(sent, originals, end_turn, 0, threshold)
+  false
 }
 
 // Whether these are the originals with the merges of that many steps made, and no others.
@@ -238,23 +256,4 @@ spec fn is_too_few(steps: Int, originals: [Histogram], allowance: u64, threshold
     is_after_steps(finer, originals, steps, threshold)
       and wire.message_bytes(finer).size > allowance
   }
-}
-
-fn after_steps(originals: [Histogram], steps: Int, threshold: u64) -> List<Histogram> {
-  require steps >= 0
-
-  claim is_after_steps(result, originals, steps, threshold)
-  claim if steps >= all_turns * originals.size {
-    every each in result { each.entries.size <= 1 }
-  }
-
-  var coarser = List<Histogram>()
-  for i, original in originals {
-    turns = (steps - i).ceil_div(originals.size)
-    prove turns == turns_of(i, originals.size, steps)
-    prove if steps >= fast_turns * originals.size { turns >= fast_turns }
-    coarser.push(merging.merged(original, turns, threshold))
-  }
-
-  coarser
 }

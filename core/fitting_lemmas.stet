@@ -2,50 +2,103 @@
 
 part of fitting
 
-proof fn originals_are_after_no_steps(originals: [Histogram], threshold: u64) {
-  claim is_after_steps(originals, originals, 0, threshold)
-
-  prove every each in originals {
-    merging.is_snug(each.entries, each.entries)
-      and merging.is_after_turns(each.entries, each.entries, 0, threshold)
-  } by {
-    merging.unmerged_is_snug(each.entries)
+// Whether the histograms before this position have had this turn, and the others are about to.
+spec fn is_at_turn(
+  sent: [Histogram],
+  originals: [Histogram],
+  turn: Int,
+  position: Int,
+  threshold: u64,
+) -> Bool {
+  sent.size == originals.size and every i in 0..sent.size {
+    turns = if i < position { turn + 1 } else { turn }
+    merging.is_merged_for(sent[i].entries, originals[i].entries, turns, threshold)
   }
 }
 
-proof fn steps_add_up(
-  later: [Histogram],
-  earlier: [Histogram],
+proof fn originals_are_at_the_start(originals: [Histogram], threshold: u64) {
+  claim is_at_turn(originals, originals, 0, 0, threshold)
+
+  prove every each in originals {
+    merging.is_merged_for(each.entries, each.entries, 0, threshold)
+  } by {
+    merging.original_has_had_no_turns(each.entries, threshold)
+  }
+}
+
+proof fn turns_are_dealt_out(i: Int, histograms: Int, turn: Int, position: Int) {
+  require 0 <= i < histograms and 0 <= position <= histograms and turn >= 0
+
+  claim turns_of(i, histograms, turn * histograms + position)
+    == if i < position { turn + 1 } else { turn }
+}
+
+proof fn turns_are_steps(
+  sent: [Histogram],
   originals: [Histogram],
-  more: Int,
-  fewer: Int,
+  turn: Int,
+  position: Int,
   threshold: u64,
 ) {
-  require 0 <= fewer <= more and is_after_steps(earlier, originals, fewer, threshold)
-  require is_after_steps(later, earlier, more, threshold)
+  require turn >= 0 and 0 <= position <= originals.size
+  require is_at_turn(sent, originals, turn, position, threshold)
 
-  claim is_after_steps(later, originals, more, threshold)
+  spec steps = turn * originals.size + position
 
-  prove every i in 0..later.size { merging.is_snug(later[i].entries, originals[i].entries) } by {
-    merging.snug_twice_is_snug(later[i].entries, earlier[i].entries, originals[i].entries)
+  claim is_after_steps(sent, originals, steps, threshold)
+  claim if turn >= all_turns {
+    every each in sent { each.entries.size <= 1 }
   }
 
-  prove every i in 0..later.size {
-    merging.is_after_turns(
-      later[i].entries,
+  prove every i in 0..sent.size {
+    merging.is_merged_for(
+      sent[i].entries,
       originals[i].entries,
-      turns_of(i, later.size, more),
+      turns_of(i, sent.size, steps),
       threshold,
     )
+      and (if steps <= fast_turns * originals.size { turns_of(i, sent.size, steps) <= fast_turns })
+      and (if steps >= fast_turns * originals.size {
+        has_no_fast_merge(sent[i].entries, threshold)
+      })
+      and (if turn >= all_turns { sent[i].entries.size <= 1 })
   } by {
-    merging.turns_add_up(
-      later[i].entries,
-      earlier[i].entries,
+    turns_are_dealt_out(i, sent.size, turn, position)
+    merging.what_turns_leave(
+      sent[i].entries,
       originals[i].entries,
-      turns_of(i, later.size, more),
-      turns_of(i, later.size, fewer),
+      turns_of(i, sent.size, steps),
       threshold,
     )
+  }
+}
+
+// The message stays too large through a turn that no bucket has.
+proof fn idle_steps_are_too_few(
+  sent: [Histogram],
+  originals: [Histogram],
+  turn: Size,
+  allowance: u64,
+  threshold: u64,
+) {
+  require is_at_turn(sent, originals, turn, 0, threshold) and sent.size <= 1 << 48
+  require wire.message_bytes(sent).size > allowance
+  require are_all_too_few(turn * sent.size + 1, originals, allowance, threshold)
+  require every bucket: buckets.Bucket { merging.turn_of(bucket, threshold) != turn }
+
+  claim is_at_turn(sent, originals, turn + 1, 0, threshold)
+  claim are_all_too_few((turn + 1) * sent.size + 1, originals, allowance, threshold)
+
+  prove every i in 0..sent.size {
+    merging.is_merged_for(sent[i].entries, originals[i].entries, turn + 1, threshold)
+  } by {
+    merging.idle_turn(sent[i].entries, originals[i].entries, turn, threshold)
+  }
+
+  prove every steps in turn * sent.size..=(turn + 1) * sent.size {
+    is_too_few(steps, originals, allowance, threshold)
+  } by {
+    turns_are_steps(sent, originals, turn, steps - turn * sent.size, threshold)
   }
 }
 

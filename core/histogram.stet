@@ -31,6 +31,16 @@ pub spec fn is_in_order(entries: [Entry]) -> Bool {
   every i in 1..entries.size { entries[i - 1].bucket.is_before(entries[i].bucket) }
 }
 
+proof fn all_pairs_are_in_order(entries: [Entry]) {
+  require is_in_order(entries)
+
+  claim every j in 0..entries.size {
+    every i in 0..j { entries[i].bucket.is_before(entries[j].bucket) }
+  }
+
+  if entries.size > 1 { all_pairs_are_in_order(entries[..entries.size - 1]) }
+}
+
 // The smallest bucket that contains all the entries, if there are any.
 pub spec fn cover_of(entries: [Entry]) -> Bucket {
   claim every entry in entries { result.contains(entry.bucket) }
@@ -105,6 +115,64 @@ pub fn from_entries(take entries: List<Entry>) -> Histogram? {
   }
 
   Histogram { entries, total }
+}
+
+// Whether the entries that are inside the bucket are those between these positions.
+pub spec fn is_span_of(bucket: Bucket, entries: [Entry], from: Int, end: Int) -> Bool {
+  0 <= from <= end <= entries.size
+    and (every i in 0..from { entries[i].bucket.is_before(bucket) })
+    and (every i in from..end { bucket.contains(entries[i].bucket) })
+    and (every i in end..entries.size { bucket.last() < entries[i].bucket.first })
+}
+
+// Returns the positions between which the entries are inside a bucket.
+pub fn Histogram.span_of(self, bucket: Bucket) -> (Size, Size) {
+  claim is_span_of(bucket, @entries, result.0, result.1)
+
+  proof all_pairs_are_in_order(@entries)
+  from = @entries.partition_point(entry => entry.bucket.is_before(bucket))
+  var end = from
+  while end < @entries.size and bucket.contains(@entries[end].bucket) { end += 1 }
+  proof if end < @entries.size { buckets.nested_or_apart(bucket, @entries[end].bucket) }
+  (from, end)
+}
+
+// Whether the entries between two positions have become one in this bucket, and the rest are as
+// they were.
+pub spec fn is_joined(
+  after: [Entry],
+  before: [Entry],
+  bucket: Bucket,
+  from: Int,
+  end: Int,
+) -> Bool {
+  0 <= from < end <= before.size
+    and from < after.size
+    and after == before[..from] + [after[from]] + before[end..]
+    and after[from].bucket == bucket
+    and after[from].count == total_of(before[from..end])
+}
+
+// Replaces the entries that are inside a bucket with one that has all their samples.
+pub fn Histogram.join(edit self, bucket: Bucket, from: Size, end: Size) {
+  proved require is_span_of(bucket, @entries, from, end) and from < end
+
+  claim is_joined(@entries, old @entries, bucket, from, end)
+
+  spec before = @entries
+  prove before == before[..from] + before[from..end] + before[end..]
+  var joined = Entry { bucket, count: @entries[from].count }
+  for i in from + 1..end {
+    invariant joined.bucket == bucket and joined.count == total_of(before[from..i])
+
+    prove before == before[..from] + before[from..i + 1] + before[i + 1..]
+    prove total_of(before[from..i + 1]) <= @total
+    joined.count += @entries[i].count
+  }
+
+  @entries[from] = joined
+  @entries.remove_range(from + 1, end)
+  prove @entries == before[..from] + [joined] + before[end..]
 }
 
 // Whether `sum` says all that the other two say about their samples, and no more.

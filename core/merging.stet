@@ -8,7 +8,8 @@
 part merging_lemmas
 
 import ./buckets { Bucket, enclosing, slot_count }
-import ./histogram { Entry, Histogram, is_in_order, maybe_up_to, surely_up_to, total_of }
+import ./histogram { Entry, Histogram, is_joined, is_span_of, maybe_up_to, surely_up_to, total_of }
+import ./wire { histogram_bytes }
 
 // After this many turns, every merge below the slow threshold has been made.
 pub const fast_turns = (buckets.top_level + 1) * slot_count
@@ -41,7 +42,7 @@ pub fn is_fast(bucket: Bucket, threshold: u64) -> Bool {
   highest <= threshold
 }
 
-fn turn_of(bucket: Bucket, threshold: u64) -> Int {
+pub fn turn_of(bucket: Bucket, threshold: u64) -> Int {
   claim 0 <= result < all_turns and (result >= fast_turns) == is_slow(bucket, threshold)
 
   start = if is_fast(bucket, threshold) { 0 } else { fast_turns }
@@ -56,6 +57,15 @@ pub proof fn turns_are_in_order(a: Bucket, b: Bucket, threshold: u64) {
     } else {
       a.level < b.level or (a.level == b.level and a.first < b.first)
     }
+}
+
+// Returns the bucket that has this turn. Most turns have none.
+pub fn bucket_of_turn(turn: Size, threshold: u64) -> Bucket? {
+  claim every bucket: Bucket { (result == bucket) == (turn_of(bucket, threshold) == turn) }
+
+  first = turn % slot_count
+  bucket = buckets.around(first, turn % fast_turns / slot_count)
+  if bucket.first == first and turn_of(bucket, threshold) == turn { bucket } else { none }
 }
 
 // Whether the entries count the original's samples, and say nothing about them that it doesn't.
@@ -127,104 +137,49 @@ spec fn has_no_due_merge(entries: [Entry], turns: Int, threshold: u64) -> Bool {
   }
 }
 
-// Returns the histogram as it is after this many turns.
-pub fn merged(original: Histogram, turns: Int, threshold: u64) -> Histogram {
-  claim is_coarsening(result.entries, original.entries)
-  claim is_snug(result.entries, original.entries)
-  claim is_after_turns(result.entries, original.entries, turns, threshold)
-  claim if turns <= 0 { result == original }
-  claim if turns <= fast_turns {
-    slow_entries(result.entries, threshold) == slow_entries(original.entries, threshold)
-  }
+// Whether these are the original's entries after this many turns, and are still true to it.
+pub spec fn is_merged_for(entries: [Entry], original: [Entry], turns: Int, threshold: u64) -> Bool {
+  opaque
 
-  claim if turns >= fast_turns { has_no_fast_merge(result.entries, threshold) }
-  claim if turns >= all_turns { result.entries.size <= 1 }
-
-  var entries = List<Entry>()
-  entries.reserve(original.entries.size)
-  for i, entry in original.entries {
-    spec done = original.entries[..i]
-
-    invariant is_coarsening(entries, done)
-      and is_in_order(entries)
-      and is_settled(entries, turns, threshold)
-    invariant if entries.last() is some(last) and i < original.entries.size {
-      last.bucket.is_before(original.entries[i].bucket)
+  is_coarsening(entries, original)
+    and is_snug(entries, original)
+    and is_after_turns(entries, original, turns, threshold)
+    and if turns <= fast_turns {
+      slow_entries(entries, threshold) == slow_entries(original, threshold)
     }
-
-    invariant is_snug(entries, original.entries)
-    invariant every each in entries {
-      original.entries.has(each) or turn_of(each.bucket, threshold) < turns
-    }
-
-    invariant if turns <= 0 { entries == done }
-    invariant if turns <= fast_turns {
-      slow_entries(entries, threshold) == slow_entries(done, threshold)
-    }
-
-    spec unmerged = entries + [entry]
-    proof unmerged_is_snug(original.entries)
-    push_merging(edit entries, entry, turns, threshold)
-    proof snug_twice_is_snug(entries, unmerged, original.entries)
-  }
-
-  proof neighbors_are_enough(entries, turns, threshold)
-  histogram.from_entries(entries) else never
 }
 
-// Whether no two neighbors have had their turn to merge.
-spec fn is_settled(entries: [Entry], turns: Int, threshold: u64) -> Bool {
-  every i in 1..entries.size {
-    turn_of(enclosing(entries[i - 1].bucket, entries[i].bucket), threshold) >= turns
+// Whether the entries that were inside the bucket have been merged, if there were several.
+pub spec fn is_merged_into(bucket: Bucket, after: [Entry], before: [Entry]) -> Bool {
+  opaque
+
+  any from in 0..=before.size {
+    any end in from..=before.size {
+      is_span_of(bucket, before, from, end)
+        and if end - from < 2 {
+          after == before
+        } else {
+          is_joined(after, before, bucket, from, end)
+        }
+    }
   }
 }
 
-// Appends an entry, after merging it with as many of the last ones as the turns allow.
-fn push_merging(edit entries: List<Entry>, added: Entry, turns: Int, threshold: u64) {
-  proved require is_in_order(entries + [added]) and is_settled(entries, turns, threshold)
-  proved require total_of(entries) + added.count <= Int.max_value()
+// Merges whatever is inside a bucket, and returns how many bytes the histogram grew by. That's
+// usually negative, but a merge can add bytes by breaking a run of neighbors.
+pub fn merge_into(edit sent: Histogram, bucket: Bucket) -> Int {
+  claim is_merged_into(bucket, sent.entries, old sent.entries)
+  claim result == histogram_bytes(sent).size - histogram_bytes(old sent).size
 
-  spec unmerged = old entries + [added]
+  (from, end) = sent.span_of(bucket)
+  if end - from < 2 { return 0 }
 
-  claim is_coarsening(entries, unmerged)
-    and is_in_order(entries)
-    and is_settled(entries, turns, threshold)
-  claim entries.size >= 1 and entries[entries.size - 1].bucket.contains(added.bucket)
-  claim is_snug(entries, unmerged)
-  claim every each in entries {
-    unmerged.has(each) or turn_of(each.bucket, threshold) < turns
-  }
-
-  claim if turns <= 0 { entries == unmerged }
-  claim if turns <= fast_turns {
-    slow_entries(entries, threshold) == slow_entries(unmerged, threshold)
-  }
-
-  proof unmerged_is_snug(unmerged)
-  var newest = added
-  while entries.last() is some(previous) {
-    invariant is_coarsening(entries + [newest], unmerged) and newest.bucket.contains(added.bucket)
-    invariant is_in_order(entries) and is_settled(entries, turns, threshold)
-    invariant newest == added or turn_of(newest.bucket, threshold) < turns
-    invariant if entries.last() is some(last) and not last.bucket.is_before(newest.bucket) {
-      newest.bucket.contains(last.bucket) and turn_of(newest.bucket, threshold) < turns
-    }
-
-    bucket = enclosing(previous.bucket, newest.bucket)
-    proof buckets.enclosing_is_smallest(previous.bucket, newest.bucket, newest.bucket)
-    if turn_of(bucket, threshold) >= turns { break }
-
-    proof inside_fast_is_fast(bucket, previous.bucket, threshold)
-    proof if entries.size >= 2 {
-      buckets.nested_or_apart(entries[entries.size - 2].bucket, bucket)
-    }
-
-    both = Entry { bucket, count: previous.count + newest.count }
-    proof merge_coarsens(entries, newest, both, unmerged)
-    proof joins_make_a_join(previous.bucket, newest.bucket, unmerged)
-    newest = both
-    _ = entries.pop()
-  }
-
-  entries.push(newest)
+  // The next entry's size may change too, since its place is counted from the one before it.
+  following = if end < sent.entries.size { 1 } else { 0 }
+  size_before = wire.partial_size(sent, from, end + following)
+  spec before = sent.entries
+  sent.join(bucket, from, end)
+  proof wire.same_start_same_size(sent.entries, before, from)
+  proof wire.same_end_same_size(sent.entries, before, from + 1 + following, end + following)
+  wire.partial_size(sent, from, from + 1 + following) - size_before
 }

@@ -13,10 +13,27 @@ fn histogram_of(slots: [Slot], level: Level = 0) -> Histogram {
   histogram.from_counts(counts, level)
 }
 
+fn take_turn(edit sent: Histogram, turn: Size, threshold: u64) {
+  bucket = bucket_of_turn(turn, threshold) else return
+  size_before = wire.write([sent]).size
+  growth = merge_into(edit sent, bucket)
+  expect wire.write([sent]).size == size_before + growth
+}
+
+// Returns the histogram as it is after this many turns.
+fn merged(original: Histogram, turns: Int, threshold: u64) -> Histogram {
+  var sent = original
+  for turn in 0..turns { take_turn(edit sent, turn, threshold) }
+  sent
+}
+
 test "narrow merges go first, and all the fast ones before any slow one" {
   original = histogram_of([0, 1, 2, 3, 12, 16, 17, 20])
-  var stages = List<List<Row>>()
-  for turns in 0..=all_turns { stages.push_unique(rows(merged(original, turns, 15))) }
+  var sent = copy original, stages: List<List<Row>> = [rows(original)]
+  for turn in 0..all_turns {
+    take_turn(edit sent, turn, 15)
+    stages.push_unique(rows(sent))
+  }
 
   tail: List<Row> = [(16, 16, 1), (17, 17, 1), (20, 20, 1)]
   expect stages == [

@@ -2,77 +2,190 @@
 
 part of merging
 
-proof fn merge_coarsens(entries: [Entry], newest: Entry, both: Entry, original: [Entry]) {
-  require entries.size >= 1 and is_coarsening(entries + [newest], original)
-  require both.bucket.contains(entries[entries.size - 1].bucket)
-    and both.bucket.contains(newest.bucket)
-  require both.count == entries[entries.size - 1].count + newest.count
-
-  claim is_coarsening(entries[..entries.size - 1] + [both], original)
-}
-
 pub proof fn inside_fast_is_fast(outer: Bucket, inner: Bucket, threshold: u64) {
   claim if outer.contains(inner) and is_slow(inner, threshold) { is_slow(outer, threshold) }
 }
 
 // ## Turns
 
-// Merging can be taken up again from where it was left.
-pub proof fn turns_add_up(
-  later: [Entry],
-  earlier: [Entry],
-  original: [Entry],
-  more: Int,
-  fewer: Int,
-  threshold: u64,
-) {
-  require fewer <= more and is_after_turns(earlier, original, fewer, threshold)
-  require is_after_turns(later, earlier, more, threshold)
+pub proof fn original_has_had_no_turns(original: [Entry], threshold: u64) {
+  claim is_merged_for(original, original, 0, threshold)
 
-  claim is_after_turns(later, original, more, threshold)
+  unmerged_is_snug(original)
 }
 
-// A bucket that contains two entries contains all those between them.
-proof fn neighbors_are_enough(entries: [Entry], turns: Int, threshold: u64) {
-  require is_in_order(entries) and is_settled(entries, turns, threshold)
+pub proof fn idle_turn(entries: [Entry], original: [Entry], turn: Size, threshold: u64) {
+  require is_merged_for(entries, original, turn, threshold)
+  require every bucket: Bucket { turn_of(bucket, threshold) != turn }
 
-  claim has_no_due_merge(entries, turns, threshold)
-  claim if turns >= fast_turns { has_no_fast_merge(entries, threshold) }
+  claim is_merged_for(entries, original, turn + 1, threshold)
+}
 
-  prove every bucket: Bucket {
-    every j in 0..entries.size {
+pub proof fn bucket_has_its_turn(
+  after: [Entry],
+  before: [Entry],
+  original: [Entry],
+  bucket: Bucket,
+  threshold: u64,
+) {
+  spec turn = turn_of(bucket, threshold)
+
+  require is_merged_for(before, original, turn, threshold) and is_merged_into(bucket, after, before)
+
+  claim is_merged_for(after, original, turn + 1, threshold)
+
+  prove every from in 0..=before.size {
+    every end in from..=before.size {
+      if is_span_of(bucket, before, from, end)
+          and if end - from < 2 {
+            after == before
+          } else {
+            is_joined(after, before, bucket, from, end)
+          } {
+        is_merged_for(after, original, turn + 1, threshold)
+      }
+    }
+  } by {
+    if end - from < 2 {
+      nothing_to_merge(before, bucket, from, end, threshold)
+    } else {
+      joining_coarsens(after, before, bucket, from, end)
+      joining_is_snug(after, before, bucket, from, end, threshold)
+      snug_twice_is_snug(after, before, original)
+      joining_leaves_no_due_merge(after, before, bucket, from, end, threshold)
+      prove every entry in after { before.has(entry) or entry.bucket == bucket }
+      prove is_after_turns(after, original, turn + 1, threshold)
+      if turn < fast_turns {
+        fast_joining_keeps_slow_entries(after, before, bucket, from, end, threshold)
+      }
+    }
+  }
+}
+
+proof fn inner_turns_come_first(outer: Bucket, inner: Bucket, threshold: u64) {
+  claim if outer.contains(inner) and outer != inner {
+    turn_of(inner, threshold) < turn_of(outer, threshold)
+  }
+
+  inside_fast_is_fast(outer, inner, threshold)
+}
+
+proof fn nothing_to_merge(entries: [Entry], bucket: Bucket, from: Int, end: Int, threshold: u64) {
+  require is_span_of(bucket, entries, from, end) and end - from < 2
+  require has_no_due_merge(entries, turn_of(bucket, threshold), threshold)
+
+  claim has_no_due_merge(entries, turn_of(bucket, threshold) + 1, threshold)
+
+  prove every i in 0..entries.size { bucket.contains(entries[i].bucket) == (from <= i < end) }
+  prove every other: Bucket {
+    other == bucket or turn_of(other, threshold) != turn_of(bucket, threshold)
+  }
+}
+
+proof fn joining_leaves_no_due_merge(
+  after: [Entry],
+  before: [Entry],
+  bucket: Bucket,
+  from: Int,
+  end: Int,
+  threshold: u64,
+) {
+  require is_span_of(bucket, before, from, end) and is_joined(after, before, bucket, from, end)
+  require has_no_due_merge(before, turn_of(bucket, threshold), threshold)
+
+  claim has_no_due_merge(after, turn_of(bucket, threshold) + 1, threshold)
+
+  prove every other: Bucket {
+    every j in 0..after.size {
       every i in 0..j {
-        if bucket.contains(entries[i].bucket) and bucket.contains(entries[j].bucket) {
-          turn_of(bucket, threshold) >= turns
+        if other.contains(after[i].bucket) and other.contains(after[j].bucket) {
+          turn_of(other, threshold) >= turn_of(bucket, threshold)
         }
       }
     }
   } by {
-    pair_is_not_due(entries, turns, threshold, bucket, i, j)
+    spec old_i = if i <= from { i } else { i + end - from - 1 }
+    spec old_j = if j <= from { j } else { j + end - from - 1 }
+    prove other.contains(before[old_i].bucket) and other.contains(before[old_j].bucket)
   }
+
+  prove is_span_of(bucket, after, from, from + 1)
+
+  nothing_to_merge(after, bucket, from, from + 1, threshold)
 }
 
-proof fn pair_is_not_due(
-  entries: [Entry],
-  turns: Int,
-  threshold: u64,
-  bucket: Bucket,
-  i: Int,
-  j: Int,
-) {
-  require is_in_order(entries) and is_settled(entries, turns, threshold)
-  require 0 <= i < j < entries.size
+proof fn joining_coarsens(after: [Entry], before: [Entry], bucket: Bucket, from: Int, end: Int) {
+  require is_span_of(bucket, before, from, end) and is_joined(after, before, bucket, from, end)
 
-  claim if bucket.contains(entries[i].bucket) and bucket.contains(entries[j].bucket) {
-    turn_of(bucket, threshold) >= turns
+  claim is_coarsening(after, before)
+
+  prove before == before[..from] + before[from..end] + before[end..]
+
+  one_entry_coarsens(after[from], before[from..end])
+}
+
+pub proof fn one_entry_coarsens(joined: Entry, parts: [Entry]) {
+  require joined.count == total_of(parts)
+  require every each in parts { joined.bucket.contains(each.bucket) }
+
+  claim is_coarsening([joined], parts)
+}
+
+// A narrower bucket that held the first two entries would have merged them in its own turn.
+proof fn joining_is_snug(
+  after: [Entry],
+  before: [Entry],
+  bucket: Bucket,
+  from: Int,
+  end: Int,
+  threshold: u64,
+) {
+  require is_span_of(bucket, before, from, end) and is_joined(after, before, bucket, from, end)
+  require end - from >= 2 and has_no_due_merge(before, turn_of(bucket, threshold), threshold)
+
+  claim is_snug(after, before)
+
+  spec inner = enclosing(before[from].bucket, before[from + 1].bucket)
+  buckets.enclosing_is_smallest(before[from].bucket, before[from + 1].bucket, bucket)
+  inner_turns_come_first(bucket, inner, threshold)
+  prove inner == bucket
+  prove is_join(bucket, before)
+  unmerged_is_snug(before)
+}
+
+proof fn fast_joining_keeps_slow_entries(
+  after: [Entry],
+  before: [Entry],
+  bucket: Bucket,
+  from: Int,
+  end: Int,
+  threshold: u64,
+) {
+  require is_span_of(bucket, before, from, end) and is_joined(after, before, bucket, from, end)
+  require not is_slow(bucket, threshold)
+
+  claim slow_entries(after, threshold) == slow_entries(before, threshold)
+
+  prove before == before[..from] + before[from..end] + before[end..]
+  prove every i in from..end { not is_slow(before[i].bucket, threshold) } by {
+    inside_fast_is_fast(bucket, before[i].bucket, threshold)
   }
 
-  spec earlier = entries[i].bucket
-  spec next = entries[i + 1].bucket
-  prove every k in i + 1..entries.size { next.first <= entries[k].bucket.first }
-  buckets.nested_or_apart(bucket, next)
-  buckets.enclosing_is_smallest(earlier, next, bucket)
-  inside_fast_is_fast(bucket, enclosing(earlier, next), threshold)
+  prove slow_entries(before[from..end], threshold) == []
+}
+
+pub proof fn what_turns_leave(entries: [Entry], original: [Entry], turns: Int, threshold: u64) {
+  require is_merged_for(entries, original, turns, threshold)
+
+  claim if turns >= fast_turns { has_no_fast_merge(entries, threshold) }
+  claim if turns >= all_turns { entries.size <= 1 }
+
+  prove has_no_due_merge(entries, turns, threshold)
+
+  if entries.size >= 2 {
+    prove buckets.whole.contains(entries[0].bucket) and buckets.whole.contains(entries[1].bucket)
+    prove turn_of(buckets.whole, threshold) >= turns
+  }
 }
 
 // ## No bucket is wider than it has to be

@@ -59,19 +59,23 @@ pub fn write(histograms: [Histogram]) -> List<u8> {
   out
 }
 
-// Whether the message takes at most this many bytes. It's quicker than writing it.
-pub fn fits(histograms: [Histogram], allowance: u64) -> Bool {
-  claim result == (message_bytes(histograms).size <= allowance)
+// It's quicker than writing the message.
+pub fn message_size(histograms: [Histogram]) -> i128 {
+  claim result == message_bytes(histograms).size
 
   header = 1 + number_size(u64(histograms.size))
   var size = i128(header)
   for i, each in histograms {
     invariant size == header + histograms[..i].flat_map(histogram_bytes).size
 
-    size += histogram_size(each)
+    size += partial_size(each, 0, each.entries.size)
   }
 
-  size <= allowance
+  size
+}
+
+pub fn fits(histograms: [Histogram], allowance: u64) -> Bool {
+  message_size(histograms) <= allowance
 }
 
 pub fn read(message: [u8]) -> List<Histogram> fails Problem {
@@ -174,16 +178,25 @@ pub spec fn bucket_before(entries: [Entry], at: Int) -> Bucket {
   if 1 <= at <= entries.size { entries[at - 1].bucket } else { buckets.whole }
 }
 
-fn histogram_size(sent: Histogram) -> Size {
-  claim result == histogram_bytes(sent).size
+// The size of a histogram's number of entries, and of the entries between these positions.
+pub fn partial_size(sent: Histogram, from: Size, end: Size) -> Size {
+  require from <= end <= sent.entries.size
 
-  var size = number_size(u64(sent.entries.size)), previous = buckets.whole
-  for i, entry in sent.entries {
+  claim result
+    == leb128.encoding(sent.entries.size).size
+      + entries_bytes(sent.entries, from).size
+      - entries_bytes(sent.entries, end).size
+
+  spec header = leb128.encoding(sent.entries.size).size
+  var size = number_size(u64(sent.entries.size))
+  var previous = if from == 0 { buckets.whole } else { sent.entries[from - 1].bucket }
+  for i in from..end {
     invariant previous == bucket_before(sent.entries, i) and 0 <= size <= 10 + 12 * i
-    invariant size + entries_bytes(sent.entries, i).size == histogram_bytes(sent).size
+    invariant size + entries_bytes(sent.entries, i).size
+      == header + entries_bytes(sent.entries, from).size
 
-    size += entry_size(entry, previous)
-    previous = entry.bucket
+    size += entry_size(sent.entries[i], previous)
+    previous = sent.entries[i].bucket
   }
 
   size

@@ -1,6 +1,42 @@
-// Why no message is smaller than the one with a single bucket for each histogram.
+// The lemmas about a message's size.
 
 part of wire
+
+// ## A change to one part leaves the size of the rest alone
+
+pub proof fn same_start_same_size(a: [Entry], b: [Entry], end: Int) {
+  require histogram.is_in_order(a) and histogram.is_in_order(b)
+  require 0 <= end <= min(a.size, b.size) and a[..end] == b[..end]
+
+  claim entries_bytes(a, 0).size - entries_bytes(a, end).size
+    == entries_bytes(b, 0).size - entries_bytes(b, end).size
+
+  if end > 0 { same_start_same_size(a, b, end - 1) }
+}
+
+pub proof fn same_end_same_size(a: [Entry], b: [Entry], in_a: Int, in_b: Int) {
+  require histogram.is_in_order(a) and histogram.is_in_order(b)
+  require 0 <= in_a <= a.size and 0 <= in_b <= b.size and a[in_a..] == b[in_b..]
+  require in_a == a.size or bucket_before(a, in_a) == bucket_before(b, in_b)
+  decreases a.size - in_a
+
+  claim entries_bytes(a, in_a).size == entries_bytes(b, in_b).size
+
+  if in_a < a.size { same_end_same_size(a, b, in_a + 1, in_b + 1) }
+}
+
+pub proof fn one_histogram_changes(after: [Histogram], before: [Histogram], at: Int) {
+  require 0 <= at < before.size and after.size == before.size
+  require every i in 0..before.size { i == at or after[i] == before[i] }
+
+  claim message_bytes(after).size - message_bytes(before).size
+    == histogram_bytes(after[at]).size - histogram_bytes(before[at]).size
+
+  prove before == before[..at] + [before[at]] + before[at + 1..]
+  prove after == before[..at] + [after[at]] + before[at + 1..]
+}
+
+// ## No message is smaller than the one with a single bucket for each histogram
 
 pub proof fn one_bucket_each_is_smallest(sent: [Histogram], originals: [Histogram]) {
   require sent.size == originals.size and every i in 0..sent.size {
