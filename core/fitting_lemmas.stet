@@ -18,12 +18,6 @@ spec fn is_at_turn(
 
 proof fn originals_are_at_the_start(originals: [Histogram], threshold: u64) {
   claim is_at_turn(originals, originals, 0, 0, threshold)
-
-  prove every each in originals {
-    merging.is_merged_for(each.entries, each.entries, 0, threshold)
-  } by {
-    merging.original_has_had_no_turns(each.entries, threshold)
-  }
 }
 
 proof fn turns_are_dealt_out(i: Int, histograms: Int, turn: Int, position: Int) {

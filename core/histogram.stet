@@ -165,6 +165,7 @@ pub fn Histogram.join(edit self, bucket: Bucket, from: Size, end: Size) {
   for i in from + 1..end {
     invariant joined.bucket == bucket and joined.count == total_of(before[from..i])
 
+    // The sum can't overflow, since it's a part of the total.
     prove before == before[..from] + before[from..i + 1] + before[i + 1..]
     prove total_of(before[from..i + 1]) <= @total
     joined.count += @entries[i].count

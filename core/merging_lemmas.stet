@@ -8,12 +8,6 @@ pub proof fn inside_fast_is_fast(outer: Bucket, inner: Bucket, threshold: u64) {
 
 // ## Turns
 
-pub proof fn original_has_had_no_turns(original: [Entry], threshold: u64) {
-  claim is_merged_for(original, original, 0, threshold)
-
-  unmerged_is_snug(original)
-}
-
 pub proof fn idle_turn(entries: [Entry], original: [Entry], turn: Size, threshold: u64) {
   require is_merged_for(entries, original, turn, threshold)
   require every bucket: Bucket { turn_of(bucket, threshold) != turn }
@@ -53,8 +47,6 @@ pub proof fn bucket_has_its_turn(
       joining_is_snug(after, before, bucket, from, end, threshold)
       snug_twice_is_snug(after, before, original)
       joining_leaves_no_due_merge(after, before, bucket, from, end, threshold)
-      prove every entry in after { before.has(entry) or entry.bucket == bucket }
-      prove is_after_turns(after, original, turn + 1, threshold)
       if turn < fast_turns {
         fast_joining_keeps_slow_entries(after, before, bucket, from, end, threshold)
       }
@@ -66,8 +58,6 @@ proof fn inner_turns_come_first(outer: Bucket, inner: Bucket, threshold: u64) {
   claim if outer.contains(inner) and outer != inner {
     turn_of(inner, threshold) < turn_of(outer, threshold)
   }
-
-  inside_fast_is_fast(outer, inner, threshold)
 }
 
 proof fn nothing_to_merge(entries: [Entry], bucket: Bucket, from: Int, end: Int, threshold: u64) {
@@ -76,7 +66,6 @@ proof fn nothing_to_merge(entries: [Entry], bucket: Bucket, from: Int, end: Int,
 
   claim has_no_due_merge(entries, turn_of(bucket, threshold) + 1, threshold)
 
-  prove every i in 0..entries.size { bucket.contains(entries[i].bucket) == (from <= i < end) }
   prove every other: Bucket {
     other == bucket or turn_of(other, threshold) != turn_of(bucket, threshold)
   }
@@ -108,10 +97,6 @@ proof fn joining_leaves_no_due_merge(
     spec old_j = if j <= from { j } else { j + end - from - 1 }
     prove other.contains(before[old_i].bucket) and other.contains(before[old_j].bucket)
   }
-
-  prove is_span_of(bucket, after, from, from + 1)
-
-  nothing_to_merge(after, bucket, from, from + 1, threshold)
 }
 
 proof fn joining_coarsens(after: [Entry], before: [Entry], bucket: Bucket, from: Int, end: Int) {
@@ -124,7 +109,7 @@ proof fn joining_coarsens(after: [Entry], before: [Entry], bucket: Bucket, from:
   one_entry_coarsens(after[from], before[from..end])
 }
 
-pub proof fn one_entry_coarsens(joined: Entry, parts: [Entry]) {
+proof fn one_entry_coarsens(joined: Entry, parts: [Entry]) {
   require joined.count == total_of(parts)
   require every each in parts { joined.bucket.contains(each.bucket) }
 
@@ -148,8 +133,6 @@ proof fn joining_is_snug(
   spec inner = enclosing(before[from].bucket, before[from + 1].bucket)
   buckets.enclosing_is_smallest(before[from].bucket, before[from + 1].bucket, bucket)
   inner_turns_come_first(bucket, inner, threshold)
-  prove inner == bucket
-  prove is_join(bucket, before)
   unmerged_is_snug(before)
 }
 
@@ -166,12 +149,7 @@ proof fn fast_joining_keeps_slow_entries(
 
   claim slow_entries(after, threshold) == slow_entries(before, threshold)
 
-  prove before == before[..from] + before[from..end] + before[end..]
-  prove every i in from..end { not is_slow(before[i].bucket, threshold) } by {
-    inside_fast_is_fast(bucket, before[i].bucket, threshold)
-  }
-
-  prove slow_entries(before[from..end], threshold) == []
+  prove every i in from..end { not is_slow(before[i].bucket, threshold) }
 }
 
 pub proof fn what_turns_leave(entries: [Entry], original: [Entry], turns: Int, threshold: u64) {
