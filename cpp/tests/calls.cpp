@@ -42,6 +42,16 @@ void a_report_can_be_moved() {
   EXPECT(second.total(0) == 1);
 }
 
+// A collector hands over its running total each minute, and starts the next in the same variable.
+void a_report_that_was_handed_over_counts_afresh() {
+  Report this_minute, last_minute;
+  for (int minute = 0; minute < 3; ++minute) {
+    this_minute.combine(report_of({1, 2, 3}));
+    last_minute = std::move(this_minute);
+    EXPECT(last_minute.total(0) == 3);
+  }
+}
+
 void reports_combine_even_with_themselves() {
   Report sum;
   sum.combine(report_of({1, 2}));
@@ -93,6 +103,7 @@ void bad_arguments_throw_and_change_nothing() {
 int main() {
   counts_go_in_and_come_out();
   a_report_can_be_moved();
+  a_report_that_was_handed_over_counts_afresh();
   reports_combine_even_with_themselves();
   a_tight_message_keeps_its_slow_tail();
   bytes_that_encode_never_writes_throw();
