@@ -1,5 +1,6 @@
 // Tests the built library as a C++ program sees it.
 #include <cstdio>
+#include <random>
 
 #include "expect.hpp"
 #include "latency.hpp"
@@ -49,6 +50,40 @@ void a_report_that_was_handed_over_counts_afresh() {
     this_minute.combine(report_of({1, 2, 3}));
     last_minute = std::move(this_minute);
     EXPECT(last_minute.total(0) == 3);
+  }
+}
+
+// Passes samples among a few reports in every way that C++ allows, and keeps count beside them.
+void samples_are_only_where_they_were_put() {
+  std::mt19937 random_bits(1);
+  std::array<Report, 3> reports;
+  std::array<int64_t, 3> totals{};
+  for (int step = 0; step < 2000; ++step) {
+    size_t to = random_bits() % 3, from = random_bits() % 3;
+    switch (random_bits() % 5) {
+      case 0:
+        reports[to].combine(report_of({1}));
+        ++totals[to];
+        break;
+      case 1:
+        reports[to].combine(reports[from]);
+        totals[to] += totals[from];
+        break;
+      case 2:
+        reports[to] = std::move(reports[from]);
+        totals[to] = std::exchange(totals[from], 0);
+        break;
+      case 3:
+        reports[to] = Report(std::move(reports[from]));
+        totals[to] = std::exchange(totals[from], 0);
+        break;
+      default:
+        std::swap(reports[to], reports[from]);
+        std::swap(totals[to], totals[from]);
+    }
+    for (size_t i = 0; i < reports.size(); ++i) {
+      EXPECT(totals[i] == (reports[i].size() == 0 ? 0 : reports[i].total(0)));
+    }
   }
 }
 
@@ -103,6 +138,7 @@ void bad_arguments_throw_and_change_nothing() {
 int main() {
   counts_go_in_and_come_out();
   a_report_can_be_moved();
+  samples_are_only_where_they_were_put();
   a_report_that_was_handed_over_counts_afresh();
   reports_combine_even_with_themselves();
   a_tight_message_keeps_its_slow_tail();
