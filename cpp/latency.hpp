@@ -67,12 +67,14 @@ auto to_vector(List list, void (*drop)(List *)) {
 
 // The histograms of one message, which are known by their positions. As with a standard container,
 // several threads may call const methods at once, but any other call needs the report to itself.
+// A report that was moved from has no histograms, and can be used again.
 class Report {
  public:
   Report() { latency_Report_new(&handle_); }
   Report(Report &&other) noexcept : Report() { std::swap(handle_, other.handle_); }
   Report &operator=(Report &&other) noexcept {
-    std::swap(handle_, other.handle_);
+    Report taken(std::move(other));
+    std::swap(handle_, taken.handle_);
     return *this;
   }
   ~Report() { latency_drop_Report(&handle_); }
