@@ -133,6 +133,12 @@ void bad_arguments_throw_and_change_nothing() {
   EXPECT(std::string(error.what()) == "a level has to be from 0 to 10");
 }
 
+// The code may have come from a log, or from a newer version of the library.
+void an_unknown_problem_is_explained() {
+  latency::Error error(latency_Problem_malformed + 1);
+  EXPECT(std::string(error.what()) == "that isn't a problem that this library knows");
+}
+
 }  // namespace
 
 int main() {
@@ -144,5 +150,6 @@ int main() {
   a_tight_message_keeps_its_slow_tail();
   bytes_that_encode_never_writes_throw();
   bad_arguments_throw_and_change_nothing();
+  an_unknown_problem_is_explained();
   std::puts("The C++ tests passed.");
 }
