@@ -11,6 +11,7 @@ run() {
   "$program"
 }
 
+run cpp/tests/edges.cpp
 run cpp/tests/calls.cpp
 run cpp/tests/rules.cpp
 run cpp/tests/threads.cpp
