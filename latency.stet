@@ -18,8 +18,12 @@ export const slot_count = buckets.slot_count
 // Returns which bucket of level 0 counts a delay. Its bucket at level n is `slot_of(delay) >> n`.
 export fn slot_of(delay: u64) -> Int { buckets.slot_of(delay) }
 
-// Returns a sentence about a problem, for a log. It's a constant, so there's nothing to free.
-export fn explain(problem: Problem) -> Str { problem.message }
+// Returns a sentence about a problem, given its code, for a log. It's a constant, so there's
+// nothing to free.
+export fn explain(code: u8) -> Str {
+  problem = Problem.all.get(code) else return "that isn't a problem that this library knows"
+  problem.message
+}
 
 // The delays from `low` to `high`, including both.
 pub data DelayRange { low: u64, high: u64 }

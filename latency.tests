@@ -46,6 +46,11 @@ test "a position with no histogram is refused" {
   expect report_of([1]).buckets(position) fails :no_such_histogram
 }
 
+test "a problem's code is its position" {
+  problem = each(Problem.all)
+  expect explain(u8(Int(problem))) == problem.message
+}
+
 // ## Percentiles
 
 fn counts_of(delays: [u64], level: Level = 0) -> List<u64> {
