@@ -27,13 +27,13 @@ stet release latency.stet --lib c -o out
 c++ -std=c++20 -O2 -Icpp -Iout cpp/match_report.cpp out/liblatency.a -pthread -o out/match_report
 out/match_report
 ```
-[cpp/latency.hpp](cpp/latency.hpp) documents each call. One that's refused throws `latency::Error`, and changes nothing. A program without exceptions can use the C interface in out/latency.h. Running out of memory inside the library aborts the process.
+[cpp/latency.hpp](cpp/latency.hpp) documents each call. One that's refused throws `latency::Error`, and changes nothing. A program without exceptions can use the C interface in out/latency.h, where combining a report with itself aborts the process. So does running out of memory inside the library.
 
 ## How it works
 - **Buckets.** There are 1,024 at the finest level, each no wider than 1/32 of the delays in it, apart from the last, which has everything from about 19 hours up. Each level above joins them in pairs. If you count at level n, in `counts[slot_of(delay) >> n]`, call `add(counts, n)`. A histogram can have up to 2^63 - 1 samples.
-- **Merging.** A message that's too large has its narrowest buckets merged first, evenly across its histograms, until it fits. A bucket that can hold a delay above the slow threshold waits until no merge below the threshold is left, and is left alone if any choice of those fast merges is enough. If the message is still too large with each histogram in the smallest bucket that holds all of it, the call is refused.
+- **Merging.** A message that's too large has its narrowest buckets merged first, evenly across its histograms, until it fits. A bucket is slow if it can hold a delay above the slow threshold, and a merge is fast if the bucket that it makes isn't slow. Slow buckets wait until no fast merge is left, and are left alone if any choice of fast merges is enough. If the message is still too large with each histogram in the smallest bucket that holds all of it, the call is refused.
 - **Combining** merges nothing. A fine bucket stays beside a coarse one that covers it, so one coarse message widens a range only by its own samples. Histograms are matched by position. The sum can be encoded and sent on.
-- **Percentiles** go by nearest rank, and a range includes both its ends.
+- **Percentiles** are asked for in parts per million, so 99.9% is `999'000`. They go by nearest rank, and a range includes both its ends.
 - **Messages** have no checksum, so the transport has to catch damage. A decoded one takes up to some tens of times its size in memory. Their format is at the top of [core/wire.stet](core/wire.stet).
 
 Four histograms of about 200 buckets each take about 1,170 bytes unmerged. Fitting them into 256 took about 220 µs, decoding and combining that message 2 µs, and a percentile 4 µs.
@@ -58,7 +58,7 @@ Where the proofs stop:
 ## What's only tested
 - That the finest buckets are as narrow as stated. The test tries all 1,024.
 - That the bytes follow the written format, and which problem a refusal names.
-- The C++ wrapper. The C++ tests also check totals, percentiles and the slow tail against raw samples, at every allowance for 90 made-up matches.
+- The C++ wrapper, and that no number aborts a call on its way into Stet. The C++ tests also check totals, percentiles and the slow tail against raw samples, at every allowance for 90 made-up matches.
 - That several threads may call a report's const methods at once. Four threads have to get the answers that one does, and Helgrind has to see no race.
 
 Times and memory use were only measured by hand.

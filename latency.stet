@@ -68,6 +68,7 @@ export fn Report.decode(message: [u8]) -> Report fails Problem {
 
 // Adds the samples of each of another report's histograms to the one at the same position here. A
 // report with no histograms combines with any other, so a running total can start as a new report.
+// From C, passing the same report as both aborts the process.
 export fn Report.combine(edit self, other: Report) fails Problem {
   spec before = old @histograms
   spec added = other.histograms
