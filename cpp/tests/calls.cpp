@@ -93,6 +93,10 @@ void reports_combine_even_with_themselves() {
   sum.combine(report_of({3}));
   sum.combine(sum);
   EXPECT(sum.total(0) == 6 && sum.percentile(0, 500'000).high == 2);
+
+  Report report = report_of({18'000, 19'000, 21'000, 24'000, 250'000});
+  report.combine(report);
+  EXPECT(report.total(0) == 10);
 }
 
 void a_tight_message_keeps_its_slow_tail() {
