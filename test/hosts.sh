@@ -13,6 +13,7 @@ run() {
 
 run cpp/tests/edges.cpp
 run cpp/tests/calls.cpp
+run cpp/tests/numbers.cpp
 run cpp/tests/rules.cpp
 run cpp/tests/threads.cpp
 run cpp/match_report.cpp
