@@ -1,6 +1,10 @@
 // Checks that a number that's passed to the wrapper means just what was written, or else that the
 // call is refused or doesn't compile.
+#include <atomic>
+#include <chrono>
 #include <cstdio>
+#include <functional>
+#include <variant>
 
 #include "expect.hpp"
 #include "latency.hpp"
@@ -10,6 +14,16 @@ namespace {
 using latency::Counts;
 using latency::Report;
 using latency::slot_of;
+
+Report five_samples() {
+  Counts counts{};
+  for (int delay : {18'000, 19'000, 21'000, 24'000, 250'000}) ++counts[slot_of(delay)];
+  Report report;
+  report.add(counts);
+  return report;
+}
+
+// ---- Examples ----
 
 // It takes a template to ask whether a call compiles.
 template <class R = Report, class Float = float>
@@ -25,9 +39,115 @@ void fractions_dont_compile() {
   EXPECT(!requires(R report) { report.buckets(0.5); });
 }
 
+void whole_numbers_give_percentiles() {
+  enum Region { nearby, overseas };
+  Report report = five_samples();
+  for (auto [low, high] : {report.percentile(0, 999'000), report.percentile(size_t{0}, 999'000),
+                           report.percentile(nearby, 999'000)}) {
+    EXPECT(low == 249'856 && high == 253'951);
+  }
+  EXPECT(report.percentile(0, 99).low == 17'920 && report.percentile(0, 99).high == 18'431);
+}
+
+// These are whole numbers that a template can easily turn away.
+void whole_numbers_come_in_any_form() {
+  struct Packet {
+    uint32_t delay : 24;
+  } packet{20'000};
+  struct Timer {
+    operator long() { return 20'000; }
+  } timer;
+  EXPECT(slot_of(packet.delay) == 327 && slot_of(timer) == 327);
+  EXPECT(slot_of({20'000}) == 327 && slot_of({}) == 0);
+  EXPECT(std::invoke(slot_of, 20'000) == 327);
+}
+
+// ---- Every parameter, with every type ----
+
+// What a call returned, as a list of numbers, or else why it was refused.
+using Numbers = std::vector<uint64_t>;
+using Answer = std::variant<Numbers, latency_Problem>;
+
+// A function that passes `n` in one call, and can be given just the types that the call compiles
+// with. `numbers` lists the call's `result`.
+#define PASSING(call, numbers)                                                \
+  []([[maybe_unused]] Report &report, auto &n) -> decltype(call, Numbers()) { \
+    auto result = call;                                                       \
+    return numbers;                                                           \
+  }
+
+const Numbers one_count = {1};
+
+auto as_delay = PASSING(slot_of(n), Numbers{result});
+auto as_level =
+    PASSING((report.add(one_count, n), report.buckets(1)), Numbers{result[0].delays.high});
+auto as_allowance = PASSING(report.encode(n, 100'000), Numbers(result.begin(), result.end()));
+auto as_threshold = PASSING(report.encode(12, n), Numbers(result.begin(), result.end()));
+auto as_total_position = PASSING(report.total(n), Numbers{uint64_t(result)});
+auto as_buckets_position = PASSING(report.buckets(n), Numbers{result.size()});
+auto as_percentile_position = PASSING(report.percentile(n, 999'000), Numbers{result.low});
+auto as_per_million = PASSING(report.percentile(0, n), Numbers{result.low});
+auto as_code = PASSING(latency::Error(n), Numbers{result.problem});
+
+// Every number that the wrapper takes is listed here.
+void for_each_parameter(auto check) {
+  [&](auto... parameters) { (check(parameters), ...); }(
+      as_delay, as_level, as_allowance, as_threshold, as_total_position, as_buckets_position,
+      as_percentile_position, as_per_million, as_code);
+}
+
+Answer answer(auto parameter, auto &&n) {
+  Report report = five_samples();
+  try {
+    return parameter(report, n);
+  } catch (const latency::Error &error) {
+    EXPECT(report.encode(64, 0) == five_samples().encode(64, 0));
+    return error.problem;
+  }
+}
+
+template <class... Types>
+void no_parameter_takes() {
+  for_each_parameter([](auto parameter) {
+    EXPECT((!std::is_invocable_v<decltype(parameter), Report &, Types &> && ...));
+  });
+}
+
+void only_whole_numbers_compile() {
+  enum class Scoped { zero };
+  no_parameter_takes<float, double, long double, const double, volatile float>();
+  no_parameter_takes<std::atomic<double>, std::reference_wrapper<float>>();
+  no_parameter_takes<Scoped, std::chrono::milliseconds, int *, std::atomic<int *>>();
+#ifdef __SIZEOF_FLOAT128__
+  no_parameter_takes<__float128>();
+#endif
+}
+
+enum SignedEnum : int64_t {};
+enum UnsignedEnum : uint64_t {};
+
+void a_whole_number_means_the_same_in_any_type() {
+  for_each_parameter([](auto parameter) {
+    for (uint64_t n : {0, 1, 10, 11, 12, 15, 127}) {
+      auto same_as = [&](auto &&...others) {
+        return ((answer(parameter, others) == answer(parameter, n)) && ...);
+      };
+      volatile int changing = int(n);
+      EXPECT(same_as(int8_t(n), uint8_t(n), char(n), short(n), int(n), unsigned(n), int64_t(n)));
+      EXPECT(same_as(__int128_t(n), __uint128_t(n), SignedEnum(n), UnsignedEnum(n), changing));
+      EXPECT(same_as(std::atomic<int>(int(n)), std::cref(n)));
+      EXPECT(n > 1 || same_as(bool(n)));
+    }
+  });
+}
+
 }  // namespace
 
 int main() {
+  whole_numbers_give_percentiles();
+  whole_numbers_come_in_any_form();
+  a_whole_number_means_the_same_in_any_type();
+  only_whole_numbers_compile();
   fractions_dont_compile();
   std::puts("Every number meant what was written.");
 }
