@@ -3,7 +3,6 @@
 ## Open questions about the spec
 - **Which percentile is "the true percentile"?** Decided: the nearest rank. Of n samples in order, percentile p is the one at position ceil(n × p / 100), counting from 1, and percentile 0 is the fastest.
 - **How are two messages' histograms matched?** Decided: by position. Messages with different numbers of histograms don't combine.
-- **Should the C++ wrapper refuse numbers that C++ converts silently?** Decided: no. So `percentile(0, 99.9)` asks for 99 parts per million, and a negative allowance is a huge one.
 
 ## Rules that must always hold
 1. No packet is lost or invented: each histogram's total survives encoding, decoding and combining exactly.
@@ -12,6 +11,7 @@
 4. A message is never larger than its allowance, and merging stops as soon as it fits. It's refused only if no merging would make it fit.
 5. No bytes and no arguments crash the program that calls the library, and what's refused changes nothing. The one exception is combining a report with itself through the generated latency.h, which aborts.
 6. `decode` accepts just the bytes that `encode` can write.
+7. A number that's passed through the C++ wrapper means just what was written, or the call is refused or doesn't compile.
 
 ## Other rules that a user would notice
 - Among merges of the same width, the fastest bucket goes first, and then the earliest histogram.

@@ -29,6 +29,8 @@ out/match_report
 ```
 [cpp/latency.hpp](cpp/latency.hpp) documents each call. One that's refused throws `latency::Error`, and changes nothing. A program without exceptions can use the C interface in out/latency.h, where combining a report with itself aborts the process. So does running out of memory inside the library.
 
+The wrapper takes any integer or plain enum as a number. A floating-point value doesn't compile, even if it's whole. But nothing can tell that `percentile(0, 99)` meant 99%: it asks for 99 parts per million.
+
 ## How it works
 - **Buckets.** There are 1,024 at the finest level, each no wider than 1/32 of the delays in it, apart from the last, which has everything from about 19 hours up. Each level above joins them in pairs. If you count at level n, in `counts[slot_of(delay) >> n]`, call `add(counts, n)`. A histogram can have up to 2^63 - 1 samples.
 - **Merging.** A message that's too large has its narrowest buckets merged first, evenly across its histograms, until it fits. A bucket is slow if it can hold a delay above the slow threshold, and a merge is fast if the bucket that it makes isn't slow. Slow buckets wait until no fast merge is left, and are left alone if any choice of fast merges is enough. If the message is still too large with each histogram in the smallest bucket that holds all of it, the call is refused.

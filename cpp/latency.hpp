@@ -9,6 +9,7 @@
 #include <span>
 #include <stdexcept>
 #include <string>
+#include <type_traits>
 #include <utility>
 #include <vector>
 
@@ -26,17 +27,55 @@ using BucketCount = latency_BucketCount;
 // A count for each of the finest buckets. To count a packet, write `++counts[slot_of(delay)]`.
 using Counts = std::array<uint64_t, latency_slot_count>;
 
-inline size_t slot_of(uint64_t delay) { return static_cast<size_t>(latency_slot_of(delay)); }
+namespace detail {
+
+// Unlike std::integral, this includes the 128-bit types under -std=c++20.
+template <class T>
+concept Integer = !std::is_class_v<T> && requires(T number) { number % 2; };
+
+// Unary plus gives the number that a plain enum or a class stands for, without rounding it.
+template <class T>
+concept Whole = std::is_convertible_v<T, int64_t> && Integer<decltype(+std::declval<T>())>;
+
+}  // namespace detail
+
+// The type of every number that's passed in. Pass any integer or plain enum, or a class that
+// converts to one, such as std::atomic<int>. A floating-point value doesn't compile, even if it's
+// whole, since C++ would silently cut 99.9 to 99.
+class WholeNumber {
+ public:
+  WholeNumber() = default;
+
+  // A bit-field has to be passed by value, and an atomic by reference.
+  template <detail::Whole T>
+    requires(!std::is_class_v<T>)
+  WholeNumber(T number) : value_(number) {}
+
+  template <detail::Whole T>
+    requires std::is_class_v<std::remove_reference_t<T>>
+  WholeNumber(T &&number) : WholeNumber(+std::forward<T>(number)) {}
+
+  int64_t to_signed() const { return static_cast<int64_t>(value_); }
+  uint64_t to_unsigned() const { return static_cast<uint64_t>(value_); }
+
+ private:
+  __int128_t value_ = 0;
+};
 
 // The library refused a call, and changed nothing.
 class Error : public std::runtime_error {
  public:
-  explicit Error(latency_Problem reason) : std::runtime_error(explain(reason)), problem(reason) {}
+  explicit Error(WholeNumber code)
+      : std::runtime_error(explain(problem_of(code))), problem(problem_of(code)) {}
 
   // One of the latency_Problem_ constants.
   latency_Problem problem;
 
  private:
+  static latency_Problem problem_of(WholeNumber code) {
+    return static_cast<latency_Problem>(code.to_signed());
+  }
+
   static std::string explain(latency_Problem reason) {
     latency_Str text = latency_explain(reason);
     return std::string(text.data, text.size);
@@ -65,6 +104,11 @@ auto to_vector(List list, void (*drop)(List *)) {
 
 }  // namespace detail
 
+// Returns which of the finest buckets counts a delay.
+inline size_t slot_of(WholeNumber delay) {
+  return static_cast<size_t>(latency_slot_of(delay.to_unsigned()));
+}
+
 // The histograms of one message, which are known by their positions. As with a standard container,
 // several threads may call const methods at once, but any other call needs the report to itself.
 // A report that was moved from has no histograms, and can be used again.
@@ -80,15 +124,16 @@ class Report {
   ~Report() { latency_drop_Report(&handle_); }
 
   // Appends a histogram. At level n, a delay is counted in `counts[slot_of(delay) >> n]`.
-  void add(std::span<const uint64_t> counts, int64_t level = 0) {
-    detail::checked(latency_Report_add(&handle_, {counts.data(), counts.size()}, level));
+  void add(std::span<const uint64_t> counts, WholeNumber level = 0) {
+    detail::checked(latency_Report_add(&handle_, {counts.data(), counts.size()}, level.to_signed()));
   }
 
   // Returns a message of at most `allowance` bytes, merging buckets if that's needed. Those that can
   // hold a delay above `slow_threshold` are merged last. 8 bytes, and 13 for each histogram, are
   // always enough.
-  std::vector<uint8_t> encode(size_t allowance, uint64_t slow_threshold) const {
-    auto message = detail::checked(latency_Report_encode(&handle_, allowance, slow_threshold));
+  std::vector<uint8_t> encode(WholeNumber allowance, WholeNumber slow_threshold) const {
+    auto message = detail::checked(
+        latency_Report_encode(&handle_, allowance.to_unsigned(), slow_threshold.to_unsigned()));
     return detail::to_vector(message.ok, latency_drop_U8List);
   }
 
@@ -113,20 +158,21 @@ class Report {
   int64_t size() const { return latency_Report_size(&handle_); }
 
   // How many samples a histogram has.
-  int64_t total(int64_t position) const {
-    return detail::checked(latency_Report_total(&handle_, position)).ok;
+  int64_t total(WholeNumber position) const {
+    return detail::checked(latency_Report_total(&handle_, position.to_signed())).ok;
   }
 
   // A range that has a percentile of a histogram's original samples. The percentile is in parts per
   // million, so the median is 500'000, and 99.9% is 999'000.
-  DelayRange percentile(int64_t position, int64_t per_million) const {
-    return detail::checked(latency_Report_percentile(&handle_, position, per_million)).ok;
+  DelayRange percentile(WholeNumber position, WholeNumber per_million) const {
+    auto range = latency_Report_percentile(&handle_, position.to_signed(), per_million.to_signed());
+    return detail::checked(range).ok;
   }
 
   // A histogram's buckets that have samples, ordered by their low ends. After combining, one may
   // be inside another, but each sample is counted in just one.
-  std::vector<BucketCount> buckets(int64_t position) const {
-    auto found = detail::checked(latency_Report_buckets(&handle_, position));
+  std::vector<BucketCount> buckets(WholeNumber position) const {
+    auto found = detail::checked(latency_Report_buckets(&handle_, position.to_signed()));
     return detail::to_vector(found.ok, latency_drop_BucketCountList);
   }
 
