@@ -62,6 +62,18 @@ void whole_numbers_come_in_any_form() {
   EXPECT(std::invoke(slot_of, 20'000) == 327);
 }
 
+void a_negative_allowance_is_too_small() {
+  Report report = five_samples();
+  const latency_Problem too_small = latency_Problem_allowance_too_small;
+  EXPECT(is_refused(too_small, [&] { report.encode(40 - 44, 100'000); }));
+  EXPECT(is_refused(too_small, [&] { report.encode(INT64_MIN, 100'000); }));
+
+  std::vector<uint8_t> message = {0x01, 0x01, 0x05, 0x03, 0xe1, 0x1b, 0x03, 0x16,
+                                  0x03, 0x2c, 0x03, 0x37, 0x03, 0xc5, 0x09};
+  EXPECT(report.encode(64, 100'000) == message);
+  EXPECT(report.encode(SIZE_MAX, UINT64_MAX) == message);
+}
+
 // ---- Every parameter, with every type ----
 
 // What a call returned, as a list of numbers, or else why it was refused.
@@ -149,5 +161,6 @@ int main() {
   a_whole_number_means_the_same_in_any_type();
   only_whole_numbers_compile();
   fractions_dont_compile();
+  a_negative_allowance_is_too_small();
   std::puts("Every number meant what was written.");
 }
