@@ -153,6 +153,35 @@ void a_whole_number_means_the_same_in_any_type() {
   });
 }
 
+// Calls `check` with each number that's close to 0, or to a power of two or its negative, in each
+// type that can hold it.
+template <class... Types>
+void for_each_edge_in(auto check) {
+  auto try_each_type = [&](__int128_t n) { ((Types(n) == n ? check(Types(n)) : void()), ...); };
+  for (int n = -20; n <= 20; ++n) try_each_type(n);
+  for (int bit = 5; bit <= 63; ++bit) {
+    for (int offset : {-1, 0, 1}) {
+      try_each_type((__int128_t{1} << bit) + offset);
+      try_each_type(-(__int128_t{1} << bit) + offset);
+    }
+  }
+}
+
+void for_each_edge(auto check) {
+  for_each_edge_in<int8_t, short, int, unsigned, int64_t, uint64_t, SignedEnum>(check);
+}
+
+// The five samples take 15 bytes as they are, and 5 in one bucket.
+void a_message_is_never_over_its_allowance() {
+  for_each_edge([](auto allowance) {
+    Answer found = answer(as_allowance, allowance);
+    __int128_t room = allowance;
+    if (room < 5) return EXPECT(found == Answer(latency_Problem_allowance_too_small));
+    int64_t size = std::ssize(std::get<Numbers>(found));
+    EXPECT(room < 15 ? size <= room : size == 15);
+  });
+}
+
 }  // namespace
 
 int main() {
@@ -161,6 +190,7 @@ int main() {
   a_whole_number_means_the_same_in_any_type();
   only_whole_numbers_compile();
   fractions_dont_compile();
+  a_message_is_never_over_its_allowance();
   a_negative_allowance_is_too_small();
   std::puts("Every number meant what was written.");
 }
