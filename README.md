@@ -29,7 +29,9 @@ out/match_report
 ```
 [cpp/latency.hpp](cpp/latency.hpp) documents each call. One that's refused throws `latency::Error`, and changes nothing. A program without exceptions can use the C interface in out/latency.h, where combining a report with itself aborts the process. So does running out of memory inside the library.
 
-The wrapper takes any integer or plain enum as a number. A floating-point value doesn't compile, even if it's whole. But nothing can tell that `percentile(0, 99)` meant 99%: it asks for 99 parts per million.
+The wrapper takes any integer or plain enum as a number. A floating-point value doesn't compile, even if it's whole. A negative allowance is refused as too small. There are two slips that nothing can catch:
+- `percentile(0, 99)` asks for 99 parts per million, even if you meant 99%.
+- An unsigned number that has already wrapped is just a huge one. So subtract sizes and times in a signed type.
 
 ## How it works
 - **Buckets.** There are 1,024 at the finest level, each no wider than 1/32 of the delays in it, apart from the last, which has everything from about 19 hours up. Each level above joins them in pairs. If you count at level n, in `counts[slot_of(delay) >> n]`, call `add(counts, n)`. A histogram can have up to 2^63 - 1 samples.

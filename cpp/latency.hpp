@@ -55,6 +55,7 @@ class WholeNumber {
     requires std::is_class_v<std::remove_reference_t<T>>
   WholeNumber(T &&number) : WholeNumber(+std::forward<T>(number)) {}
 
+  bool is_negative() const { return value_ < 0; }
   int64_t to_signed() const { return static_cast<int64_t>(value_); }
   uint64_t to_unsigned() const { return static_cast<uint64_t>(value_); }
 
@@ -89,6 +90,12 @@ template <class Result>
 Result checked(Result result) {
   if (result.kind == latency_NothingOrProblem_failed) throw Error(result.failed);
   return result;
+}
+
+// Returns a number for a C parameter that's unsigned, where a negative one would become huge.
+inline uint64_t not_negative(WholeNumber number, latency_Problem otherwise) {
+  if (number.is_negative()) throw Error(otherwise);
+  return number.to_unsigned();
 }
 
 // Copies a list that the library returned, and frees it even if the copy throws.
@@ -130,10 +137,11 @@ class Report {
 
   // Returns a message of at most `allowance` bytes, merging buckets if that's needed. Those that can
   // hold a delay above `slow_threshold` are merged last. 8 bytes, and 13 for each histogram, are
-  // always enough.
+  // always enough, and a negative allowance never is.
   std::vector<uint8_t> encode(WholeNumber allowance, WholeNumber slow_threshold) const {
-    auto message = detail::checked(
-        latency_Report_encode(&handle_, allowance.to_unsigned(), slow_threshold.to_unsigned()));
+    uint64_t room = detail::not_negative(allowance, latency_Problem_allowance_too_small);
+    uint64_t threshold = slow_threshold.to_unsigned();
+    auto message = detail::checked(latency_Report_encode(&handle_, room, threshold));
     return detail::to_vector(message.ok, latency_drop_U8List);
   }
 

@@ -27,7 +27,7 @@ void try_each_call(int64_t a, int64_t b) {
 
   EXPECT(latency::slot_of(a) < latency_slot_count);
   expect_return([&] { report.add(std::vector<uint64_t>{1, uint64_t(a)}, b); });
-  expect_return([&] { report.encode(a, b); });
+  expect_return([&] { report.encode(uint64_t(a), b); });
   expect_return([&] { report.total(a); });
   expect_return([&] { report.percentile(a, b); });
   expect_return([&] { report.buckets(a); });
