@@ -74,6 +74,23 @@ void a_negative_allowance_is_too_small() {
   EXPECT(report.encode(SIZE_MAX, UINT64_MAX) == message);
 }
 
+void a_negative_delay_is_refused() {
+  auto refusal = [](auto call) -> std::string {
+    try {
+      call();
+    } catch (const latency::Error &error) {
+      return error.what();
+    }
+    return "";
+  };
+  EXPECT(refusal([] { slot_of(-3); }) == "a delay can't be negative");
+  EXPECT(refusal([] { slot_of(INT64_MIN); }) == "a delay can't be negative");
+  EXPECT(refusal([] { five_samples().encode(64, -1); }) == "a delay can't be negative");
+
+  EXPECT(slot_of(0) == 0 && slot_of(int64_t{20'000}) == 327);
+  EXPECT(slot_of(INT64_MAX) == 1023 && slot_of(UINT64_MAX) == 1023);
+}
+
 // ---- Every parameter, with every type ----
 
 // What a call returned, as a list of numbers, or else why it was refused.
@@ -192,5 +209,6 @@ int main() {
   fractions_dont_compile();
   a_message_is_never_over_its_allowance();
   a_negative_allowance_is_too_small();
+  a_negative_delay_is_refused();
   std::puts("Every number meant what was written.");
 }
