@@ -199,6 +199,22 @@ void a_message_is_never_over_its_allowance() {
   });
 }
 
+// Whether the call was refused, or for an Error's code, taken as one that the library doesn't know.
+bool is_turned_away(auto parameter, auto &&n) {
+  if constexpr (std::is_same_v<decltype(parameter), decltype(as_code)>) {
+    return answer(parameter, n) == Answer(Numbers{UINT8_MAX});
+  } else {
+    return std::holds_alternative<latency_Problem>(answer(parameter, n));
+  }
+}
+
+void no_parameter_takes_a_negative_number() {
+  for_each_parameter([](auto parameter) {
+    for_each_edge([&](auto n) { EXPECT(__int128_t{n} >= 0 || is_turned_away(parameter, n)); });
+    EXPECT(is_turned_away(parameter, std::atomic<int>(-1)));
+  });
+}
+
 }  // namespace
 
 int main() {
@@ -209,6 +225,7 @@ int main() {
   fractions_dont_compile();
   a_message_is_never_over_its_allowance();
   a_negative_allowance_is_too_small();
+  no_parameter_takes_a_negative_number();
   a_negative_delay_is_refused();
   std::puts("Every number meant what was written.");
 }
