@@ -8,7 +8,7 @@ A library for a C++ game server. It packs several latency histograms into one me
 int main() {
   // On the game server. Delays are in microseconds.
   latency::Counts counts{};
-  for (uint64_t delay : {18'000, 19'000, 21'000, 24'000, 250'000}) ++counts[latency::slot_of(delay)];
+  for (int64_t delay : {18'000, 19'000, 21'000, 24'000, 250'000}) ++counts[latency::slot_of(delay)];
 
   latency::Report report;
   report.add(counts);  // Call this once for each histogram.
@@ -29,7 +29,7 @@ out/match_report
 ```
 [cpp/latency.hpp](cpp/latency.hpp) documents each call. One that's refused throws `latency::Error`, and changes nothing. A program without exceptions can use the C interface in out/latency.h, where combining a report with itself aborts the process. So does running out of memory inside the library.
 
-The wrapper takes any integer or plain enum as a number. A floating-point value doesn't compile, even if it's whole. A negative allowance is refused as too small. There are two slips that nothing can catch:
+The wrapper takes any integer or plain enum as a number. A floating-point value doesn't compile, even if it's whole. A negative allowance is refused as too small. A negative delay or threshold is refused as `latency_Problem_negative_delay`, so be ready for `slot_of` to throw if your clocks can disagree. There are two slips that nothing can catch:
 - `percentile(0, 99)` asks for 99 parts per million, even if you meant 99%.
 - An unsigned number that has already wrapped is just a huge one. So subtract sizes and times in a signed type.
 

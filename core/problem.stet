@@ -1,4 +1,5 @@
-// Why a call was refused. A call that's refused changes nothing.
+// Why a call was refused. A call that's refused changes nothing. A problem's position is its code,
+// so a new one goes last.
 pub table Problem     | message: Str {
   no_such_level       | "a level has to be from 0 to 10"
   too_many_buckets    | "there are more counts than that level has buckets"
@@ -11,4 +12,6 @@ pub table Problem     | message: Str {
   unknown_version     | "the message isn't in a version of the format that this library reads"
   truncated           | "the message is cut short"
   malformed           | "the message isn't one that this library could have written"
+  // Only the C++ wrapper gives this one, since the exports' delays are unsigned.
+  negative_delay      | "a delay can't be negative"
 }

@@ -74,7 +74,7 @@ class Error : public std::runtime_error {
 
  private:
   static latency_Problem problem_of(WholeNumber code) {
-    return static_cast<latency_Problem>(code.to_signed());
+    return code.is_negative() ? UINT8_MAX : static_cast<latency_Problem>(code.to_signed());
   }
 
   static std::string explain(latency_Problem reason) {
@@ -111,9 +111,11 @@ auto to_vector(List list, void (*drop)(List *)) {
 
 }  // namespace detail
 
-// Returns which of the finest buckets counts a delay.
+// Returns which of the finest buckets counts a delay. A negative one, which clocks that disagree
+// can give, is refused.
 inline size_t slot_of(WholeNumber delay) {
-  return static_cast<size_t>(latency_slot_of(delay.to_unsigned()));
+  uint64_t micros = detail::not_negative(delay, latency_Problem_negative_delay);
+  return static_cast<size_t>(latency_slot_of(micros));
 }
 
 // The histograms of one message, which are known by their positions. As with a standard container,
@@ -137,10 +139,10 @@ class Report {
 
   // Returns a message of at most `allowance` bytes, merging buckets if that's needed. Those that can
   // hold a delay above `slow_threshold` are merged last. 8 bytes, and 13 for each histogram, are
-  // always enough, and a negative allowance never is.
+  // always enough, and a negative allowance never is. A negative threshold is refused.
   std::vector<uint8_t> encode(WholeNumber allowance, WholeNumber slow_threshold) const {
     uint64_t room = detail::not_negative(allowance, latency_Problem_allowance_too_small);
-    uint64_t threshold = slow_threshold.to_unsigned();
+    uint64_t threshold = detail::not_negative(slow_threshold, latency_Problem_negative_delay);
     auto message = detail::checked(latency_Report_encode(&handle_, room, threshold));
     return detail::to_vector(message.ok, latency_drop_U8List);
   }

@@ -137,9 +137,22 @@ void bad_arguments_throw_and_change_nothing() {
   EXPECT(std::string(error.what()) == "a level has to be from 0 to 10");
 }
 
+// Callers may have logged these, or sent them to each other.
+void problems_keep_their_codes() {
+  int code = 0;
+  for (int problem : {latency_Problem_no_such_level, latency_Problem_too_many_buckets,
+                      latency_Problem_total_too_large, latency_Problem_no_such_histogram,
+                      latency_Problem_no_such_percentile, latency_Problem_no_samples,
+                      latency_Problem_different_sizes, latency_Problem_allowance_too_small,
+                      latency_Problem_unknown_version, latency_Problem_truncated,
+                      latency_Problem_malformed, latency_Problem_negative_delay}) {
+    EXPECT(problem == code++);
+  }
+}
+
 // The code may have come from a log, or from a newer version of the library.
 void an_unknown_problem_is_explained() {
-  latency::Error error(latency_Problem_malformed + 1);
+  latency::Error error(latency_Problem_negative_delay + 1);
   EXPECT(std::string(error.what()) == "that isn't a problem that this library knows");
 }
 
@@ -154,6 +167,7 @@ int main() {
   a_tight_message_keeps_its_slow_tail();
   bytes_that_encode_never_writes_throw();
   bad_arguments_throw_and_change_nothing();
+  problems_keep_their_codes();
   an_unknown_problem_is_explained();
   std::puts("The C++ tests passed.");
 }

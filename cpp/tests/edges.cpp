@@ -25,9 +25,9 @@ void try_each_call(int64_t a, int64_t b) {
   Report report;
   report.add(std::vector<uint64_t>{1, 0, 1});
 
-  EXPECT(latency::slot_of(a) < latency_slot_count);
+  EXPECT(latency::slot_of(uint64_t(a)) < latency_slot_count);
   expect_return([&] { report.add(std::vector<uint64_t>{1, uint64_t(a)}, b); });
-  expect_return([&] { report.encode(uint64_t(a), b); });
+  expect_return([&] { report.encode(uint64_t(a), uint64_t(b)); });
   expect_return([&] { report.total(a); });
   expect_return([&] { report.percentile(a, b); });
   expect_return([&] { report.buckets(a); });

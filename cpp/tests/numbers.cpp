@@ -75,17 +75,11 @@ void a_negative_allowance_is_too_small() {
 }
 
 void a_negative_delay_is_refused() {
-  auto refusal = [](auto call) -> std::string {
-    try {
-      call();
-    } catch (const latency::Error &error) {
-      return error.what();
-    }
-    return "";
-  };
-  EXPECT(refusal([] { slot_of(-3); }) == "a delay can't be negative");
-  EXPECT(refusal([] { slot_of(INT64_MIN); }) == "a delay can't be negative");
-  EXPECT(refusal([] { five_samples().encode(64, -1); }) == "a delay can't be negative");
+  const latency_Problem negative = latency_Problem_negative_delay;
+  EXPECT(is_refused(negative, [] { slot_of(-3); }));
+  EXPECT(is_refused(negative, [] { slot_of(INT64_MIN); }));
+  EXPECT(is_refused(negative, [] { five_samples().encode(64, -1); }));
+  EXPECT(std::string(latency::Error(negative).what()) == "a delay can't be negative");
 
   EXPECT(slot_of(0) == 0 && slot_of(int64_t{20'000}) == 327);
   EXPECT(slot_of(INT64_MAX) == 1023 && slot_of(UINT64_MAX) == 1023);
