@@ -85,6 +85,13 @@ void a_negative_delay_is_refused() {
   EXPECT(slot_of(INT64_MAX) == 1023 && slot_of(UINT64_MAX) == 1023);
 }
 
+void a_large_number_keeps_its_high_bits() {
+  const __int128_t huge = __int128_t{1} << 64;
+  EXPECT(slot_of(huge + 3) == 1023);
+  EXPECT(is_refused(latency_Problem_no_such_histogram, [&] { five_samples().total(huge); }));
+  EXPECT(std::string(latency::Error(256).what()) == "that isn't a problem that this library knows");
+}
+
 // ---- Every parameter, with every type ----
 
 // What a call returned, as a list of numbers, or else why it was refused.
@@ -221,5 +228,6 @@ int main() {
   a_negative_allowance_is_too_small();
   no_parameter_takes_a_negative_number();
   a_negative_delay_is_refused();
+  a_large_number_keeps_its_high_bits();
   std::puts("Every number meant what was written.");
 }
