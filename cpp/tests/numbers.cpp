@@ -177,7 +177,7 @@ template <class... Types>
 void for_each_edge_in(auto check) {
   auto try_each_type = [&](__int128_t n) { ((Types(n) == n ? check(Types(n)) : void()), ...); };
   for (int n = -20; n <= 20; ++n) try_each_type(n);
-  for (int bit = 5; bit <= 63; ++bit) {
+  for (int bit = 5; bit <= 126; ++bit) {
     for (int offset : {-1, 0, 1}) {
       try_each_type((__int128_t{1} << bit) + offset);
       try_each_type(-(__int128_t{1} << bit) + offset);
@@ -186,7 +186,7 @@ void for_each_edge_in(auto check) {
 }
 
 void for_each_edge(auto check) {
-  for_each_edge_in<int8_t, short, int, unsigned, int64_t, uint64_t, SignedEnum>(check);
+  for_each_edge_in<int8_t, short, int, unsigned, int64_t, uint64_t, __int128_t, SignedEnum>(check);
 }
 
 // The five samples take 15 bytes as they are, and 5 in one bucket.
@@ -216,6 +216,18 @@ void no_parameter_takes_a_negative_number() {
   });
 }
 
+// From 2^40 up, every delay is in the last bucket, every allowance is enough, and nothing else is
+// in range. So a different answer would mean that the number had been cut down.
+void every_huge_number_gets_the_same_answer() {
+  for_each_parameter([](auto parameter) {
+    Answer largest = answer(parameter, UINT64_MAX);
+    for_each_edge([&](auto n) {
+      EXPECT(__int128_t{n} < int64_t{1} << 40 || answer(parameter, n) == largest);
+    });
+    EXPECT(answer(parameter, __uint128_t{1} << 127) == largest);
+  });
+}
+
 }  // namespace
 
 int main() {
@@ -228,6 +240,7 @@ int main() {
   a_negative_allowance_is_too_small();
   no_parameter_takes_a_negative_number();
   a_negative_delay_is_refused();
+  every_huge_number_gets_the_same_answer();
   a_large_number_keeps_its_high_bits();
   std::puts("Every number meant what was written.");
 }
