@@ -4,8 +4,10 @@
 // Every delay is in microseconds.
 #pragma once
 
+#include <algorithm>
 #include <array>
 #include <cstdint>
+#include <limits>
 #include <span>
 #include <stdexcept>
 #include <string>
@@ -49,15 +51,25 @@ class WholeNumber {
   // A bit-field has to be passed by value, and an atomic by reference.
   template <detail::Whole T>
     requires(!std::is_class_v<T>)
-  WholeNumber(T number) : value_(number) {}
+  WholeNumber(T number) : value_(static_cast<__int128_t>(number)) {
+    // Only an unsigned 128-bit number can wrap here, and it's beyond any parameter's type.
+    if (+number > 0 && value_ < 0) value_ = UINT64_MAX;
+  }
 
   template <detail::Whole T>
     requires std::is_class_v<std::remove_reference_t<T>>
   WholeNumber(T &&number) : WholeNumber(+std::forward<T>(number)) {}
 
   bool is_negative() const { return value_ < 0; }
-  int64_t to_signed() const { return static_cast<int64_t>(value_); }
-  uint64_t to_unsigned() const { return static_cast<uint64_t>(value_); }
+
+  // The closest number that a C parameter's type has. That loses nothing, since the library gives
+  // a number beyond either end the answer that it gives that end. But the low end of an unsigned
+  // type is 0, so test is_negative first.
+  template <class T>
+  T closest() const {
+    using Limits = std::numeric_limits<T>;
+    return static_cast<T>(std::clamp<__int128_t>(value_, Limits::min(), Limits::max()));
+  }
 
  private:
   __int128_t value_ = 0;
@@ -73,8 +85,9 @@ class Error : public std::runtime_error {
   latency_Problem problem;
 
  private:
+  // A number that can't be a code becomes 255, which no problem has.
   static latency_Problem problem_of(WholeNumber code) {
-    return code.is_negative() ? UINT8_MAX : static_cast<latency_Problem>(code.to_signed());
+    return code.is_negative() ? UINT8_MAX : code.closest<latency_Problem>();
   }
 
   static std::string explain(latency_Problem reason) {
@@ -92,10 +105,10 @@ Result checked(Result result) {
   return result;
 }
 
-// Returns a number for a C parameter that's unsigned, where a negative one would become huge.
+// Returns a number for a C parameter that's unsigned, where a negative one has no place.
 inline uint64_t not_negative(WholeNumber number, latency_Problem otherwise) {
   if (number.is_negative()) throw Error(otherwise);
-  return number.to_unsigned();
+  return number.closest<uint64_t>();
 }
 
 // Copies a list that the library returned, and frees it even if the copy throws.
@@ -134,7 +147,8 @@ class Report {
 
   // Appends a histogram. At level n, a delay is counted in `counts[slot_of(delay) >> n]`.
   void add(std::span<const uint64_t> counts, WholeNumber level = 0) {
-    detail::checked(latency_Report_add(&handle_, {counts.data(), counts.size()}, level.to_signed()));
+    detail::checked(
+        latency_Report_add(&handle_, {counts.data(), counts.size()}, level.closest<int64_t>()));
   }
 
   // Returns a message of at most `allowance` bytes, merging buckets if that's needed. Those that can
@@ -169,20 +183,20 @@ class Report {
 
   // How many samples a histogram has.
   int64_t total(WholeNumber position) const {
-    return detail::checked(latency_Report_total(&handle_, position.to_signed())).ok;
+    return detail::checked(latency_Report_total(&handle_, position.closest<int64_t>())).ok;
   }
 
   // A range that has a percentile of a histogram's original samples. The percentile is in parts per
   // million, so the median is 500'000, and 99.9% is 999'000.
   DelayRange percentile(WholeNumber position, WholeNumber per_million) const {
-    auto range = latency_Report_percentile(&handle_, position.to_signed(), per_million.to_signed());
-    return detail::checked(range).ok;
+    int64_t at = position.closest<int64_t>(), share = per_million.closest<int64_t>();
+    return detail::checked(latency_Report_percentile(&handle_, at, share)).ok;
   }
 
   // A histogram's buckets that have samples, ordered by their low ends. After combining, one may
   // be inside another, but each sample is counted in just one.
   std::vector<BucketCount> buckets(WholeNumber position) const {
-    auto found = detail::checked(latency_Report_buckets(&handle_, position.to_signed()));
+    auto found = detail::checked(latency_Report_buckets(&handle_, position.closest<int64_t>()));
     return detail::to_vector(found.ok, latency_drop_BucketCountList);
   }
 
