@@ -15,6 +15,8 @@
 
 ## Other rules that a user would notice
 - Among merges of the same width, the fastest bucket goes first, and then the earliest histogram.
+- A number that's too large for 64 bits counts as the largest that isn't. An `Error` that's made from a number outside 0 to 255 has the unknown code 255.
+- If both an allowance and a threshold are negative, the allowance is the one that's refused.
 - A message may be under its allowance. It isn't padded, and bytes after its end are refused.
 - A report with no histograms combines with any other. One that has histograms, even empty ones, has to match in number.
 - Asking for a percentile of an empty histogram is refused. Its total is 0.

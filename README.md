@@ -33,6 +33,8 @@ The wrapper takes any integer or plain enum as a number. A floating-point value 
 - `percentile(0, 99)` asks for 99 parts per million, even if you meant 99%.
 - An unsigned number that has already wrapped is just a huge one. So subtract sizes and times in a signed type.
 
+Counts and messages are passed as a `std::span`, which takes no container of another type. If you build one in braces from a variable of the wrong type, GCC only warns, so compile with `-Werror=narrowing`.
+
 ## How it works
 - **Buckets.** There are 1,024 at the finest level, each no wider than 1/32 of the delays in it, apart from the last, which has everything from about 19 hours up. Each level above joins them in pairs. If you count at level n, in `counts[slot_of(delay) >> n]`, call `add(counts, n)`. A histogram can have up to 2^63 - 1 samples.
 - **Merging.** A message that's too large has its narrowest buckets merged first, evenly across its histograms, until it fits. A bucket is slow if it can hold a delay above the slow threshold, and a merge is fast if the bucket that it makes isn't slow. Slow buckets wait until no fast merge is left, and are left alone if any choice of fast merges is enough. If the message is still too large with each histogram in the smallest bucket that holds all of it, the call is refused.
@@ -62,7 +64,8 @@ Where the proofs stop:
 ## What's only tested
 - That the finest buckets are as narrow as stated. The test tries all 1,024.
 - That the bytes follow the written format, and which problem a refusal names.
-- The C++ wrapper, and that no number aborts a call on its way into Stet. The C++ tests also check totals, percentiles and the slow tail against raw samples, at every allowance for 90 made-up matches.
+- That the wrapper refuses fractions and negative numbers, and changes no other number's meaning. Each parameter is tried with floating-point types, and with the edges of integers of up to 128 bits.
+- The rest of the wrapper, and that no number aborts a call on its way into Stet. The C++ tests also check totals, percentiles and the slow tail against raw samples, at every allowance for 90 made-up matches.
 - That several threads may call a report's const methods at once. Four threads have to get the answers that one does, and Helgrind has to see no race.
 
 Times and memory use were only measured by hand.
