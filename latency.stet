@@ -8,6 +8,7 @@ must not panic
 import ./core/buckets { Level }
 import ./core/fitting
 import ./core/histogram { Histogram }
+import ./core/names { Name, is_name }
 import ./core/percentile { PerMillion }
 import ./core/problem { Problem }
 import ./core/wire
@@ -31,20 +32,56 @@ pub data DelayRange { low: u64, high: u64 }
 // This many samples had delays somewhere in this range.
 pub data BucketCount { delays: DelayRange, count: Int }
 
-// The histograms of one message, which are known by their positions.
-pub type Report { pub readonly histograms: List<Histogram> }
+// The histograms of one message, which are known by their positions. Either none has a name or all
+// do, and then they're in the byte order of their names.
+pub type Report { pub readonly names: List<Name>, pub readonly histograms: List<Histogram> }
+  claim @names.is_empty() or @names.size == @histograms.size
+  claim names.are_in_order(@names)
+
+// A report with no histograms is neither named nor unnamed, and can become either.
+pub fn Report.is_named(self) -> Bool { not @names.is_empty() }
+pub fn Report.is_unnamed(self) -> Bool { @names.is_empty() and not @histograms.is_empty() }
 
 // Returns a report with no histograms.
-export fn Report.new() -> Report { Report { histograms: [] } }
+export fn Report.new() -> Report { Report { names: [], histograms: [] } }
 
-// Appends a histogram, given the counts of one level's buckets, fastest first. Level n has
+// Appends an unnamed histogram, given the counts of one level's buckets, fastest first. Level n has
 // `slot_count >> n` buckets, and any that are left off the end are empty.
 export fn Report.add(edit self, counts: [u64], level: Int) fails Problem {
   claim terminates
-  claim succeeds == (0 <= level <= 10 and counts.size <= 1024 >> level and counts.sum() < 1 << 63)
-  claim if fails { @histograms == old @histograms }
+  claim succeeds
+    == (not (old self).is_named()
+      and 0 <= level <= 10
+      and counts.size <= 1024 >> level
+      and counts.sum() < 1 << 63)
 
+  claim if fails { self == old self }
+
+  if @is_named() { fail :other_kind }
   @histograms.push(histogram.from_counts(counts, Level.of(level) else fail :no_such_level))
+}
+
+// Adds counts, as `add` takes them, to the histogram of this name, which is made if it's new. A
+// name is 1 to 32 bytes, each a printable ASCII character other than a space.
+export fn Report.add_named(edit self, name: [u8], counts: [u64], level: Int) fails Problem {
+  claim terminates
+  claim if fails { self == old self }
+
+  if @is_unnamed() { fail :other_kind }
+  added = histogram.from_counts(counts, Level.of(level) else fail :no_such_level)
+  @add_under(names.checked(name), added)
+}
+
+fn Report.add_under(edit self, name: Name, added: Histogram) fails Problem {
+  proved require not @is_unnamed()
+
+  if names.find(@names, name) is some(at) {
+    @histograms[at] = histogram.combined(@histograms[at], added)
+  } else {
+    at = names.place_of(@names, name)
+    @names.insert(at, name)
+    @histograms.insert(at, added)
+  }
 }
 
 // Returns a message of at most `allowance` bytes, merging buckets if that's needed. Those that can
@@ -63,7 +100,7 @@ export fn Report.encode(self, allowance: u64, slow_threshold: u64) -> List<u8> f
 export fn Report.decode(message: [u8]) -> Report fails Problem {
   claim terminates
 
-  Report { histograms: wire.read(message) }
+  Report { names: [], histograms: wire.read(message) }
 }
 
 // Adds the samples of each of another report's histograms to the one at the same position here. A
@@ -104,6 +141,25 @@ export fn Report.combine(edit self, other: Report) fails Problem {
 
 // Returns how many histograms there are.
 export fn Report.size(self) -> Size { @histograms.size }
+
+// Returns the name of the histogram at a position.
+export fn Report.name_at(self, position: Int) -> List<u8> fails Problem {
+  claim succeeds == (0 <= position < @names.size)
+  claim if succeeds { result == @names[position] }
+
+  @names.get(position) else fail :no_such_histogram
+}
+
+// Returns the position of the histogram with this name, for the calls that take a position. It
+// holds until an earlier name is added.
+export fn Report.position_of(self, name: [u8]) -> Size fails Problem {
+  claim terminates
+  claim succeeds == any each in @names { each == name }
+  claim if succeeds { result < @names.size and @names[result] == name }
+
+  if not is_name(name) { fail :bad_name }
+  names.find(@names, name) else fail :no_such_histogram
+}
 
 // Returns how many samples a histogram has.
 export fn Report.total(self, position: Int) -> Int fails Problem { @histogram_at(position).total }

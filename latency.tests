@@ -242,3 +242,97 @@ test "a message with any byte changed is refused, or is what another report enco
     }
   }
 }
+
+// ## Names
+
+fn counts_in_ms(delays: [u64], level: Level = 0) -> List<u64> {
+  counts_of(delays.map(delay => delay * 1000), level)
+}
+
+// Adds each name's delays, which are in milliseconds, in this order.
+fn named_report(parts: [(Str, List<u64>)]) -> Report {
+  var report = Report.new()
+  for (name, delays) in parts { report.add_named(name, counts_in_ms(delays), 0) }
+  report
+}
+
+fn report_a() -> Report {
+  named_report([("us", [80, 90]), ("eu", [18, 19, 21, 24, 250])])
+}
+
+// Each name and its total, by position.
+fn totals(report: Report) -> Text {
+  List.filled_by(report.size(), i => "{report.name_at(i).utf8_lossy()}={report.total(i)}").join(" ")
+}
+
+test "a histogram is found by its name" {
+  report = report_a()
+  expect totals(report) == "eu=5 us=2"
+  expect report.position_of("eu") == 0 and report.position_of("us") == 1
+  expect report.percentile(0, 500_000) == DelayRange { low: 20_992, high: 21_503 }
+  expect report.position_of(each("EU", "e", "eu/", "zz")) fails :no_such_histogram
+  expect report.name_at(each(-1, 2)) fails :no_such_histogram
+}
+
+test "names are in the order of their bytes" {
+  report = named_report([("eu/", []), ("~", []), ("eu", []), ("Z", []), ("e", []), ("aaa", [])])
+  expect totals(report) == "Z=0 aaa=0 e=0 eu=0 eu/=0 ~=0"
+}
+
+test "an unnamed report has no names to ask about" {
+  report = each(Report.new(), report_of([1]))
+  expect report.name_at(0) fails :no_such_histogram
+  expect report.position_of("eu") fails :no_such_histogram
+}
+
+test "adding under a name that's there adds to its samples, and merges no buckets" {
+  expect named_report([("eu", [250, 18]), ("us", [80, 90]), ("eu", [19, 21, 24])]) == report_a()
+
+  var report = Report.new()
+  report.add_named("eu", [0, 0, 0, 2], 0)
+  report.add_named("eu", [1], 3)
+  expect rows(report) == [(0, 7, 1), (3, 3, 2)]
+}
+
+test "a name is 1 to 32 printable characters, with no spaces" {
+  name = each("a".repeat(32), "0", "!~")
+  expect totals(named_report([(name, [1])])) == "{name}=1"
+}
+
+const bad_names: List<List<u8>> = [
+  [],
+  List.filled(33, 'a'),
+  concat(["eu west"]),
+  concat(["eu "]),
+  concat(["são"]),
+  ['e', 'u', 0, 'x'],
+  [0x7f],
+  [0xff],
+]
+
+test "any other name is refused, and changes nothing" {
+  name = each(bad_names)
+  var report = report_a()
+  expect report.add_named(name, [1], 0) fails :bad_name
+  expect report.position_of(name) fails :bad_name
+  expect report == report_a()
+}
+
+test "counts that are refused leave no name behind" {
+  var report = report_a()
+  expect report.add_named("za", [1], each(-1, 11)) fails :no_such_level
+  expect report.add_named("za", [1, 1], 10) fails :too_many_buckets
+  expect report.add_named("za", [max_total, 1], 0) fails :total_too_large
+  expect report.add_named("us", [max_total - 1], 0) fails :total_too_large
+  expect report == report_a()
+
+  report.add_named("us", [max_total - 2], 0)
+  expect report.total(1) == Int.max_value()
+}
+
+test "adding the other kind is refused" {
+  var named = report_a(), unnamed = report_of([])
+  expect named.add([1], 0) fails :other_kind
+  expect unnamed.add_named("eu", [1], 0) fails :other_kind
+  expect named == report_a() and unnamed == report_of([])
+}

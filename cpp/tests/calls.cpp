@@ -145,14 +145,15 @@ void problems_keep_their_codes() {
                       latency_Problem_no_such_percentile, latency_Problem_no_samples,
                       latency_Problem_different_sizes, latency_Problem_allowance_too_small,
                       latency_Problem_unknown_version, latency_Problem_truncated,
-                      latency_Problem_malformed, latency_Problem_negative_delay}) {
+                      latency_Problem_malformed, latency_Problem_negative_delay,
+                      latency_Problem_bad_name, latency_Problem_other_kind}) {
     EXPECT(problem == code++);
   }
 }
 
 // The code may have come from a log, or from a newer version of the library.
 void an_unknown_problem_is_explained() {
-  latency::Error error(latency_Problem_negative_delay + 1);
+  latency::Error error(latency_Problem_other_kind + 1);
   EXPECT(std::string(error.what()) == "that isn't a problem that this library knows");
 }
 

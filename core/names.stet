@@ -1,0 +1,47 @@
+// The names of a report's histograms, which are kept in the order of their bytes.
+
+import ./problem { Problem }
+
+// It's bytes and not text, so that a caller's invalid UTF-8 is refused like any other bad name.
+pub type Name = List<u8> where is_name(it)
+
+pub fn is_name(bytes: [u8]) -> Bool {
+  1 <= bytes.size <= 32 and bytes.all(byte => '!' <= byte <= '~')
+}
+
+pub fn checked(bytes: [u8]) -> Name fails Problem {
+  claim succeeds == is_name(bytes)
+  claim if succeeds { result == bytes }
+
+  if not is_name(bytes) { fail :bad_name }
+  copy bytes
+}
+
+// Each name comes before all the later ones, so none is there twice.
+pub spec fn are_in_order(names: [Name]) -> Bool {
+  every j in 0..names.size {
+    every i in 0..j { names[i] < names[j] }
+  }
+}
+
+// Returns the position that a name has, or would have if it were added.
+pub fn place_of(names: [Name], name: [u8]) -> Size {
+  proved require are_in_order(names)
+
+  claim result <= names.size
+  claim every i in 0..result { names[i] < name }
+  claim every i in result..names.size { names[i] >= name }
+
+  names.partition_point(each => each < name)
+}
+
+// Returns a name's position. It's a binary search, since a collector has thousands.
+pub fn find(names: [Name], name: [u8]) -> Size? {
+  proved require are_in_order(names)
+
+  claim if result is some(at) { at < names.size }
+  claim every i in 0..names.size { (names[i] == name) == (result == i) }
+
+  at = place_of(names, name)
+  if at < names.size and names[at] == name { at } else { none }
+}
