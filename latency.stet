@@ -103,40 +103,59 @@ export fn Report.decode(message: [u8]) -> Report fails Problem {
   Report { names: [], histograms: wire.read(message) }
 }
 
-// Adds the samples of each of another report's histograms to the one at the same position here. A
-// report with no histograms combines with any other, so a running total can start as a new report.
-// From C, passing the same report as both aborts the process.
+// Adds the samples of each of another report's histograms to the one with the same name here, and
+// keeps every name that either has. Unnamed ones are matched by position. A report with no
+// histograms combines with any other, so a running total can start as a new report. From C, passing
+// the same report as both aborts the process.
 export fn Report.combine(edit self, other: Report) fails Problem {
   spec before = old @histograms
   spec added = other.histograms
+  spec are_unnamed = (old self).is_unnamed() and other.is_unnamed()
 
   claim terminates
-  claim if fails or added.is_empty() { @histograms == before }
-  claim if before.is_empty() { succeeds and @histograms == added }
-  claim if not before.is_empty() and not added.is_empty() {
+  claim if fails or added.is_empty() { self == old self }
+  claim if before.is_empty() { succeeds and self == other }
+  claim if (old self).is_named() and other.is_unnamed() { fails }
+  claim if (old self).is_unnamed() and other.is_named() { fails }
+  claim if are_unnamed {
     succeeds
       == (before.size == added.size
         and every i in 0..before.size { before[i].total + added[i].total <= Int.max_value() })
   }
 
-  claim if succeeds and before.size == added.size {
-    @histograms.size == before.size and every i in 0..before.size {
+  claim if succeeds and are_unnamed {
+    @is_unnamed() and @histograms.size == before.size and every i in 0..before.size {
       histogram.is_sum_of(@histograms[i].entries, before[i].entries, added[i].entries)
     }
   }
 
   if other.histograms.is_empty() { return }
   if @histograms.is_empty() {
-    @histograms = other.histograms
+    self = other
     return
   }
 
+  if @is_named() != other.is_named() { fail :other_kind }
+  if @is_named() { return @combine_by_name(other) }
   if other.histograms.size != @histograms.size { fail :different_sizes }
 
   var sums = List<Histogram>()
   for i, own in @histograms { sums.push(histogram.combined(own, other.histograms[i])) }
 
   @histograms = sums
+}
+
+// A collector has many more names than a message does, so this works in place, and leaves the rest
+// alone. That's why it checks every total before it changes any.
+fn Report.combine_by_name(edit self, other: Report) fails Problem {
+  proved require @is_named() and other.is_named()
+
+  for i, name in other.names {
+    at = names.find(@names, name) else continue
+    if other.histograms[i].total > Int.max_value() - @histograms[at].total { fail :total_too_large }
+  }
+
+  for i, name in other.names { @add_under(name, other.histograms[i]) }
 }
 
 // Returns how many histograms there are.

@@ -336,3 +336,43 @@ test "adding the other kind is refused" {
   expect unnamed.add_named("eu", [1], 0) fails :other_kind
   expect named == report_a() and unnamed == report_of([])
 }
+
+// ## Combining by name
+
+fn report_b() -> Report { named_report([("za", []), ("us", [85]), ("Asia", [180])]) }
+
+test "combining keeps every name, and adds the samples of equal ones" {
+  sum = sum_of([report_a(), Report.new(), report_b()])
+  expect totals(sum) == "Asia=1 eu=5 us=3 za=0"
+  expect sum.percentile(sum.position_of("us"), 500_000) == DelayRange { low: 83_968, high: 86_015 }
+  expect sum == sum_of([report_b(), report_a()])
+  expect totals(sum_of([sum, sum])) == "Asia=2 eu=10 us=6 za=0"
+}
+
+test "combining the other kind is refused, either way round" {
+  var named = report_a(), unnamed = report_of([1])
+  unnamed.add([1], 0)
+  before = unnamed
+
+  expect named.combine(unnamed) fails :other_kind
+  expect unnamed.combine(named) fails :other_kind
+  expect named == report_a() and unnamed == before
+}
+
+// Each name has that many samples, all in the first bucket.
+fn with_totals(parts: [(Str, u64)]) -> Report {
+  var report = Report.new()
+  for (name, total) in parts { report.add_named(name, [total], 0) }
+  report
+}
+
+const half: u64 = 1 << 62
+
+test "one total that's too large stops every name from being combined" {
+  var report = with_totals([("b", half), ("c", half)])
+  expect report.combine(with_totals([("a", 1), ("b", 1), ("c", half)])) fails :total_too_large
+  expect totals(report) == "b={half} c={half}"
+
+  report.combine(with_totals([("a", half), ("c", half - 1)]))
+  expect totals(report) == "a={half} b={half} c={max_total}"
+}
