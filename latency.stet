@@ -35,8 +35,7 @@ pub data BucketCount { delays: DelayRange, count: Int }
 // The histograms of one message, which are known by their positions. Either none has a name or all
 // do, and then they're in the byte order of their names.
 pub type Report { pub readonly names: List<Name>, pub readonly histograms: List<Histogram> }
-  claim @names.is_empty() or @names.size == @histograms.size
-  claim names.are_in_order(@names)
+  claim names.are_for(@names, @histograms.size)
 
 // A report with no histograms is neither named nor unnamed, and can become either.
 pub fn Report.is_named(self) -> Bool { not @names.is_empty() }
@@ -85,22 +84,27 @@ fn Report.add_under(edit self, name: Name, added: Histogram) fails Problem {
 }
 
 // Returns a message of at most `allowance` bytes, merging buckets if that's needed. Those that can
-// hold a delay above `slow_threshold` are merged last. 8 bytes, and 13 for each histogram, are
-// always enough.
+// hold a delay above `slow_threshold` are merged last. Each name takes its length and one more
+// byte. Besides those, 8 bytes, and 13 for each histogram, are always enough.
 export fn Report.encode(self, allowance: u64, slow_threshold: u64) -> List<u8> fails Problem {
+  spec names_size = @names.sum(name => 1 + name.size)
+
   claim terminates
   claim if succeeds { result.size <= allowance }
-  claim succeeds == (allowance >= wire.size_with_one_bucket_each(@histograms))
-  claim if allowance >= 8 + 13 * @histograms.size { succeeds }
+  claim succeeds == (allowance >= names_size + wire.size_with_one_bucket_each(@histograms))
+  claim if allowance >= names_size + 8 + 13 * @histograms.size { succeeds }
 
-  wire.write(fitting.fitted(@histograms, allowance, slow_threshold) else fail :allowance_too_small)
+  room = allowance.checked_sub(u64(wire.names_size(@names))) else fail :allowance_too_small
+  sent = fitting.fitted(@histograms, room, slow_threshold) else fail :allowance_too_small
+  wire.write(sent, @names)
 }
 
 // Reads a message, and refuses any bytes that `encode` couldn't have returned.
 export fn Report.decode(message: [u8]) -> Report fails Problem {
   claim terminates
 
-  Report { names: [], histograms: wire.read(message) }
+  (histograms, found_names) = wire.read(message)
+  Report { names: found_names, histograms }
 }
 
 // Adds the samples of each of another report's histograms to the one with the same name here, and

@@ -230,7 +230,7 @@ test "the largest total survives the tightest message" {
 test "a message with any byte changed is refused, or is what another report encodes to" {
   var report = report_of(counts_of([3, 4, 4, 90, 20_000]))
   report.add([200, 1], 9)
-  message = report.encode(100, 0)
+  message = each(report, report_a()).encode(100, 0)
 
   for at in 0..message.size {
     for byte in 0..256 {
@@ -342,7 +342,7 @@ test "adding the other kind is refused" {
 fn report_b() -> Report { named_report([("za", []), ("us", [85]), ("Asia", [180])]) }
 
 test "combining keeps every name, and adds the samples of equal ones" {
-  sum = sum_of([report_a(), Report.new(), report_b()])
+  sum = sum_of([received(report_a(), 64, slow), Report.new(), received(report_b(), 64, slow)])
   expect totals(sum) == "Asia=1 eu=5 us=3 za=0"
   expect sum.percentile(sum.position_of("us"), 500_000) == DelayRange { low: 83_968, high: 86_015 }
   expect sum == sum_of([report_b(), report_a()])
@@ -375,4 +375,39 @@ test "one total that's too large stops every name from being combined" {
 
   report.combine(with_totals([("a", half), ("c", half - 1)]))
   expect totals(report) == "a={half} b={half} c={max_total}"
+}
+
+// ## Messages with names
+
+const slow: u64 = 100_000
+
+test "a message has its names whole, however little room is left" {
+  (allowance, size) = each((u64(64), 27), (26, 25), (19, 19), (15, 15))
+  expect report_a().encode(allowance, slow).size == size
+  expect totals(received(report_a(), allowance, slow)) == "eu=5 us=2"
+}
+
+test "buckets are merged to make room for the names" {
+  expect received(report_a(), 27, slow) == report_a()
+  expect rows(received(report_a(), 26, slow), 0).first() == (16_384, 20_479, 2)
+  expect rows(received(report_a(), 19, slow), 0) == [(16_384, 24_575, 4), (249_856, 253_951, 1)]
+  expect rows(received(report_a(), 19, slow), 1) == [(65_536, 98_303, 2)]
+  expect rows(received(report_a(), 15, slow), 0) == [(4_096, 1_048_575, 5)]
+  expect report_a().encode(u64(each(0..15)), slow) fails :allowance_too_small
+}
+
+test "a message is the same in whatever order it was added" {
+  first = named_report([("eu", [18, 19, 21, 24, 250]), ("us", [80, 90])])
+  in_two_calls = named_report([("eu", [21, 250]), ("us", [80, 90]), ("eu", [18, 19, 24])])
+  expect each(first, in_two_calls).encode(64, slow) == report_a().encode(64, slow)
+}
+
+test "a message with a name that's repeated or out of order is refused" {
+  message = report_a().encode(64, slow)
+  expect Report.decode(message.replace("us", each("eu", "ab"))) fails :malformed
+  expect totals(Report.decode(message.replace("us", "ev"))) == "eu=5 ev=2"
+}
+
+test "a message with names that's cut short anywhere is refused" {
+  expect Report.decode(report_a().encode(64, slow)[..each(0..27)]) fails :truncated
 }

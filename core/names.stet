@@ -24,6 +24,11 @@ pub spec fn are_in_order(names: [Name]) -> Bool {
   }
 }
 
+// Whether a report with this many histograms can have these names. An unnamed one has none.
+pub spec fn are_for(names: [Name], histograms: Int) -> Bool {
+  are_in_order(names) and (names.is_empty() or names.size == histograms)
+}
+
 // Returns the position that a name has, or would have if it were added.
 pub fn place_of(names: [Name], name: [u8]) -> Size {
   proved require are_in_order(names)

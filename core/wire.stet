@@ -1,9 +1,13 @@
 // A message's bytes. Every number but the version is a LEB128 varint, with no padding.
 //
-//     message   = version byte, number of histograms, histogram...
+//     message   = version 1, number of histograms, histogram...
+//               | version 2, number of histograms, histogram..., name...
+//     name      = its size in one byte, its bytes
 //     histogram = number of entries, entry...
 //     entry     = count * 2                          if its step is 1, at the previous entry's level
 //               | count * 2 + 1, step * 11 + level   otherwise
+//
+// Version 2 has at least one histogram, and a name for each. Both are in the names' byte order.
 //
 // An entry's step is its bucket's index in its level, less the index in that level of the previous
 // entry's first slot. The first entry is taken to follow the bucket of level 10. So a run of busy
@@ -19,14 +23,28 @@ import cursor
 import leb128
 import ./buckets { Bucket }
 import ./histogram { Count, Entry, Histogram, cover_of, total_of }
+import ./names { Name, are_in_order }
 import ./problem { Problem }
 
-const version: u8 = 1
+const unnamed_version: u8 = 1
+const named_version: u8 = 2
 
 // ## A message
 
+// A message without names. Merging only has to reckon with this, since it doesn't change what the
+// names add.
 pub spec fn message_bytes(histograms: [Histogram]) -> List<u8> {
-  [version] + leb128.encoding(histograms.size) + histograms.flat_map(histogram_bytes)
+  [unnamed_version] + leb128.encoding(histograms.size) + histograms.flat_map(histogram_bytes)
+}
+
+// A message of either version.
+pub spec fn bytes_with_names(histograms: [Histogram], sent_names: [Name]) -> List<u8> {
+  claim result.size == message_bytes(histograms).size + sent_names.sum(name => 1 + name.size)
+
+  [if sent_names.is_empty() { unnamed_version } else { named_version }]
+    + leb128.encoding(histograms.size)
+    + histograms.flat_map(histogram_bytes)
+    + sent_names.flat_map(name_bytes)
 }
 
 // The size of the message that has each histogram in the smallest bucket that holds all of it.
@@ -44,9 +62,10 @@ spec fn size_as_one_entry(entries: [Entry]) -> Int {
   leb128.encoding(total_of(entries) * 2 + 1).size + leb128.encoding(place).size
 }
 
-pub fn write(histograms: [Histogram]) -> List<u8> {
-  claim result == message_bytes(histograms)
+pub fn write(histograms: [Histogram], sent_names: [Name] = []) -> List<u8> {
+  claim result == bytes_with_names(histograms, sent_names)
 
+  version = if sent_names.is_empty() { unnamed_version } else { named_version }
   var out: List<u8> = [version]
   leb128.put(edit out, u64(histograms.size))
   for i, each in histograms {
@@ -56,6 +75,7 @@ pub fn write(histograms: [Histogram]) -> List<u8> {
     put_histogram(edit out, each)
   }
 
+  put_names(edit out, sent_names)
   out
 }
 
@@ -78,24 +98,33 @@ pub fn fits(histograms: [Histogram], allowance: u64) -> Bool {
   message_size(histograms) <= allowance
 }
 
-pub fn read(message: [u8]) -> List<Histogram> fails Problem {
+pub fn read(message: [u8]) -> (List<Histogram>, List<Name>) fails Problem {
   claim every sent: List<Histogram> {
-    if message == message_bytes(sent) { succeeds and result == sent }
+    every sent_names: List<Name> {
+      if names.are_for(sent_names, sent.size) and message == bytes_with_names(sent, sent_names) {
+        succeeds and result.0 == sent and result.1 == sent_names
+      }
+    }
   }
 
-  claim if succeeds { message == message_bytes(result) }
+  claim if succeeds {
+    names.are_for(result.1, result.0.size) and message == bytes_with_names(result.0, result.1)
+  }
 
-  if (message.first() else fail :truncated) != version { fail :unknown_version }
+  version = message.first() else fail :truncated
+  if version != unnamed_version and version != named_version { fail :unknown_version }
   var input = cursor.new(message[1..])
   histograms = read_histograms(edit input)
+  if version == named_version and histograms.is_empty() { fail :malformed }
+  found_names = read_names(edit input, if version == named_version { histograms.size } else { 0 })
   if not input.is_at_end() { fail :malformed }
-  histograms
+  (histograms, found_names)
 }
 
 fn read_histograms(edit input: cursor.Cursor) -> List<Histogram> fails Problem {
   claim every sent: List<Histogram> {
-    if old input.rest == leb128.encoding(sent.size) + sent.flat_map(histogram_bytes) {
-      succeeds and result == sent and input.rest.is_empty()
+    if (old input.rest).starts_with(leb128.encoding(sent.size) + sent.flat_map(histogram_bytes)) {
+      succeeds and result == sent
     }
   }
 
@@ -109,10 +138,10 @@ fn read_histograms(edit input: cursor.Cursor) -> List<Histogram> fails Problem {
     invariant found.size == i
     invariant old input.rest == leb128.encoding(size) + found.flat_map(histogram_bytes) + input.rest
     invariant every sent: List<Histogram> {
-      if old input.rest == leb128.encoding(sent.size) + sent.flat_map(histogram_bytes) {
+      if (old input.rest).starts_with(leb128.encoding(sent.size) + sent.flat_map(histogram_bytes)) {
         size == sent.size
           and found == sent[..i]
-          and input.rest == sent[i..].flat_map(histogram_bytes)
+          and input.rest.starts_with(sent[i..].flat_map(histogram_bytes))
       }
     }
 
@@ -157,6 +186,71 @@ pub proof fn shorter_parts_are_shorter(a: [Histogram], b: [Histogram]) {
   claim a.flat_map(histogram_bytes).size <= b.flat_map(histogram_bytes).size
 
   if a.size >= 1 { shorter_parts_are_shorter(a[..a.size - 1], b[..b.size - 1]) }
+}
+
+// ## The names
+
+spec fn name_bytes(name: Name) -> List<u8> { [u8(name.size)] + name }
+
+// How many bytes these names add to a message.
+pub fn names_size(sent: [Name]) -> Size {
+  claim result == sent.sum(name => 1 + name.size)
+
+  sent.sum(name => 1 + name.size)
+}
+
+fn put_names(edit out: List<u8>, sent: [Name]) {
+  claim out == old out + sent.flat_map(name_bytes)
+
+  for name in sent {
+    out.push(u8(name.size))
+    out.extend(name)
+  }
+}
+
+fn read_names(edit input: cursor.Cursor, count: Size) -> List<Name> fails Problem {
+  claim every sent: List<Name> {
+    if sent.size == count and are_in_order(sent) and old input.rest == sent.flat_map(name_bytes) {
+      succeeds and result == sent and input.rest.is_empty()
+    }
+  }
+
+  claim if succeeds {
+    result.size == count
+      and are_in_order(result)
+      and old input.rest == result.flat_map(name_bytes) + input.rest
+  }
+
+  var found = List<Name>()
+  for i in 0..count {
+    invariant found.size == i and are_in_order(found)
+    invariant old input.rest == found.flat_map(name_bytes) + input.rest
+    invariant every sent: List<Name> {
+      if sent.size == count and are_in_order(sent) and old input.rest == sent.flat_map(name_bytes) {
+        found == sent[..i] and input.rest == sent[i..].flat_map(name_bytes)
+      }
+    }
+
+    name = read_name(edit input)
+    if i > 0 and name <= found[i - 1] { fail :malformed }
+    found.push(name)
+  }
+
+  found
+}
+
+fn read_name(edit input: cursor.Cursor) -> Name fails Problem {
+  claim every sent: Name {
+    if (old input.rest).starts_with(name_bytes(sent)) {
+      succeeds and result == sent and old input.rest == name_bytes(sent) + input.rest
+    }
+  }
+
+  claim if succeeds { old input.rest == name_bytes(result) + input.rest }
+
+  size = input.u8() catch _ { fail :truncated }
+  bytes = input.bytes(size) catch _ { fail :truncated }
+  names.checked(bytes) catch _ { fail :malformed }
 }
 
 // ## A histogram

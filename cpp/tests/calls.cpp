@@ -114,7 +114,7 @@ void a_tight_message_keeps_its_slow_tail() {
 
 void bytes_that_encode_never_writes_throw() {
   auto decoding = [](std::vector<uint8_t> message) { return [=] { Report::decode(message); }; };
-  EXPECT(is_refused(latency_Problem_unknown_version, decoding({2, 0})));
+  EXPECT(is_refused(latency_Problem_unknown_version, decoding({3, 0})));
   EXPECT(is_refused(latency_Problem_malformed, decoding({1, 0x80, 0})));
   EXPECT(is_refused(latency_Problem_malformed, decoding({1, 1, 2, 3, 0, 3, 11})));
 }
