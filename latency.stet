@@ -162,6 +162,21 @@ fn Report.combine_by_name(edit self, other: Report) fails Problem {
   for i, name in other.names { @add_under(name, other.histograms[i]) }
 }
 
+// Names an unnamed report's histograms, given one name for each position. Positions that get the
+// same name have their samples added.
+export fn Report.assign_names(edit self, given: [[u8]]) fails Problem {
+  claim terminates
+  claim if fails { self == old self }
+
+  if @is_named() { fail :other_kind }
+  if given.size != @histograms.size { fail :different_sizes }
+
+  var named = Report.new()
+  for i, name in given { named.add_under(names.checked(name), @histograms[i]) }
+
+  self = named
+}
+
 // Returns how many histograms there are.
 export fn Report.size(self) -> Size { @histograms.size }
 

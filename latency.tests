@@ -411,3 +411,55 @@ test "a message with a name that's repeated or out of order is refused" {
 test "a message with names that's cut short anywhere is refused" {
   expect Report.decode(report_a().encode(64, slow)[..each(0..27)]) fails :truncated
 }
+
+// ## Naming an older server's report
+
+fn older_report() -> Report {
+  var report = report_of(counts_in_ms([80]))
+  report.add(counts_in_ms([18, 19, 21, 24, 250]), 0)
+  report.add(counts_in_ms([90]), 0)
+  report
+}
+
+fn list_of(words: Str) -> List<[u8]> { words.bytes.split(',').list() }
+
+test "positions that get the same name have their samples added" {
+  var report = older_report()
+  report.assign_names(list_of("us,eu,us"))
+  expect report.encode(64, slow) == report_a().encode(64, slow)
+}
+
+test "a list that can't name a report leaves it unnamed" {
+  var report = older_report()
+  expect report.assign_names(each([], list_of("us,eu"), list_of("a,b,c,d"))) fails :different_sizes
+  expect report.assign_names(list_of("us,eu,u s")) fails :bad_name
+  expect report.assign_names([
+    "us".bytes,
+    "eu".bytes,
+    bad_names[each(0..bad_names.size)][..],
+  ]) fails :bad_name
+  expect report == older_report()
+}
+
+test "a report can't be named twice" {
+  var report = report_a()
+  expect report.assign_names(list_of("eu,us")) fails :other_kind
+  expect report == report_a()
+}
+
+test "naming is refused if it would make a total too large" {
+  var report = report_of([half])
+  report.add([half], 0)
+  before = report
+
+  expect report.assign_names(list_of("a,a")) fails :total_too_large
+  expect report == before
+  expect report.assign_names(list_of("b,a")) succeeds
+}
+
+test "a report with no histograms takes no names, and can still become either kind" {
+  var report = Report.new()
+  expect report.assign_names(list_of("eu")) fails :different_sizes
+  report.assign_names([])
+  expect report == Report.new()
+}

@@ -7,7 +7,7 @@ pub table Problem     | message: Str {
   no_such_histogram   | "the report has no histogram at that position, or with that name"
   no_such_percentile  | "a percentile has to be from 0 to 1,000,000 parts per million"
   no_samples          | "a histogram with no samples has no percentiles"
-  different_sizes     | "the reports have different numbers of histograms"
+  different_sizes     | "the reports, or a report and a list of names, have different sizes"
   allowance_too_small | "the message doesn't fit its allowance, even with one bucket per histogram"
   unknown_version     | "the message isn't in a version of the format that this library reads"
   truncated           | "the message is cut short"
