@@ -177,6 +177,22 @@ export fn Report.assign_names(edit self, given: [[u8]]) fails Problem {
   self = named
 }
 
+// Returns a report with one unnamed histogram, which has the samples of every histogram whose name
+// begins with the prefix. An empty prefix takes every name, and any other has to be a good name.
+export fn Report.pool(self, prefix: [u8]) -> Report fails Problem {
+  claim terminates
+
+  if not prefix.is_empty() and not is_name(prefix) { fail :bad_name }
+  if not @names.any(name => name.starts_with(prefix)) { fail :no_such_histogram }
+
+  var sum = histogram.from_counts([], 0)
+  for i, name in @names {
+    if name.starts_with(prefix) { sum = histogram.combined(sum, @histograms[i]) }
+  }
+
+  Report { names: [], histograms: [sum] }
+}
+
 // Returns how many histograms there are.
 export fn Report.size(self) -> Size { @histograms.size }
 
