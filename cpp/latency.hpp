@@ -7,10 +7,12 @@
 #include <algorithm>
 #include <array>
 #include <cstdint>
+#include <initializer_list>
 #include <limits>
 #include <span>
 #include <stdexcept>
 #include <string>
+#include <string_view>
 #include <type_traits>
 #include <utility>
 #include <vector>
@@ -96,6 +98,44 @@ class Error : public std::runtime_error {
   }
 };
 
+// The type of every name or prefix that's passed in. Pass a literal, a std::string, a
+// std::string_view or a C string. A good name is 1 to 32 bytes, each a printable ASCII character
+// other than a space, and a call that's given any other refuses it.
+//
+// A std::string_view parameter would cut "eu\0x" short, and would take position 0 as a null pointer.
+class Name {
+ public:
+  template <class T>
+    requires std::is_class_v<T> && std::is_convertible_v<const T &, std::string_view>
+  Name(const T &text) : text_(std::string_view(text)) {}
+
+  // A literal, or any other const array, loses only the zeros that end it.
+  template <size_t size>
+  Name(const char (&text)[size]) : text_(text, size) {
+    while (text_.ends_with('\0')) text_.pop_back();
+  }
+
+  // A buffer may have anything after its first zero.
+  template <size_t size>
+  Name(char (&text)[size]) : text_(text, std::find(text, text + size, '\0')) {}
+
+  template <class T>
+    requires(!std::is_bounded_array_v<T> && std::is_same_v<std::decay_t<const T>, const char *>) ||
+            std::is_same_v<T, char *>
+  Name(const T &text) {
+    const char *start = text;
+    if (start == nullptr) throw Error(latency_Problem_bad_name);
+    text_ = start;
+  }
+
+  latency_Bytes bytes() const {
+    return {reinterpret_cast<const uint8_t *>(text_.data()), text_.size()};
+  }
+
+ private:
+  std::string text_;
+};
+
 namespace detail {
 
 // Throws if a call failed. Every result's `kind` has the same two values.
@@ -131,9 +171,12 @@ inline size_t slot_of(WholeNumber delay) {
   return static_cast<size_t>(latency_slot_of(micros));
 }
 
-// The histograms of one message, which are known by their positions. As with a standard container,
-// several threads may call const methods at once, but any other call needs the report to itself.
-// A report that was moved from has no histograms, and can be used again.
+// The histograms of one message, which are known by their positions. Either none has a name or all
+// do, and then they're in the byte order of their names. Adding or combining the other kind is
+// refused, but a report with no histograms can become either.
+//
+// As with a standard container, several threads may call const methods at once, but any other call
+// needs the report to itself. A report that was moved from has no histograms, and can be used again.
 class Report {
  public:
   Report() { latency_Report_new(&handle_); }
@@ -145,15 +188,22 @@ class Report {
   }
   ~Report() { latency_drop_Report(&handle_); }
 
-  // Appends a histogram. At level n, a delay is counted in `counts[slot_of(delay) >> n]`.
+  // Appends an unnamed histogram. At level n, a delay is counted in `counts[slot_of(delay) >> n]`.
   void add(std::span<const uint64_t> counts, WholeNumber level = 0) {
     detail::checked(
         latency_Report_add(&handle_, {counts.data(), counts.size()}, level.closest<int64_t>()));
   }
 
+  // Adds samples to the histogram of this name, which is made if it's new.
+  void add(const Name &name, std::span<const uint64_t> counts, WholeNumber level = 0) {
+    detail::checked(latency_Report_add_named(&handle_, name.bytes(), {counts.data(), counts.size()},
+                                             level.closest<int64_t>()));
+  }
+
   // Returns a message of at most `allowance` bytes, merging buckets if that's needed. Those that can
-  // hold a delay above `slow_threshold` are merged last. 8 bytes, and 13 for each histogram, are
-  // always enough, and a negative allowance never is. A negative threshold is refused.
+  // hold a delay above `slow_threshold` are merged last. Each name takes its length and one more
+  // byte. Besides those, 8 bytes, and 13 for each histogram, are always enough, and a negative
+  // allowance never is. A negative threshold is refused.
   std::vector<uint8_t> encode(WholeNumber allowance, WholeNumber slow_threshold) const {
     uint64_t room = detail::not_negative(allowance, latency_Problem_allowance_too_small);
     uint64_t threshold = detail::not_negative(slow_threshold, latency_Problem_negative_delay);
@@ -166,8 +216,9 @@ class Report {
     return Report(detail::checked(latency_Report_decode({message.data(), message.size()})).ok);
   }
 
-  // Adds the samples of each of another report's histograms to the one at the same position here.
-  // A report with no histograms combines with any other, so a running total can start as one.
+  // Adds the samples of each of another report's histograms to the one with the same name here, and
+  // keeps every name that either has. Unnamed ones are matched by position. A report with no
+  // histograms combines with any other, so a running total can start as one.
   void combine(const Report &other) {
     if (&other == this) {
       // A handle can't be read by the call that edits it.
@@ -178,8 +229,38 @@ class Report {
     detail::checked(latency_Report_combine(&handle_, &other.handle_));
   }
 
+  // Names an unnamed report's histograms, given one name for each position, in braces or in any
+  // range. Positions that get the same name have their samples added.
+  template <class Names = std::initializer_list<Name>>
+  void assign_names(Names &&names) {
+    std::vector<Name> owned;
+    for (auto &&name : names) owned.push_back(name);
+    std::vector<latency_Bytes> given;
+    for (const Name &name : owned) given.push_back(name.bytes());
+    detail::checked(latency_Report_assign_names(&handle_, {given.data(), given.size()}));
+  }
+
+  // A new report with one unnamed histogram, which has the samples of every histogram whose name
+  // begins with the prefix. An empty prefix takes every name, and any other has to be a good name.
+  // It's refused if no name matches.
+  Report pool(const Name &prefix) const {
+    return Report(detail::checked(latency_Report_pool(&handle_, prefix.bytes())).ok);
+  }
+
   // How many histograms there are.
   int64_t size() const { return latency_Report_size(&handle_); }
+
+  // The name of the histogram at a position.
+  std::string name_at(WholeNumber position) const {
+    auto name = detail::checked(latency_Report_name_at(&handle_, position.closest<int64_t>()));
+    std::vector<uint8_t> bytes = detail::to_vector(name.ok, latency_drop_U8List);
+    return std::string(bytes.begin(), bytes.end());
+  }
+
+  // The position of the histogram with this name, which holds until an earlier name is added.
+  int64_t position_of(const Name &name) const {
+    return detail::checked(latency_Report_position_of(&handle_, name.bytes())).ok;
+  }
 
   // How many samples a histogram has.
   int64_t total(WholeNumber position) const {
@@ -199,6 +280,13 @@ class Report {
     auto found = detail::checked(latency_Report_buckets(&handle_, position.closest<int64_t>()));
     return detail::to_vector(found.ok, latency_drop_BucketCountList);
   }
+
+  // The same three, by name.
+  int64_t total(const Name &name) const { return total(position_of(name)); }
+  DelayRange percentile(const Name &name, WholeNumber per_million) const {
+    return percentile(position_of(name), per_million);
+  }
+  std::vector<BucketCount> buckets(const Name &name) const { return buckets(position_of(name)); }
 
  private:
   explicit Report(latency_Report owned) : handle_(owned) {}

@@ -31,6 +31,12 @@ void try_each_call(int64_t a, int64_t b) {
   expect_return([&] { report.total(a); });
   expect_return([&] { report.percentile(a, b); });
   expect_return([&] { report.buckets(a); });
+
+  Report named;
+  named.add("eu", std::vector<uint64_t>{1, 0, 1});
+  expect_return([&] { named.add("eu", std::vector<uint64_t>{1, uint64_t(a)}, b); });
+  expect_return([&] { named.encode(uint64_t(a), uint64_t(b)); });
+  expect_return([&] { named.name_at(a); });
 }
 
 }  // namespace

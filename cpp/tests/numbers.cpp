@@ -23,6 +23,14 @@ Report five_samples() {
   return report;
 }
 
+// Returns a copy of a report that has one histogram, with that one named `eu`.
+Report named(const Report &report) {
+  Report copy;
+  copy.combine(report);
+  copy.assign_names({"eu"});
+  return copy;
+}
+
 // ---- Examples ----
 
 // It takes a template to ask whether a call compiles.
@@ -108,6 +116,13 @@ using Answer = std::variant<Numbers, latency_Problem>;
 
 const Numbers one_count = {1};
 
+auto buckets_of_new_name(const Report &report, auto &level)
+    -> decltype(Report().add("us", one_count, level), report.buckets(0)) {
+  Report copy = named(report);
+  copy.add("us", one_count, level);
+  return copy.buckets("us");
+}
+
 auto as_delay = PASSING(slot_of(n), Numbers{result});
 auto as_level =
     PASSING((report.add(one_count, n), report.buckets(1)), Numbers{result[0].delays.high});
@@ -117,13 +132,17 @@ auto as_total_position = PASSING(report.total(n), Numbers{uint64_t(result)});
 auto as_buckets_position = PASSING(report.buckets(n), Numbers{result.size()});
 auto as_percentile_position = PASSING(report.percentile(n, 999'000), Numbers{result.low});
 auto as_per_million = PASSING(report.percentile(0, n), Numbers{result.low});
+auto as_named_level = PASSING(buckets_of_new_name(report, n), Numbers{result[0].delays.high});
+auto as_name_position = PASSING(named(report).name_at(n), Numbers{result.size()});
+auto as_named_per_million = PASSING(named(report).percentile("eu", n), Numbers{result.low});
 auto as_code = PASSING(latency::Error(n), Numbers{result.problem});
 
 // Every number that the wrapper takes is listed here.
 void for_each_parameter(auto check) {
   [&](auto... parameters) { (check(parameters), ...); }(
       as_delay, as_level, as_allowance, as_threshold, as_total_position, as_buckets_position,
-      as_percentile_position, as_per_million, as_code);
+      as_percentile_position, as_per_million, as_named_level, as_name_position,
+      as_named_per_million, as_code);
 }
 
 Answer answer(auto parameter, auto &&n) {

@@ -1,0 +1,124 @@
+// Tests named reports as a C++ program sees them.
+#include <cstdio>
+#include <cstring>
+#include <ranges>
+
+#include "expect.hpp"
+#include "latency.hpp"
+
+namespace {
+
+using latency::Counts;
+using latency::Report;
+using namespace std::literals;
+
+Counts counts_in_ms(std::initializer_list<int> delays) {
+  Counts counts{};
+  for (int delay : delays) ++counts[latency::slot_of(delay * 1000)];
+  return counts;
+}
+
+Report report_a() {
+  Report report;
+  report.add("us", counts_in_ms({80, 90}));
+  report.add("eu", counts_in_ms({18, 19, 21, 24, 250}));
+  return report;
+}
+
+std::vector<uint8_t> message_of(const Report &report) { return report.encode(64, 100'000); }
+
+bool is_bad_name(auto call) { return is_refused(latency_Problem_bad_name, call); }
+
+void a_histogram_is_read_by_name_or_position() {
+  Report report = Report::decode(message_of(report_a()));
+  EXPECT(report.size() == 2 && report.name_at(0) == "eu" && report.position_of("us") == 1);
+  EXPECT(report.total("eu") == 5 && report.total(0) == 5 && report.total({}) == 5);
+  EXPECT(report.percentile("eu", 500'000).low == 20'992);
+  EXPECT(report.buckets("us").size() == 2);
+  EXPECT(is_refused(latency_Problem_no_such_histogram, [&] { report.total("EU"); }));
+  EXPECT(is_refused(latency_Problem_other_kind, [&] { report.add(Counts{}); }));
+
+  report.combine(report);
+  EXPECT(report.total("eu") == 10 && report.total("us") == 4);
+  EXPECT(report.pool("").total(0) == 14 && report.pool("u").total(0) == 4);
+}
+
+void a_name_comes_in_any_form() {
+  const char *pointer = "us";
+  const char padded[16] = "us", unended[2] = {'u', 's'};
+  char reused[] = "europe", full[2] = {'u', 's'};
+  std::strcpy(reused, "us");
+
+  Report report = report_a();
+  for (const latency::Name &name : std::initializer_list<latency::Name>{
+           "us", "us"s, "usa"sv.substr(0, 2), pointer, padded, unended, reused, &reused[0], full}) {
+    EXPECT(report.total(name) == 2);
+  }
+}
+
+// Every call that takes a name has to refuse this one, and change nothing.
+void expect_refused_everywhere(const auto &name) {
+  Report report = report_a(), older;
+  older.add(Counts{});
+  EXPECT(is_bad_name([&] { report.add(name, Counts{1}); }));
+  EXPECT(is_bad_name([&] { report.position_of(name); }));
+  EXPECT(is_bad_name([&] { report.total(name); }));
+  EXPECT(is_bad_name([&] { report.percentile(name, 0); }));
+  EXPECT(is_bad_name([&] { report.buckets(name); }));
+  EXPECT(is_bad_name([&] { report.pool(name); }));
+  EXPECT(is_bad_name([&] { older.assign_names({name}); }));
+  EXPECT(message_of(report) == message_of(report_a()));
+  EXPECT(message_of(older) == std::vector<uint8_t>({1, 1, 0}));
+}
+
+void a_bad_name_is_never_cut_short() {
+  expect_refused_everywhere("eu\0x");
+  expect_refused_everywhere("eu\0x"s);
+  expect_refused_everywhere("eu\0"sv);
+  expect_refused_everywhere("eu west");
+  expect_refused_everywhere("são");
+  expect_refused_everywhere("\xff");
+  expect_refused_everywhere(std::string(33, 'a'));
+  expect_refused_everywhere(std::string(256 + 2, 'a'));
+  expect_refused_everywhere(static_cast<const char *>(nullptr));
+  EXPECT(is_bad_name([] { report_a().add("", Counts{}); }));
+  EXPECT(is_bad_name([] { report_a().total(std::string_view()); }));
+}
+
+Report older_report() {
+  Report report;
+  report.add(counts_in_ms({80}));
+  report.add(counts_in_ms({18, 19, 21, 24, 250}));
+  report.add(counts_in_ms({90}));
+  return report;
+}
+
+void a_list_of_names_comes_in_any_form() {
+  auto gives_a = [](auto &&names) {
+    Report report = older_report();
+    report.assign_names(names);
+    return message_of(report) == message_of(report_a());
+  };
+  const char rows[][8] = {"us", "eu", "us"};
+  auto made_afresh = [](int i) { return i == 1 ? "eu"s : "us"s; };
+  EXPECT(gives_a(std::vector<std::string>{"us", "eu", "us"}));
+  EXPECT(gives_a(std::array{"us", "eu", "us"}));
+  EXPECT(gives_a(rows));
+  EXPECT(gives_a(std::views::iota(0, 3) | std::views::transform(made_afresh)));
+
+  Report report = older_report();
+  EXPECT(is_refused(latency_Problem_different_sizes, [&] { report.assign_names({}); }));
+  EXPECT(is_refused(latency_Problem_different_sizes, [&] { report.assign_names({"us", "eu"}); }));
+  report.assign_names({"us", "eu"s, "us"sv});
+  EXPECT(message_of(report) == message_of(report_a()));
+}
+
+}  // namespace
+
+int main() {
+  a_histogram_is_read_by_name_or_position();
+  a_name_comes_in_any_form();
+  a_bad_name_is_never_cut_short();
+  a_list_of_names_comes_in_any_form();
+  std::puts("Every name meant what was written.");
+}
