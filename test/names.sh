@@ -13,3 +13,4 @@ run() {
 }
 
 run cpp/tests/names.cpp
+run cpp/tests/collector.cpp

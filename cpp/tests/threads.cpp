@@ -22,6 +22,12 @@ Report busy_report() {
   return report;
 }
 
+Report named_report() {
+  Report report = busy_report();
+  report.assign_names({"us", "eu/ranked", "eu/casual"});
+  return report;
+}
+
 // Makes every call that only reads the report, and returns the answers as one list of numbers.
 std::vector<uint64_t> read_everything(const Report &report) {
   std::vector<uint64_t> answers;
@@ -46,19 +52,32 @@ std::vector<uint64_t> read_everything(const Report &report) {
   return answers;
 }
 
+// The same, with the calls that only a named report answers.
+std::vector<uint64_t> read_by_name(const Report &report) {
+  std::vector<uint64_t> answers = read_everything(report);
+  for (int64_t i = 0; i < report.size(); ++i) EXPECT(report.position_of(report.name_at(i)) == i);
+  answers.push_back(report.pool("eu/").percentile(0, 990'000).low);
+  return answers;
+}
+
 }  // namespace
 
 int main() {
-  // The threads are the first to read this report, so they'd meet in a cache that's filled lazily.
+  // The threads are the first to read these reports, so they'd meet in a cache that's filled lazily.
   const Report shared = busy_report();
+  const Report shared_named = named_report();
   const std::vector<uint64_t> alone = read_everything(busy_report());
+  const std::vector<uint64_t> named_alone = read_by_name(named_report());
 
   std::latch start(thread_count);
   std::vector<std::thread> threads;
   for (int i = 0; i < thread_count; ++i) {
     threads.emplace_back([&] {
       start.arrive_and_wait();
-      for (int round = 0; round < rounds; ++round) EXPECT(read_everything(shared) == alone);
+      for (int round = 0; round < rounds; ++round) {
+        EXPECT(read_everything(shared) == alone);
+        EXPECT(read_by_name(shared_named) == named_alone);
+      }
     });
   }
   for (std::thread &thread : threads) thread.join();
