@@ -502,3 +502,111 @@ test "a pool whose total would be too large is refused" {
   expect report.pool("c").total(0) == half
   expect with_totals([("b", half), ("c", half - 1)]).pool("").total(0) == Int.max_value()
 }
+
+// ## Names, against a plain list of what was measured
+
+// There are few, so that they often meet, and some begin with others.
+const few_names: List<Text> = ["eu/a", "us", "e", "Z", "eu"]
+
+type NameIndex = Int where 0 <= it < 5
+data Labeled { name: NameIndex, delays: List<u16>, level: Level }
+
+fn Labeled.samples(self) -> List<u64> { @delays.map(delay => u64(delay)) }
+fn Labeled.counts(self) -> List<u64> { counts_of(@samples(), @level) }
+
+fn added_by_name(parts: [Labeled]) -> Report {
+  var report = Report.new()
+  for part in parts {
+    report.add_named(few_names[part.name], part.counts(), part.level)
+  }
+
+  report
+}
+
+fn named_afterward(parts: [Labeled]) -> Report {
+  var report = Report.new()
+  for part in parts { report.add(part.counts(), part.level) }
+  report.assign_names(parts.map(part => few_names[part.name].bytes))
+  report
+}
+
+fn expect_true_to(report: Report, position: Int, parts: [Labeled], share: PerMillion) {
+  delays = parts.flat_map(part => part.samples())
+  expect report.total(position) == delays.size
+  if delays.is_empty() { return }
+  range = report.percentile(position, share)
+  expect range.low <= true_percentile(delays, share) <= range.high
+}
+
+data Server { parts: List<Labeled>, is_older: Bool, allowance: u8, threshold: u16 }
+
+test "a sample is counted under its own name and in its pools, and nowhere else" (
+  servers: List<Server>,
+  share: PerMillion,
+) {
+  var collector = Report.new(), arrived = List<Labeled>()
+  for server in servers {
+    report = if server.is_older {
+      named_afterward(server.parts)
+    } else {
+      added_by_name(server.parts)
+    }
+
+    message = report.encode(server.allowance, server.threshold) catch _ { continue }
+    collector.combine(Report.decode(message))
+    arrived.extend(server.parts)
+  }
+
+  expected = few_names.sorted().filter(name => arrived.any(part => few_names[part.name] == name))
+  expect collector.size() == expected.size
+  for position, name in expected {
+    expect collector.name_at(position) == name.bytes and collector.position_of(name) == position
+    expect_true_to(collector, position, arrived.filter(it => few_names[it.name] == name), share)
+  }
+
+  for prefix in ["", "e", "eu", "eu/", "u", "z"] {
+    pooled = arrived.filter(part => few_names[part.name].starts_with(prefix))
+    if pooled.is_empty() {
+      expect collector.pool(prefix) fails :no_such_histogram
+    } else {
+      expect_true_to(collector.pool(prefix), 0, pooled, share)
+    }
+  }
+}
+
+test "the same counts give the same message, however they were put together" (
+  parts: List<Labeled>,
+  cut: u8,
+) {
+  at = Int(cut) % (parts.size + 1)
+  halves = [named_afterward(parts[at..]), added_by_name(parts[..at].reversed())]
+  message = added_by_name(parts).encode(u64.max_value(), 0)
+  expect sum_of(halves).encode(u64.max_value(), 0) == message
+  expect sum_of(halves.reversed()).encode(u64.max_value(), 0) == message
+}
+
+test "a pool has the buckets that combining by position gives" (parts: List<Labeled>) {
+  if parts.is_empty() { return }
+  expect added_by_name(parts).pool("") == sum_of(parts.map(it => report_of(it.counts(), it.level)))
+}
+
+test "names cost their lengths and a byte each, and change nothing else" (
+  parts: List<Labeled>,
+  room: u8,
+  threshold: u16,
+) {
+  named = added_by_name(parts)
+  unnamed = Report { names: [], histograms: named.histograms }
+  cost = named.names.sum(name => name.size + 1)
+  allowance = u64(room) + u64(cost)
+
+  plain = unnamed.encode(room, threshold) catch _ {
+    expect named.encode(allowance, threshold) fails :allowance_too_small
+    return
+  }
+
+  message = named.encode(allowance, threshold)
+  expect message.size == plain.size + cost
+  expect Report.decode(message).names == named.names
+  expect Report.decode(message).histograms == Report.decode(plain).histograms
+}
