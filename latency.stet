@@ -7,7 +7,7 @@ must not panic
 
 import ./core/buckets { Level }
 import ./core/fitting
-import ./core/histogram { Histogram }
+import ./core/histogram { Entry, Histogram, is_sum_of, total_of }
 import ./core/names { Name, is_name }
 import ./core/percentile { PerMillion }
 import ./core/problem { Problem }
@@ -41,6 +41,22 @@ pub type Report { pub readonly names: List<Name>, pub readonly histograms: List<
 pub fn Report.is_named(self) -> Bool { not @names.is_empty() }
 pub fn Report.is_unnamed(self) -> Bool { @names.is_empty() and not @histograms.is_empty() }
 
+pub spec fn Report.has(self, name: [u8]) -> Bool {
+  any each in @names { each == name }
+}
+
+// What's counted under a name, which is nothing if the report doesn't have it.
+pub spec fn Report.under(self, name: [u8]) -> [Entry] {
+  claim every i in 0..@names.size {
+    if @names[i] == name { result == @histograms[i].entries }
+  }
+
+  claim @has(name) or result.is_empty()
+
+  at = @names.find_where(each => each == name) else return []
+  @histograms[at].entries
+}
+
 // Returns a report with no histograms.
 export fn Report.new() -> Report { Report { names: [], histograms: [] } }
 
@@ -64,15 +80,36 @@ export fn Report.add(edit self, counts: [u64], level: Int) fails Problem {
 // name is 1 to 32 bytes, each a printable ASCII character other than a space.
 export fn Report.add_named(edit self, name: [u8], counts: [u64], level: Int) fails Problem {
   claim terminates
+  claim succeeds
+    == (not (old self).is_unnamed()
+      and 1 <= name.size <= 32
+      and (every byte in name { 0x21 <= byte <= 0x7e })
+      and 0 <= level <= 10
+      and counts.size <= 1024 >> level
+      and total_of((old self).under(name)) + counts.sum() < 1 << 63)
+
   claim if fails { self == old self }
+  claim if succeeds {
+    @has_gained(old self, name, histogram.from_counts(counts, level).entries)
+  }
 
   if @is_unnamed() { fail :other_kind }
   added = histogram.from_counts(counts, Level.of(level) else fail :no_such_level)
   @add_under(names.checked(name), added)
 }
 
+// Whether this is the report from before, with these entries added under this name and no other.
+pub spec fn Report.has_gained(self, before: Report, name: [u8], added: [Entry]) -> Bool {
+  @has(name) and is_sum_of(@under(name), before.under(name), added) and every other: Name {
+    other == name or (@has(other) == before.has(other) and @under(other) == before.under(other))
+  }
+}
+
 fn Report.add_under(edit self, name: Name, added: Histogram) fails Problem {
   proved require not @is_unnamed()
+
+  claim succeeds == (total_of((old self).under(name)) + added.total <= Int.max_value())
+  claim if succeeds { @has_gained(old self, name, added.entries) } else { self == old self }
 
   if names.find(@names, name) is some(at) {
     @histograms[at] = histogram.combined(@histograms[at], added)
@@ -129,8 +166,12 @@ export fn Report.combine(edit self, other: Report) fails Problem {
 
   claim if succeeds and are_unnamed {
     @is_unnamed() and @histograms.size == before.size and every i in 0..before.size {
-      histogram.is_sum_of(@histograms[i].entries, before[i].entries, added[i].entries)
+      is_sum_of(@histograms[i].entries, before[i].entries, added[i].entries)
     }
+  }
+
+  claim if not (old self).is_unnamed() and not other.is_unnamed() {
+    succeeds == (old self).has_room_for(other) and if succeeds { @is_union_of(old self, other) }
   }
 
   if other.histograms.is_empty() { return }
@@ -149,17 +190,52 @@ export fn Report.combine(edit self, other: Report) fails Problem {
   @histograms = sums
 }
 
+// Whether no name's total would be too large if the two were combined.
+pub spec fn Report.has_room_for(self, other: Report) -> Bool {
+  every name in other.names {
+    total_of(@under(name)) + total_of(other.under(name)) <= Int.max_value()
+  }
+}
+
+// Whether this has just the names that either has, each with what both have under it.
+pub spec fn Report.is_union_of(self, a: Report, b: Report) -> Bool {
+  not @is_unnamed() and every name: Name {
+    @has(name) == (a.has(name) or b.has(name))
+      and is_sum_of(@under(name), a.under(name), b.under(name))
+  }
+}
+
 // A collector has many more names than a message does, so this works in place, and leaves the rest
 // alone. That's why it checks every total before it changes any.
 fn Report.combine_by_name(edit self, other: Report) fails Problem {
   proved require @is_named() and other.is_named()
 
+  spec before = old self
+
+  claim succeeds == before.has_room_for(other)
+  claim if succeeds { @is_union_of(before, other) } else { self == before }
+
   for i, name in other.names {
+    invariant every j in 0..i {
+      total_of(@under(other.names[j])) + other.histograms[j].total <= Int.max_value()
+    }
+
     at = names.find(@names, name) else continue
     if other.histograms[i].total > Int.max_value() - @histograms[at].total { fail :total_too_large }
   }
 
-  for i, name in other.names { @add_under(name, other.histograms[i]) }
+  for i, name in other.names {
+    invariant @is_named()
+    invariant every each: Name {
+      if any j in 0..i { other.names[j] == each } {
+        @has(each) and is_sum_of(@under(each), before.under(each), other.under(each))
+      } else {
+        @has(each) == before.has(each) and @under(each) == before.under(each)
+      }
+    }
+
+    @add_under(name, other.histograms[i])
+  }
 }
 
 // Names an unnamed report's histograms, given one name for each position. Positions that get the

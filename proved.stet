@@ -42,6 +42,7 @@ pub fn adding_describes_the_samples(
   samples: [u64],
 ) -> ProofOnly<Bool> {
   proved require is_tally(counts, level, samples) and counts.size <= buckets.slot_count >> level
+  proved require not report.is_named()
 
   claim succeeds and result
 
@@ -84,6 +85,9 @@ proof fn tally_bounds(counts: [u64], level: Level, samples: [u64], size: Int, sl
 
 // ## Sending
 
+// Each name costs its length and one more byte.
+spec fn cost_of_names(report: Report) -> Int { report.names.sum(name => 1 + name.size) }
+
 // What's encoded can be decoded, and is still true to the samples.
 pub proof fn sending_keeps_the_samples(
   report: Report,
@@ -97,6 +101,7 @@ pub proof fn sending_keeps_the_samples(
 
   claim if report.encode(allowance, threshold) returns message {
     Report.decode(message).histograms.size == report.histograms.size
+      and Report.decode(message).names == report.names
       and describes(Report.decode(message).histograms[position].entries, samples)
   }
 }
@@ -113,7 +118,12 @@ pub proof fn slow_buckets_are_merged_last(report: Report, allowance: u64, thresh
 
 // If any choice of fast merges would fit, in any order, every slow bucket arrives as it was.
 pub proof fn the_tail_is_kept_if_it_can_be(report: Report, allowance: u64, threshold: u64) {
-  require fitting.fast_merges_are_enough(report.histograms, allowance, threshold)
+  require allowance >= cost_of_names(report)
+  require fitting.fast_merges_are_enough(
+    report.histograms,
+    allowance - u64(cost_of_names(report)),
+    threshold,
+  )
 
   claim fitting.keeps_slow_buckets(
     Report.decode(report.encode(allowance, threshold)).histograms,
@@ -129,9 +139,10 @@ pub proof fn merging_stops_where_it_fits(report: Report, allowance: u64, thresho
 
   claim if report.encode(allowance, threshold) returns message {
     received = Report.decode(message).histograms
+    room = allowance - u64(cost_of_names(report))
     received == originals
-      or fitting.is_first_fit(received, originals, allowance, threshold)
-      or (fitting.fast_steps_are_too_few(originals, allowance, threshold)
+      or fitting.is_first_fit(received, originals, room, threshold)
+      or (fitting.fast_steps_are_too_few(originals, room, threshold)
         and fitting.is_by_fast_merges(received, originals, threshold))
   }
 }
@@ -143,9 +154,9 @@ pub proof fn no_bucket_is_needlessly_wide(report: Report, allowance: u64, thresh
 }
 
 pub proof fn what_fits_loses_nothing(report: Report, allowance: u64, threshold: u64) {
-  require wire.message_bytes(report.histograms).size <= allowance
+  require wire.message_bytes(report.histograms).size + cost_of_names(report) <= allowance
 
-  claim Report.decode(report.encode(allowance, threshold)).histograms == report.histograms
+  claim Report.decode(report.encode(allowance, threshold)) == report
 }
 
 // No bytes are accepted but those that `encode` writes for the report that they're read as.
@@ -164,6 +175,7 @@ pub fn combining_keeps_the_samples(
   own_samples: [u64],
   other_samples: [u64],
 ) -> ProofOnly<Bool> {
+  proved require not report.is_named() and not other.is_named()
   proved require position < report.histograms.size and position < other.histograms.size
   proved require describes(report.histograms[position].entries, own_samples)
   proved require describes(other.histograms[position].entries, other_samples)

@@ -39,7 +39,9 @@ pub spec fn message_bytes(histograms: [Histogram]) -> List<u8> {
 
 // A message of either version.
 pub spec fn bytes_with_names(histograms: [Histogram], sent_names: [Name]) -> List<u8> {
-  claim result.size == message_bytes(histograms).size + sent_names.sum(name => 1 + name.size)
+  claim result.size == message_bytes(histograms).size + sent_names.sum(name => 1 + name.size) by {
+    size_of_names(sent_names)
+  }
 
   [if sent_names.is_empty() { unnamed_version } else { named_version }]
     + leb128.encoding(histograms.size)
@@ -193,10 +195,12 @@ pub proof fn shorter_parts_are_shorter(a: [Histogram], b: [Histogram]) {
 spec fn name_bytes(name: Name) -> List<u8> { [u8(name.size)] + name }
 
 // How many bytes these names add to a message.
-pub fn names_size(sent: [Name]) -> Size {
-  claim result == sent.sum(name => 1 + name.size)
+pub fn names_size(sent: [Name]) -> Size { sent.sum(name => 1 + name.size) }
 
-  sent.sum(name => 1 + name.size)
+proof fn size_of_names(sent: [Name]) {
+  claim sent.flat_map(name_bytes).size == sent.sum(name => 1 + name.size)
+
+  if sent.size >= 1 { size_of_names(sent[..sent.size - 1]) }
 }
 
 fn put_names(edit out: List<u8>, sent: [Name]) {
