@@ -7,7 +7,7 @@ must not panic
 
 import ./core/buckets { Level }
 import ./core/fitting
-import ./core/histogram { Entry, Histogram, is_sum_of, total_of }
+import ./core/histogram { Entry, Histogram, has_same_counts, is_sum_of, total_of }
 import ./core/names { Name, is_name }
 import ./core/percentile { PerMillion }
 import ./core/problem { Problem }
@@ -241,32 +241,100 @@ fn Report.combine_by_name(edit self, other: Report) fails Problem {
 // Names an unnamed report's histograms, given one name for each position. Positions that get the
 // same name have their samples added.
 export fn Report.assign_names(edit self, given: [[u8]]) fails Problem {
+  spec before = old @histograms
+
   claim terminates
-  claim if fails { self == old self }
+  claim succeeds
+    == (not (old self).is_named() and given.size == before.size and every name in given {
+      is_name(name) and total_of(given_to(name, given, before)) <= Int.max_value()
+    })
+
+  claim if succeeds { @is_naming_of(before, given) } else { self == old self }
 
   if @is_named() { fail :other_kind }
   if given.size != @histograms.size { fail :different_sizes }
 
   var named = Report.new()
-  for i, name in given { named.add_under(names.checked(name), @histograms[i]) }
+  for i, name in given {
+    invariant named.is_naming_of(before[..i], given[..i])
+    invariant every each in given[..i] { is_name(each) }
+
+    proof a_part_is_given_less(name, given, before, i + 1)
+    named.add_under(names.checked(name), @histograms[i])
+  }
 
   self = named
+}
+
+// The entries of all the positions that are given this name.
+pub spec fn given_to(name: [u8], given: [[u8]], histograms: [Histogram]) -> [Entry] {
+  if given.is_empty() or histograms.size != given.size { return [] }
+  last = given.size - 1
+  earlier = given_to(name, given[..last], histograms[..last])
+  if given[last] == name { earlier + histograms[last].entries } else { earlier }
+}
+
+// Whether this has just the names that were given, each with the counts of its positions.
+pub spec fn Report.is_naming_of(self, histograms: [Histogram], given: [[u8]]) -> Bool {
+  not @is_unnamed() and every name: Name {
+    @has(name) == (any each in given { each == name })
+      and has_same_counts(@under(name), given_to(name, given, histograms))
+  }
+}
+
+proof fn a_part_is_given_less(name: [u8], given: [[u8]], histograms: [Histogram], size: Int) {
+  require 0 <= size <= given.size and histograms.size == given.size
+
+  claim total_of(given_to(name, given[..size], histograms[..size]))
+    <= total_of(given_to(name, given, histograms))
+
+  if size < given.size {
+    a_part_is_given_less(name, given[..given.size - 1], histograms[..given.size - 1], size)
+  }
 }
 
 // Returns a report with one unnamed histogram, which has the samples of every histogram whose name
 // begins with the prefix. An empty prefix takes every name, and any other has to be a good name.
 export fn Report.pool(self, prefix: [u8]) -> Report fails Problem {
+  spec pooled = @pooled(prefix, @names.size)
+
   claim terminates
+  claim succeeds
+    == ((any name in @names { name.starts_with(prefix) }) and total_of(pooled) <= Int.max_value())
+
+  claim if succeeds {
+    result.is_unnamed()
+      and result.histograms.size == 1
+      and has_same_counts(result.histograms[0].entries, pooled)
+  }
 
   if not prefix.is_empty() and not is_name(prefix) { fail :bad_name }
   if not @names.any(name => name.starts_with(prefix)) { fail :no_such_histogram }
 
   var sum = histogram.from_counts([], 0)
   for i, name in @names {
+    invariant has_same_counts(sum.entries, @pooled(prefix, i))
+
+    proof a_part_pools_less(self, prefix, i + 1, @names.size)
     if name.starts_with(prefix) { sum = histogram.combined(sum, @histograms[i]) }
   }
 
   Report { names: [], histograms: [sum] }
+}
+
+// The entries of the histograms before `end` whose names begin with the prefix.
+pub spec fn Report.pooled(self, prefix: [u8], end: Int) -> [Entry] {
+  if not 1 <= end <= @names.size { return [] }
+  earlier = @pooled(prefix, end - 1)
+  if @names[end - 1].starts_with(prefix) { earlier + @histograms[end - 1].entries } else { earlier }
+}
+
+proof fn a_part_pools_less(report: Report, prefix: [u8], size: Int, end: Int) {
+  require 0 <= size <= end <= report.names.size
+
+  claim total_of(report.pooled(prefix, size)) <= total_of(report.pooled(prefix, end))
+
+  if size < end { a_part_pools_less(report, prefix, size, end - 1) }
 }
 
 // Returns how many histograms there are.

@@ -27,6 +27,11 @@ pub spec fn maybe_up_to(entries: [Entry], slot: Int) -> Int {
   entries.sum(entry => if entry.bucket.first <= slot { entry.count } else { 0 })
 }
 
+// How many samples are counted in just this bucket, and not in one that's inside it or around it.
+pub spec fn count_in(entries: [Entry], bucket: Bucket) -> Int {
+  entries.sum(entry => if entry.bucket == bucket { entry.count } else { 0 })
+}
+
 pub spec fn is_in_order(entries: [Entry]) -> Bool {
   every i in 1..entries.size { entries[i - 1].bucket.is_before(entries[i].bucket) }
 }
@@ -185,7 +190,13 @@ pub spec fn is_sum_of(sum: [Entry], a: [Entry], b: [Entry]) -> Bool {
     and (every slot: Int {
       maybe_up_to(sum, slot) == maybe_up_to(a, slot) + maybe_up_to(b, slot)
     })
+    and (every bucket: Bucket {
+      count_in(sum, bucket) == count_in(a, bucket) + count_in(b, bucket)
+    })
 }
+
+// Whether two lists have the same counts in the same buckets, in any order and however split up.
+pub spec fn has_same_counts(a: [Entry], b: [Entry]) -> Bool { is_sum_of(a, b, []) }
 
 // Returns a histogram with the samples of both. A fine bucket stays apart from a coarse one that
 // contains it, or else one coarse message would blur the slow tail of all the others.
