@@ -7,8 +7,9 @@
 import ./latency { Report }
 import ./core/buckets { Level }
 import ./core/fitting
-import ./core/histogram { Entry, maybe_up_to, surely_up_to, total_of }
+import ./core/histogram { Entry, Histogram, maybe_up_to, surely_up_to, total_of }
 import ./core/merging { has_no_fast_merge }
+import ./core/names { Name }
 import ./core/percentile
 import ./core/wire
 
@@ -46,14 +47,7 @@ pub fn adding_describes_the_samples(
 
   claim succeeds and result
 
-  proof tally_adds_up(counts, level, samples, counts.size)
-  prove every slot: Int {
-    histogram.counted_up_to(counts, level, slot, (1 << level) - 1) <= samples_up_to(samples, slot)
-      and samples_up_to(samples, slot) <= histogram.counted_up_to(counts, level, slot, 0)
-  } by {
-    tally_bounds(counts, level, samples, counts.size, slot)
-  }
-
+  proof a_tally_is_true_to_its_samples(counts, level, samples)
   spec before = report.histograms
   report.add(counts, level)
   proof_only(
@@ -61,6 +55,42 @@ pub fn adding_describes_the_samples(
       and report.histograms[..before.size] == before
       and describes(report.histograms[before.size].entries, samples)
   )
+}
+
+// The name that's asked about gains the samples if it's the one that was given, and otherwise has
+// just what it had.
+pub fn adding_counts_under_that_name_alone(
+  take report: Report,
+  given: [u8],
+  counts: [u64],
+  level: Level,
+  samples: [u64],
+  asked: Name,
+  earlier: [u64],
+) -> ProofOnly<Bool> {
+  proved require is_tally(counts, level, samples) and describes(report.under(asked), earlier)
+
+  claim if succeeds { result }
+
+  proof a_tally_is_true_to_its_samples(counts, level, samples)
+  report.add_named(given, counts, level)
+  proof_only(
+    describes(report.under(asked), if asked == given { earlier + samples } else { earlier })
+  )
+}
+
+proof fn a_tally_is_true_to_its_samples(counts: [u64], level: Level, samples: [u64]) {
+  require is_tally(counts, level, samples)
+
+  claim counts.sum() == samples.size
+  claim every slot: Int {
+    histogram.counted_up_to(counts, level, slot, (1 << level) - 1) <= samples_up_to(samples, slot)
+      and samples_up_to(samples, slot) <= histogram.counted_up_to(counts, level, slot, 0)
+  } by {
+    tally_bounds(counts, level, samples, counts.size, slot)
+  }
+
+  tally_adds_up(counts, level, samples, counts.size)
 }
 
 proof fn tally_adds_up(counts: [u64], level: Level, samples: [u64], size: Int) {
@@ -103,6 +133,54 @@ pub proof fn sending_keeps_the_samples(
     Report.decode(message).histograms.size == report.histograms.size
       and Report.decode(message).names == report.names
       and describes(Report.decode(message).histograms[position].entries, samples)
+  }
+}
+
+pub proof fn sending_keeps_each_names_samples(
+  report: Report,
+  allowance: u64,
+  threshold: u64,
+  name: Name,
+  samples: [u64],
+) {
+  require describes(report.under(name), samples)
+
+  claim if report.encode(allowance, threshold) returns message {
+    describes(Report.decode(message).under(name), samples)
+  }
+}
+
+// Names cost their bytes and nothing else. A report sends what its histograms would send unnamed,
+// with that much less allowance.
+pub proof fn names_change_no_bucket(
+  named: Report,
+  unnamed: Report,
+  room: u64,
+  allowance: u64,
+  threshold: u64,
+) {
+  require unnamed.histograms == named.histograms and not unnamed.is_named()
+  require allowance == room + cost_of_names(named)
+
+  claim if unnamed.encode(room, threshold) returns plain {
+    named.encode(allowance, threshold).size == plain.size + cost_of_names(named)
+      and Report.decode(named.encode(allowance, threshold)).histograms
+        == Report.decode(plain).histograms
+  }
+
+  claim if named.encode(allowance, threshold) returns message {
+    unnamed.encode(room, threshold).size == message.size - cost_of_names(named)
+  }
+}
+
+// A receiver from before there were names refuses any first byte but 1 as an unknown version.
+pub proof fn only_a_named_message_has_a_new_version(
+  report: Report,
+  allowance: u64,
+  threshold: u64,
+) {
+  claim if report.encode(allowance, threshold) returns message {
+    (message[0] != 1) == report.is_named()
   }
 }
 
@@ -186,7 +264,104 @@ pub fn combining_keeps_the_samples(
   proof_only(describes(report.histograms[position].entries, own_samples + other_samples))
 }
 
+pub fn combining_keeps_each_names_samples(
+  take report: Report,
+  other: Report,
+  name: Name,
+  own_samples: [u64],
+  other_samples: [u64],
+) -> ProofOnly<Bool> {
+  proved require describes(report.under(name), own_samples)
+  proved require describes(other.under(name), other_samples)
+
+  claim if succeeds { result }
+
+  report.combine(other)
+  proof_only(describes(report.under(name), own_samples + other_samples))
+}
+
+// ## Naming and pooling
+
+// There's a list of samples for each position.
+spec fn describe_each(histograms: [Histogram], samples: [List<u64>]) -> Bool {
+  samples.size == histograms.size
+    and every i in 0..samples.size { describes(histograms[i].entries, samples[i]) }
+}
+
+// The samples of the positions that are given this name.
+spec fn samples_named(name: [u8], given: [[u8]], samples: [List<u64>]) -> [u64] {
+  if given.is_empty() or samples.size != given.size { return [] }
+  last = given.size - 1
+  samples_named(name, given[..last], samples[..last])
+    + if given[last] == name { samples[last] } else { [] }
+}
+
+pub fn naming_keeps_each_positions_samples(
+  take report: Report,
+  given: [[u8]],
+  samples: [List<u64>],
+  name: Name,
+) -> ProofOnly<Bool> {
+  proved require describe_each(report.histograms, samples) and given.size == samples.size
+
+  claim if succeeds { result }
+
+  proof what_is_given_is_described(name, given, report.histograms, samples)
+  report.assign_names(given)
+  proof_only(describes(report.under(name), samples_named(name, given, samples)))
+}
+
+proof fn what_is_given_is_described(
+  name: [u8],
+  given: [[u8]],
+  histograms: [Histogram],
+  samples: [List<u64>],
+) {
+  require describe_each(histograms, samples) and given.size == samples.size
+
+  claim describes(latency.given_to(name, given, histograms), samples_named(name, given, samples))
+
+  if given.size >= 1 {
+    spec last = given.size - 1
+    what_is_given_is_described(name, given[..last], histograms[..last], samples[..last])
+  }
+}
+
+// The samples of the positions before `end` whose names begin with the prefix.
+spec fn samples_pooled(prefix: [u8], report: Report, samples: [List<u64>], end: Int) -> [u64] {
+  if not 1 <= end <= min(report.names.size, samples.size) { return [] }
+  samples_pooled(prefix, report, samples, end - 1)
+    + if report.names[end - 1].starts_with(prefix) { samples[end - 1] } else { [] }
+}
+
+pub proof fn a_pool_has_its_names_samples(report: Report, prefix: [u8], samples: [List<u64>]) {
+  require describe_each(report.histograms, samples)
+
+  claim if report.pool(prefix) returns pool {
+    describes(pool.histograms[0].entries, samples_pooled(prefix, report, samples, samples.size))
+  }
+
+  what_is_pooled_is_described(report, prefix, samples, report.names.size)
+}
+
+proof fn what_is_pooled_is_described(report: Report, prefix: [u8], samples: [List<u64>], end: Int) {
+  require describe_each(report.histograms, samples) and 0 <= end <= report.names.size
+
+  claim describes(report.pooled(prefix, end), samples_pooled(prefix, report, samples, end))
+
+  if end >= 1 {
+    what_is_pooled_is_described(report, prefix, samples, end - 1)
+  }
+}
+
 // ## Reading
+
+// So the rules below, which are of a position, hold for a name too.
+pub proof fn a_name_leads_to_its_own_histogram(report: Report, name: [u8]) {
+  claim if report.position_of(name) returns position {
+    report.histograms[position].entries == report.under(name) and report.name_at(position) == name
+  }
+}
 
 pub proof fn the_total_is_exact(report: Report, position: Size, samples: [u64]) {
   require position < report.histograms.size
