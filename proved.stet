@@ -5,9 +5,9 @@
 // that is gives honest percentiles. So the rules hold after any sequence of those calls.
 
 import ./latency { Report }
-import ./core/buckets { Level }
+import ./core/buckets { Bucket, Level }
 import ./core/fitting
-import ./core/histogram { Entry, Histogram, maybe_up_to, surely_up_to, total_of }
+import ./core/histogram { Entry, Histogram, count_in, maybe_up_to, surely_up_to, total_of }
 import ./core/merging { has_no_fast_merge }
 import ./core/names { Name }
 import ./core/percentile
@@ -170,6 +170,34 @@ pub proof fn names_change_no_bucket(
 
   claim if named.encode(allowance, threshold) returns message {
     unnamed.encode(room, threshold).size == message.size - cost_of_names(named)
+  }
+}
+
+// Adding, naming and combining each claim to add up the counts of each name's buckets. So their
+// order can't change a count, and a message depends on nothing else.
+pub proof fn the_same_counts_give_the_same_message(
+  a: Report,
+  b: Report,
+  allowance: u64,
+  threshold: u64,
+) {
+  require a.is_named() and b.is_named()
+  require every name: Name {
+    a.has(name) == b.has(name) and every bucket: Bucket {
+      count_in(a.under(name), bucket) == count_in(b.under(name), bucket)
+    }
+  }
+
+  claim a == b
+  claim if a.encode(allowance, threshold) returns message {
+    b.encode(allowance, threshold) == message
+  }
+
+  names.same_names_same_order(a.names, b.names)
+  prove every i in 0..a.names.size { a.histograms[i] == b.histograms[i] } by {
+    prove a.under(a.names[i]) == a.histograms[i].entries
+      and b.under(a.names[i]) == b.histograms[i].entries
+    histogram.same_counts_same_entries(a.histograms[i].entries, b.histograms[i].entries)
   }
 }
 

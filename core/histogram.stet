@@ -46,6 +46,24 @@ proof fn all_pairs_are_in_order(entries: [Entry]) {
   if entries.size > 1 { all_pairs_are_in_order(entries[..entries.size - 1]) }
 }
 
+// A histogram's counts can be listed in order in only one way.
+pub proof fn same_counts_same_entries(a: [Entry], b: [Entry]) {
+  require is_in_order(a) and is_in_order(b)
+  require every bucket: Bucket { count_in(a, bucket) == count_in(b, bucket) }
+
+  claim a == b
+
+  all_pairs_are_in_order(a)
+  all_pairs_are_in_order(b)
+  if a.last() is some(last) { prove count_in(a, last.bucket) == last.count }
+  if b.last() is some(last) { prove count_in(b, last.bucket) == last.count }
+  if a.size >= 1 and b.size >= 1 {
+    prove a[a.size - 1].bucket == b[b.size - 1].bucket
+    prove a[a.size - 1] == b[b.size - 1]
+    same_counts_same_entries(a[..a.size - 1], b[..b.size - 1])
+  }
+}
+
 // The smallest bucket that contains all the entries, if there are any.
 pub spec fn cover_of(entries: [Entry]) -> Bucket {
   claim every entry in entries { result.contains(entry.bucket) }

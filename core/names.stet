@@ -24,6 +24,24 @@ pub spec fn are_in_order(names: [Name]) -> Bool {
   }
 }
 
+pub proof fn same_names_same_order(a: [Name], b: [Name]) {
+  require are_in_order(a) and are_in_order(b)
+  require every name in a {
+    any each in b { each == name }
+  }
+
+  require every name in b {
+    any each in a { each == name }
+  }
+
+  claim a == b
+
+  if a.size >= 1 and b.size >= 1 {
+    prove a[a.size - 1] == b[b.size - 1]
+    same_names_same_order(a[..a.size - 1], b[..b.size - 1])
+  }
+}
+
 // Whether a report with this many histograms can have these names. An unnamed one has none.
 pub spec fn are_for(names: [Name], histograms: Int) -> Bool {
   are_in_order(names) and (names.is_empty() or names.size == histograms)
