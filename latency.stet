@@ -225,7 +225,6 @@ fn Report.combine_by_name(edit self, other: Report) fails Problem {
   }
 
   for i, name in other.names {
-    invariant @is_named()
     invariant every each: Name {
       if any j in 0..i { other.names[j] == each } {
         @has(each) and is_sum_of(@under(each), before.under(each), other.under(each))

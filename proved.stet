@@ -195,8 +195,6 @@ pub proof fn the_same_counts_give_the_same_message(
 
   names.same_names_same_order(a.names, b.names)
   prove every i in 0..a.names.size { a.histograms[i] == b.histograms[i] } by {
-    prove a.under(a.names[i]) == a.histograms[i].entries
-      and b.under(a.names[i]) == b.histograms[i].entries
     histogram.same_counts_same_entries(a.histograms[i].entries, b.histograms[i].entries)
   }
 }

@@ -59,7 +59,6 @@ pub proof fn same_counts_same_entries(a: [Entry], b: [Entry]) {
   if b.last() is some(last) { prove count_in(b, last.bucket) == last.count }
   if a.size >= 1 and b.size >= 1 {
     prove a[a.size - 1].bucket == b[b.size - 1].bucket
-    prove a[a.size - 1] == b[b.size - 1]
     same_counts_same_entries(a[..a.size - 1], b[..b.size - 1])
   }
 }

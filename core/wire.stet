@@ -228,7 +228,6 @@ fn read_names(edit input: cursor.Cursor, count: Size) -> List<Name> fails Proble
   var found = List<Name>()
   for i in 0..count {
     invariant found.size == i and are_in_order(found)
-    invariant old input.rest == found.flat_map(name_bytes) + input.rest
     invariant every sent: List<Name> {
       if sent.size == count and are_in_order(sent) and old input.rest == sent.flat_map(name_bytes) {
         found == sent[..i] and input.rest == sent[i..].flat_map(name_bytes)
