@@ -11,13 +11,13 @@ int main() {
   for (int64_t delay : {18'000, 19'000, 21'000, 24'000, 250'000}) ++counts[latency::slot_of(delay)];
 
   latency::Report report;
-  report.add(counts);  // Call this once for each histogram.
+  report.add("eu/ranked", counts);  // Call this once for each histogram.
   std::vector<uint8_t> message = report.encode(/* bytes */ 64, /* slow above */ 100'000);
 
   // Wherever the messages arrive.
   latency::Report all_matches;
   all_matches.combine(latency::Report::decode(message));
-  latency::DelayRange p99 = all_matches.percentile(/* histogram */ 0, /* per million */ 990'000);
+  latency::DelayRange p99 = all_matches.percentile("eu/ranked", /* per million */ 990'000);
   std::printf("%.1f to %.1f ms\n", p99.low / 1e3, p99.high / 1e3);  // 249.9 to 254.0 ms
 }
 ```
@@ -35,25 +35,46 @@ The wrapper takes any integer or plain enum as a number. A floating-point value 
 
 Counts and messages are passed as a `std::span`, which takes no container of another type. If you build one in braces from a variable of the wrong type, GCC only warns, so compile with `-Werror=narrowing`.
 
+## Names
+A name is 1 to 32 bytes, each a printable ASCII character other than a space, and any other is refused as `latency_Problem_bad_name`. Names compare byte for byte. Pass a literal, a `std::string`, a `std::string_view` or a C string.
+
+| Call | What it does |
+|-|-|
+| `add(name, counts, level)` | Adds to that name's samples, and makes its histogram if it's new |
+| `total`, `percentile`, `buckets` | Take a name or a position. Positions follow the byte order of the names, so a new name can move others |
+| `name_at(position)`, `position_of(name)` | Turn one into the other |
+| `combine(other)` | Keeps every name that either has, and adds the samples of equal ones |
+| `pool("eu/")` | Returns a report with one unnamed histogram, for all the names that begin that way. `pool("")` takes every name |
+| `assign_names({"us", "eu", "us"})` | Names an unnamed report, such as an older server's. Positions that get the same name are added together |
+
+`add(counts, level)` appends an unnamed histogram, and those are matched by position. A report's histograms are all named or all unnamed, and mixing them is refused as `latency_Problem_other_kind`. In C, `add` with a name is `latency_Report_add_named`, and you read by name through `latency_Report_position_of`.
+
+In a message each name costs its length plus one byte, out of the allowance. A receiver from before there were names refuses a named message as an unknown version, so upgrade the collector first. Unnamed messages are as they always were.
+
 ## How it works
 - **Buckets.** There are 1,024 at the finest level, each no wider than 1/32 of the delays in it, apart from the last, which has everything from about 19 hours up. Each level above joins them in pairs. If you count at level n, in `counts[slot_of(delay) >> n]`, call `add(counts, n)`. A histogram can have up to 2^63 - 1 samples.
 - **Merging.** A message that's too large has its narrowest buckets merged first, evenly across its histograms, until it fits. A bucket is slow if it can hold a delay above the slow threshold, and a merge is fast if the bucket that it makes isn't slow. Slow buckets wait until no fast merge is left, and are left alone if any choice of fast merges is enough. If the message is still too large with each histogram in the smallest bucket that holds all of it, the call is refused.
-- **Combining** merges nothing. A fine bucket stays beside a coarse one that covers it, so one coarse message widens a range only by its own samples. Histograms are matched by position. The sum can be encoded and sent on.
+- **Combining** merges nothing. A fine bucket stays beside a coarse one that covers it, so one coarse message widens a range only by its own samples. The sum can be encoded and sent on.
 - **Percentiles** are asked for in parts per million, so 99.9% is `999'000`. They go by nearest rank, and a range includes both its ends.
 - **Messages** have no checksum, so the transport has to catch damage. A decoded one takes up to some tens of times its size in memory. Their format is at the top of [core/wire.stet](core/wire.stet).
 
 Four histograms of about 200 buckets each take about 1,170 bytes unmerged. Fitting them into 256 took about 220 µs, decoding and combining that message 2 µs, and a percentile 4 µs.
 
+A collector with 5,000 names of 200 buckets each decoded and combined 100,000 small messages in about 0.6 s. A name that's already there is found by a binary search. A new one moves those that come after it, so taking in 5,000 new names in the worst order took 0.01 s, and 100,000 took 4 s.
+
 ## What's proved
 These hold for any samples, provided that the caller counts each one where `slot_of` says. Those about the samples are stated in [proved.stet](proved.stet), a call at a time.
-- Each histogram's total is exactly its number of samples, after any adding, encoding, decoding and combining.
+- Each histogram's total is exactly its number of samples, after any adding, naming, encoding, decoding, combining and pooling.
 - After any of those, the true percentile of the samples is within the range that's returned, and the range is no wider than the buckets make it. `buckets` lists those buckets and their counts.
+- A sample is counted under the name that it was given, and no other, through adding, naming, sending and combining, and none of those drops or invents a name. A pool has the samples of just the names that begin with its prefix.
+- Adding, naming, combining and pooling add up each bucket's counts, and merge none. Two reports with the same counts under the same names give the same message.
+- A named report sends the buckets that it would send unnamed, with the allowance less what its names cost, and is refused just when that would be. Its message is longer by just that cost, and doesn't begin with the old version's byte.
 - Whatever is encoded can be decoded, and nothing else can: any bytes that `decode` accepts are just what `encode` writes for the report that it returns.
 - If any choice of fast merges would make a message fit, every slow bucket arrives as it was. If a slow bucket is merged, no histogram in the message has a fast merge left.
 - A message is never over its allowance. If it fits as it is, nothing is merged. Otherwise merges are made in order, and stop as soon as it fits. The exception is a message that fast merges can fit only if some are passed over, which gets a choice of fast merges instead.
 - Each bucket that's sent is an original one, or the smallest that holds two of them.
-- `encode` refuses just when the message is too large with each histogram in the smallest bucket that holds all of it, and no other merging is smaller than that. An allowance of 8 bytes, and 13 for each histogram, is never refused.
-- `add`, `combine` and `percentile` refuse only what's out of range, mismatched or empty, and a refusal leaves the report as it was.
+- `encode` refuses just when the message is too large with each histogram in the smallest bucket that holds all of it, and no other merging is smaller than that. An allowance of 8 bytes, 13 for each histogram, and what the names cost, is never refused.
+- `add`, `combine`, `assign_names`, `pool`, `name_at`, `position_of` and `percentile` refuse only a bad name, or what's out of range, missing, mismatched or empty, and a refusal leaves the report as it was.
 - The Stet code can't panic or loop forever on any message or arguments, unless memory runs out.
 
 Where the proofs stop:
@@ -65,17 +86,20 @@ Where the proofs stop:
 - That the finest buckets are as narrow as stated. The test tries all 1,024.
 - That the bytes follow the written format, and which problem a refusal names.
 - That the wrapper refuses fractions and negative numbers, and changes no other number's meaning. Each parameter is tried with floating-point types, and with the edges of integers of up to 128 bits.
+- That the wrapper passes a name on whole, from each kind of string.
+- That a collector with 5,000 names takes 100,000 messages in under 10 seconds.
 - The rest of the wrapper, and that no number aborts a call on its way into Stet. The C++ tests also check totals, percentiles and the slow tail against raw samples, at every allowance for 90 made-up matches.
 - That several threads may call a report's const methods at once. Four threads have to get the answers that one does, and Helgrind has to see no race.
 
-Times and memory use were only measured by hand.
+Other times, and memory use, were only measured by hand.
 
 ## Files
 | File | What it has |
 |-|-|
 | latency.stet | The exports |
-| core/ | Buckets, histograms, percentiles, merging, choosing fast merges, fitting an allowance, and the format. The longer proofs are in the `_lemmas` files |
+| core/ | Buckets, histograms, names, percentiles, merging, choosing fast merges, fitting an allowance, and the format. The longer proofs are in the `_lemmas` files |
 | proved.stet | The rules, stated of the original samples |
 | cpp/ | The C++ wrapper, the example and the C++ tests |
 | test/hosts.sh | Builds the library and runs the C++ programs, from this folder |
+| test/names.sh | The same, for the tests of names and of a collector's speed |
 | test/races.sh | Runs the test of threads under Helgrind, if valgrind is installed |

@@ -13,7 +13,7 @@ struct Region {
   uint64_t best_delay;
 };
 
-// Each has a histogram, at the same position in every message.
+// Each has a histogram, which is known by the region's name.
 constexpr std::array<Region, 2> regions = {{{"nearby", 12'000}, {"overseas", 55'000}}};
 
 constexpr uint64_t slow_threshold = 120'000;
@@ -40,7 +40,7 @@ std::vector<uint8_t> play_match(size_t allowance) {
       ++counts[latency::slot_of(delay)];
       every_delay[i].push_back(delay);
     }
-    report.add(counts);
+    report.add(regions[i].name, counts);
   }
   return report.encode(allowance, slow_threshold);
 }
@@ -49,11 +49,12 @@ std::vector<uint8_t> play_match(size_t allowance) {
 bool print_region(const latency::Report &report, size_t i) {
   std::vector<uint64_t> &delays = every_delay[i];
   std::ranges::sort(delays);
-  std::printf("\n%s, %lld packets\n", regions[i].name, static_cast<long long>(report.total(i)));
+  const char *name = regions[i].name;
+  std::printf("\n%s, %lld packets\n", name, static_cast<long long>(report.total(name)));
 
   bool is_honest = true;
   for (uint64_t per_million : {500'000, 900'000, 995'000, 999'000}) {
-    latency::DelayRange range = report.percentile(i, per_million);
+    latency::DelayRange range = report.percentile(name, per_million);
     uint64_t truth = delays[(delays.size() * per_million + 999'999) / 1'000'000 - 1];
     std::printf("  p%-4g %5.1f to %5.1f ms  (truly %5.1f)\n", per_million / 1e4, range.low / 1e3,
                 range.high / 1e3, truth / 1e3);
