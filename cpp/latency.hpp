@@ -102,7 +102,7 @@ class Error : public std::runtime_error {
 // std::string_view or a C string. A good name is 1 to 32 bytes, each a printable ASCII character
 // other than a space, and a call that's given any other refuses it.
 //
-// A std::string_view parameter would cut "eu\0x" short, and would take position 0 as a null pointer.
+// A std::string_view parameter would cut "eu\0x" short, and take position 0 as a null pointer.
 class Name {
  public:
   template <class T>
@@ -176,7 +176,7 @@ inline size_t slot_of(WholeNumber delay) {
 // refused, but a report with no histograms can become either.
 //
 // As with a standard container, several threads may call const methods at once, but any other call
-// needs the report to itself. A report that was moved from has no histograms, and can be used again.
+// needs the report to itself. One that was moved from has no histograms, and can be used again.
 class Report {
  public:
   Report() { latency_Report_new(&handle_); }

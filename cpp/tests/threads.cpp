@@ -63,7 +63,7 @@ std::vector<uint64_t> read_by_name(const Report &report) {
 }  // namespace
 
 int main() {
-  // The threads are the first to read these reports, so they'd meet in a cache that's filled lazily.
+  // The threads are the first to read these reports, so they'd meet in any lazily filled cache.
   const Report shared = busy_report();
   const Report shared_named = named_report();
   const std::vector<uint64_t> alone = read_everything(busy_report());
