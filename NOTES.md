@@ -1,10 +1,11 @@
 # Notes
 
 ## Open questions about the spec
-- **Where does a name end, if C++ passes it as a `char` array?** The type doesn't say whether a zero byte is in the name or after it. Decided: a literal, or any other const array, loses only the zeros at its end, so `"eu\0x"` is a bad name and `"eu\0"` is `eu`. A pointer, or an array that can be written to, is a C string, which ends at its first zero. Every byte of a `std::string` or a `std::string_view` counts.
+- **Should a favored histogram's fast buckets outlast the others' slow tails?** The ticket has the others give up their detail first, but SPEC.md and rule 3 merge no slow bucket while a fast merge remains in any histogram, and the ticket doesn't name that rule. Decided: rule 3 stays. The order is the others' fast merges, the favored ones' fast merges, the others' slow merges, and then the favored ones' slow merges. So `eu/ranked` loses its middle before a casual mode loses its tail.
+- **May the others' fast merges be passed over to spare the favored histograms?** A merge can add bytes, so some of them may fit where making them in order never does. Decided: yes, as for the slow tail. The favored ones then arrive whole, and the others are as short as fast merges can make them.
 
 ## Rules that must always hold
-They hold for named reports, their messages and their pools, as for unnamed ones.
+They hold for named reports, their messages and their pools, as for unnamed ones, and whatever is favored.
 1. No packet is lost or invented: each histogram's total survives encoding, decoding, combining, naming and pooling exactly.
 2. The true percentile of the original samples is always within the range that's returned.
 3. No bucket above the slow threshold is merged while a merge below it remains, in any histogram of the message, or if any choice of merges below it would make the message fit.
@@ -13,11 +14,15 @@ They hold for named reports, their messages and their pools, as for unnamed ones
 6. `decode` accepts just the bytes that `encode` can write.
 7. A number that's passed through the C++ wrapper means just what was written, or the call is refused or doesn't compile.
 8. A sample is counted under the name that it was given, and no other, through any adding, naming, sending and combining.
-9. The same counts under the same names give the same message, in whatever order they were added and combined.
+9. The same counts under the same names, with the same prefix favored, give the same message, in whatever order they were added and combined.
 10. A name is never trimmed, cut short or dropped. In a message it costs its length plus one byte, and naming costs nothing else.
+11. Favoring changes only which buckets are merged, and never a name, a total, or whether an allowance is too small. The prefix isn't sent.
+12. A message that fits as it is loses nothing.
 
 ## Other rules that a user would notice
-- Among merges of the same width, the fastest bucket goes first, and then the earliest histogram.
+- Among merges of the same width, the fastest bucket goes first, and then the earliest histogram. With a prefix, that's the order within the favored histograms, and within the others.
+- A prefix that matches every name or none gives the same bytes as no prefix. In an unnamed report nothing matches.
+- A prefix that's neither empty nor a good name is refused as a bad name, whatever the report. If a number is wrong as well, either may be the one that's refused.
 - A number that's too large for 64 bits counts as the largest that isn't. An `Error` that's made from a number outside 0 to 255 has the unknown code 255.
 - If both an allowance and a threshold are negative, the allowance is the one that's refused.
 - A message may be under its allowance. It isn't padded, and bytes after its end are refused.
@@ -34,4 +39,5 @@ The owner has settled these:
 - A merge makes the smallest bucket that holds its parts, and a lone bucket is never widened, even to spare the slow tail or to avoid a refusal. A byte isn't worth a wider range.
 - A merge that crosses the threshold is slow. So fast buckets can be left apart when slow ones begin to merge.
 - Where fast merges fit only if some are passed over, the shortest such message is sent, even if a longer one would fit.
+- A `char` array, constant or not, holds a name or a prefix up to its first zero byte, or up to its end if it has none. That includes a literal. A string that has its own length counts every byte.
 - Messages are trusted, and the transport catches damage. A flipped bit often gives another valid message, and one hostile message can stop a running total from taking any more.
