@@ -36,7 +36,7 @@ The wrapper takes any integer or plain enum as a number. A floating-point value 
 Counts and messages are passed as a `std::span`, which takes no container of another type. If you build one in braces from a variable of the wrong type, GCC only warns, so compile with `-Werror=narrowing`.
 
 ## Names
-A name is 1 to 32 bytes, each a printable ASCII character other than a space, and any other is refused as `latency_Problem_bad_name`. Names compare byte for byte. Pass a literal, a `std::string`, a `std::string_view` or a C string.
+A name is 1 to 32 bytes, each a printable ASCII character other than a space, and any other is refused as `latency_Problem_bad_name`. Names compare byte for byte. Pass a literal, a `std::string`, a `std::string_view`, a `char` array or a C string. A literal or any other array ends at its first zero byte, if it has one, but every byte of a `std::string` or a `std::string_view` counts.
 
 | Call | What it does |
 |-|-|

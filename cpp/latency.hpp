@@ -99,25 +99,20 @@ class Error : public std::runtime_error {
 };
 
 // The type of every name or prefix that's passed in. Pass a literal, a std::string, a
-// std::string_view or a C string. A good name is 1 to 32 bytes, each a printable ASCII character
-// other than a space, and a call that's given any other refuses it.
+// std::string_view, a char array or a C string. A good name is 1 to 32 bytes, each a printable
+// ASCII character other than a space, and a call that's given any other refuses it.
 //
-// A std::string_view parameter would cut "eu\0x" short, and take position 0 as a null pointer.
+// A std::string_view parameter would read past the end of an array that has no zero, and take
+// position 0 as a null pointer.
 class Name {
  public:
   template <class T>
     requires std::is_class_v<T> && std::is_convertible_v<const T &, std::string_view>
   Name(const T &text) : text_(std::string_view(text)) {}
 
-  // A literal, or any other const array, loses only the zeros that end it.
+  // An array ends at its first zero, if it has one, and may have anything after that.
   template <size_t size>
-  Name(const char (&text)[size]) : text_(text, size) {
-    while (text_.ends_with('\0')) text_.pop_back();
-  }
-
-  // A buffer may have anything after its first zero.
-  template <size_t size>
-  Name(char (&text)[size]) : text_(text, std::find(text, text + size, '\0')) {}
+  Name(const char (&text)[size]) : text_(text, std::find(text, text + size, '\0')) {}
 
   template <class T>
     requires(!std::is_bounded_array_v<T> && std::is_same_v<std::decay_t<const T>, const char *>) ||

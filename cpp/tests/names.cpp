@@ -56,6 +56,35 @@ void a_name_comes_in_any_form() {
   }
 }
 
+// Every call that takes a name has to read this one as `eu`. It keeps its type, const or not.
+void expect_eu_everywhere(auto &name) {
+  Report report = report_a(), older;
+  EXPECT(report.position_of(name) == 0 && report.total(name) == 5);
+  EXPECT(report.percentile(name, 500'000).low == 20'992 && report.buckets(name).size() == 5);
+  EXPECT(report.pool(name).total(0) == 5);
+
+  report.add(name, Counts{1});
+  EXPECT(report.size() == 2 && report.total("eu") == 6);
+  older.add(Counts{});
+  older.assign_names({name});
+  EXPECT(older.name_at(0) == "eu");
+}
+
+void an_array_ends_at_its_first_zero() {
+  struct Settings {
+    char region[16], letters[2];
+  } settings{{}, {'e', 'u'}};
+  std::memcpy(settings.region, "eu\0xxxxxxxxxxxxx", 16);
+  const Settings constant = settings;
+
+  expect_eu_everywhere(settings.region);
+  expect_eu_everywhere(constant.region);
+  expect_eu_everywhere(settings.letters);
+  expect_eu_everywhere(constant.letters);
+  expect_eu_everywhere("eu\0x");
+  EXPECT(is_bad_name([] { report_a().total("\0eu"); }));
+}
+
 // Every call that takes a name has to refuse this one, and change nothing.
 void expect_refused_everywhere(const auto &name) {
   Report report = report_a(), older;
@@ -72,7 +101,6 @@ void expect_refused_everywhere(const auto &name) {
 }
 
 void a_bad_name_is_never_cut_short() {
-  expect_refused_everywhere("eu\0x");
   expect_refused_everywhere("eu\0x"s);
   expect_refused_everywhere("eu\0"sv);
   expect_refused_everywhere("eu west");
@@ -118,6 +146,7 @@ void a_list_of_names_comes_in_any_form() {
 int main() {
   a_histogram_is_read_by_name_or_position();
   a_name_comes_in_any_form();
+  an_array_ends_at_its_first_zero();
   a_bad_name_is_never_cut_short();
   a_list_of_names_comes_in_any_form();
   std::puts("Every name meant what was written.");
