@@ -132,7 +132,7 @@ export fn Report.encode(self, allowance: u64, slow_threshold: u64) -> List<u8> f
   claim if allowance >= names_size + 8 + 13 * @histograms.size { succeeds }
 
   room = allowance.checked_sub(u64(wire.names_size(@names))) else fail :allowance_too_small
-  sent = fitting.fitted(@histograms, room, slow_threshold) else fail :allowance_too_small
+  sent = fitting.fitted(@histograms, [], room, slow_threshold) else fail :allowance_too_small
   wire.write(sent, @names)
 }
 

@@ -245,9 +245,8 @@ pub proof fn merging_stops_where_it_fits(report: Report, allowance: u64, thresho
     received = Report.decode(message).histograms
     room = allowance - u64(cost_of_names(report))
     received == originals
-      or fitting.is_first_fit(received, originals, room, threshold)
-      or (fitting.fast_steps_are_too_few(originals, room, threshold)
-        and fitting.is_by_fast_merges(received, originals, threshold))
+      or fitting.is_first_fit(received, originals, [], room, threshold)
+      or fitting.is_out_of_turn(received, originals, [], room, threshold)
   }
 }
 

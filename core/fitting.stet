@@ -1,8 +1,9 @@
 // Decides how far a message's histograms have to be merged to fit its allowance.
 //
-// They all go through the same turns, one histogram after another, so none is more than a turn
-// ahead of the rest. A step is one turn of one histogram. Merges are made out of turn only where
-// that saves the slow buckets.
+// Merging goes in four rounds, each for the favored histograms or for the others. A round's
+// histograms go through the same turns, one after another, so none is more than a turn ahead of the
+// rest. A step offers one turn to one histogram, which passes if the round isn't its own. Merges
+// are made out of turn only where that saves the slow buckets, or the favored histograms.
 
 part fitting_lemmas
 
@@ -11,6 +12,21 @@ import ./histogram { Histogram }
 import ./merging { all_turns, fast_turns, has_no_fast_merge, is_coarsening, slow_entries }
 import ./shortest
 import ./wire { fits }
+
+// The rounds, in their order. Favoring never costs another histogram its slow buckets while a fast
+// merge is left, so both fast rounds come first.
+table Round    | is_favored: Bool | first_turn: Size {
+  others_fast  | false            | 0
+  favored_fast | true             | 0
+  others_slow  | false            | fast_turns
+  favored_slow | true             | fast_turns
+}
+
+// There are as many slow turns as fast ones.
+const round_turns = fast_turns
+
+// `favored` has an answer for each position, or is empty if no histogram is favored.
+pub fn is_favored(favored: [Bool], position: Int) -> Bool { favored.get(position) == true }
 
 // Whether the histograms that are sent are the originals, or coarser.
 pub spec fn is_honest(sent: [Histogram], originals: [Histogram]) -> Bool {
@@ -28,6 +44,13 @@ pub spec fn is_snug(sent: [Histogram], originals: [Histogram]) -> Bool {
 pub spec fn keeps_slow_buckets(sent: [Histogram], originals: [Histogram], threshold: u64) -> Bool {
   sent.size == originals.size and every i in 0..sent.size {
     slow_entries(sent[i].entries, threshold) == slow_entries(originals[i].entries, threshold)
+  }
+}
+
+// Whether every favored histogram is as it was.
+pub spec fn keeps_favored(sent: [Histogram], originals: [Histogram], favored: [Bool]) -> Bool {
+  sent.size == originals.size and every i in 0..sent.size {
+    if is_favored(favored, i) { sent[i] == originals[i] }
   }
 }
 
@@ -51,6 +74,7 @@ pub spec fn fast_merges_are_enough(originals: [Histogram], allowance: u64, thres
 pub spec fn is_first_fit(
   sent: [Histogram],
   originals: [Histogram],
+  favored: [Bool],
   allowance: u64,
   threshold: u64,
 ) -> Bool {
@@ -58,18 +82,38 @@ pub spec fn is_first_fit(
 
   any steps: Int {
     steps >= 1
-      and is_after_steps(sent, originals, steps, threshold)
-      and are_all_too_few(steps, originals, allowance, threshold)
+      and is_after_steps(sent, originals, favored, steps, threshold)
+      and are_all_too_few(steps, originals, favored, allowance, threshold)
   }
 }
 
-// Whether the message is too large all the way through the fast merges, made in their order.
-pub spec fn fast_steps_are_too_few(originals: [Histogram], allowance: u64, threshold: u64) -> Bool {
-  are_all_too_few(fast_turns * originals.size + 1, originals, allowance, threshold)
+// Whether these are a choice of fast merges, where making them in their order never fits. It spares
+// the favored histograms, unless their merges in order never fit either.
+pub spec fn is_out_of_turn(
+  sent: [Histogram],
+  originals: [Histogram],
+  favored: [Bool],
+  allowance: u64,
+  threshold: u64,
+) -> Bool {
+  rounds = if keeps_favored(sent, originals, favored) { 1 } else { 2 }
+  is_by_fast_merges(sent, originals, threshold)
+    and are_all_too_few(
+      rounds * round_turns * originals.size + 1,
+      originals,
+      favored,
+      allowance,
+      threshold,
+    )
 }
 
 // Returns the histograms to send, or none if they don't fit even with one bucket each.
-pub fn fitted(originals: [Histogram], allowance: u64, threshold: u64) -> List<Histogram>? {
+pub fn fitted(
+  originals: [Histogram],
+  favored: [Bool],
+  allowance: u64,
+  threshold: u64,
+) -> List<Histogram>? {
   claim if result is some(sent) {
     wire.message_bytes(sent).size <= allowance
       and is_honest(sent, originals)
@@ -96,45 +140,47 @@ pub fn fitted(originals: [Histogram], allowance: u64, threshold: u64) -> List<Hi
   }
 
   claim if result is some(sent) and sent != originals {
-    is_first_fit(sent, originals, allowance, threshold)
-      or (fast_steps_are_too_few(originals, allowance, threshold)
-        and is_by_fast_merges(sent, originals, threshold))
+    is_first_fit(sent, originals, favored, allowance, threshold)
+      or is_out_of_turn(sent, originals, favored, allowance, threshold)
   }
 
+  start: ProofOnly<List<Histogram>> = proof_only(originals)
   var sent = copy originals
-  proof originals_are_at_the_start(originals, threshold)
-  proof turns_are_steps(sent, originals, 0, 0, threshold)
+  proof originals_are_at_the_start(originals, favored, threshold)
+  proof turns_are_steps(sent, originals, favored, 0, 0, threshold)
   if fits(sent, allowance) { return sent }
-  if merge_until_it_fits(edit sent, 0, fast_turns, allowance, threshold, proof_only(originals)) {
-    return sent
-  }
+  if fits_in_round(edit sent, :others_fast, favored, allowance, threshold, start) { return sent }
 
   // A merge can add bytes, so some of the fast merges may be enough if others are passed over.
-  chosen = shortest_by_fast_merges(originals, threshold)
-  if fits(chosen, allowance) { return chosen }
+  sparing = shortest_by_fast_merges(originals, favored, threshold)
+  if fits(sparing, allowance) { return sparing }
 
-  if merge_until_it_fits(
-    edit sent,
-    fast_turns,
-    all_turns,
-    allowance,
-    threshold,
-    proof_only(originals),
-  ) {
-    return sent
+  if fits_in_round(edit sent, :favored_fast, favored, allowance, threshold, start) { return sent }
+  if not favored.is_empty() {
+    chosen = shortest_by_fast_merges(originals, [], threshold)
+    if fits(chosen, allowance) { return chosen }
   }
 
-  proof turns_are_steps(sent, originals, all_turns, 0, threshold)
+  if fits_in_round(edit sent, :others_slow, favored, allowance, threshold, start) { return sent }
+  if fits_in_round(edit sent, :favored_slow, favored, allowance, threshold, start) { return sent }
+
+  proof turns_are_steps(sent, originals, favored, 4 * round_turns, 0, threshold)
   proof no_merging_is_smaller(sent, originals)
   proof wire.merged_message_is_small(sent)
   none
 }
 
-fn shortest_by_fast_merges(originals: [Histogram], threshold: u64) -> List<Histogram> {
+// The histograms that are spared stay as they are.
+fn shortest_by_fast_merges(
+  originals: [Histogram],
+  spared: [Bool],
+  threshold: u64,
+) -> List<Histogram> {
   claim is_honest(result, originals) and keeps_slow_buckets(result, originals, threshold)
   claim is_by_fast_merges(result, originals, threshold) and is_snug(result, originals)
+  claim keeps_favored(result, originals, spared)
   claim every other: List<Histogram> {
-    if is_by_fast_merges(other, originals, threshold) {
+    if is_by_fast_merges(other, originals, threshold) and keeps_favored(other, originals, spared) {
       wire.message_bytes(result).size <= wire.message_bytes(other).size
     }
   } by {
@@ -142,54 +188,68 @@ fn shortest_by_fast_merges(originals: [Histogram], threshold: u64) -> List<Histo
   }
 
   var chosen = List<Histogram>()
-  for original in originals { chosen.push(shortest.by_fast_merges(original, threshold)) }
+  for i, original in originals {
+    if is_favored(spared, i) {
+      chosen.push(original)
+    } else {
+      chosen.push(shortest.by_fast_merges(original, threshold))
+    }
+  }
+
   chosen
 }
 
-// Takes the steps of these turns, up to the first that makes the message fit, and returns whether
-// one did. Sizes don't fall at every step, so a binary search could miss that one.
-fn merge_until_it_fits(
+// Takes a round's steps, up to the first that makes the message fit, and returns whether one did.
+// Sizes don't fall at every step, so a binary search could miss that one.
+fn fits_in_round(
   edit sent: List<Histogram>,
-  first_turn: Size,
-  end_turn: Size,
+  round: Round,
+  favored: [Bool],
   allowance: u64,
   threshold: u64,
   originals: ProofOnly<List<Histogram>>,
 ) -> Bool {
-  proved require first_turn <= end_turn <= all_turns
-  proved require is_at_turn(sent, originals, first_turn, 0, threshold)
-  proved require wire.message_bytes(sent).size > allowance
-  proved require are_all_too_few(first_turn * sent.size + 1, originals, allowance, threshold)
-
   spec count = originals.size
+  spec start = Int(round) * round_turns
+  spec end = start + round_turns
+
+  proved require is_at_turn(sent, originals, favored, start, 0, threshold)
+  proved require wire.message_bytes(sent).size > allowance
+  proved require are_all_too_few(start * count + 1, originals, favored, allowance, threshold)
 
   claim result == (wire.message_bytes(sent).size <= allowance)
-  claim any steps in first_turn * count..=end_turn * count {
-    is_after_steps(sent, originals, steps, threshold)
+  claim any steps in start * count..=end * count {
+    is_after_steps(sent, originals, favored, steps, threshold)
   }
 
   claim if result {
-    is_first_fit(sent, originals, allowance, threshold)
+    is_first_fit(sent, originals, favored, allowance, threshold)
   } else {
-    is_at_turn(sent, originals, end_turn, 0, threshold)
-      and are_all_too_few(end_turn * count + 1, originals, allowance, threshold)
+    is_at_turn(sent, originals, favored, end, 0, threshold)
+      and are_all_too_few(end * count + 1, originals, favored, allowance, threshold)
   }
 
-  var size = wire.message_size(sent)
-  for turn in first_turn..end_turn {
-    invariant size == wire.message_bytes(sent).size and size > allowance
-    invariant is_at_turn(sent, originals, turn, 0, threshold)
-    invariant are_all_too_few(turn * count + 1, originals, allowance, threshold)
+  if round.is_favored and favored.is_empty() { return false }
 
-    bucket = merging.bucket_of_turn(turn, threshold) else {
-      proof idle_steps_are_too_few(sent, originals, turn, allowance, threshold)
+  var size = wire.message_size(sent)
+  for turn in 0..round_turns {
+    spec offered = start + turn
+
+    invariant size == wire.message_bytes(sent).size and size > allowance
+    invariant is_at_turn(sent, originals, favored, offered, 0, threshold)
+    invariant are_all_too_few(offered * count + 1, originals, favored, allowance, threshold)
+
+    bucket = merging.bucket_of_turn(round.first_turn + turn, threshold) else {
+      proof idle_steps_are_too_few(sent, originals, favored, offered, allowance, threshold)
       continue
     }
 
     for i in 0..sent.size {
       invariant size == wire.message_bytes(sent).size and size > allowance
-      invariant is_at_turn(sent, originals, turn, i, threshold)
-      invariant are_all_too_few(turn * count + i + 1, originals, allowance, threshold)
+      invariant is_at_turn(sent, originals, favored, offered, i, threshold)
+      invariant are_all_too_few(offered * count + i + 1, originals, favored, allowance, threshold)
+
+      if is_favored(favored, i) != round.is_favored { continue }
 
       spec before = sent
       growth = merging.merge_into(edit sent[i], bucket)
@@ -200,7 +260,7 @@ fn merge_until_it_fits(
         bucket,
         threshold,
       )
-      proof turns_are_steps(sent, originals, turn, i + 1, threshold)
+      proof turns_are_steps(sent, originals, favored, offered, i + 1, threshold)
       proof wire.one_histogram_changes(sent, before, i)
       prove size + growth == wire.message_size(sent)
       size += growth
@@ -208,7 +268,7 @@ fn merge_until_it_fits(
     }
   }
 
-  proof turns_are_steps(sent, originals, end_turn, 0, threshold)
+  proof turns_are_steps(sent, originals, favored, end, 0, threshold)
   false
 }
 
@@ -216,26 +276,31 @@ fn merge_until_it_fits(
 spec fn is_after_steps(
   sent: [Histogram],
   originals: [Histogram],
+  favored: [Bool],
   steps: Int,
   threshold: u64,
 ) -> Bool {
+  fast_steps = 2 * round_turns * originals.size
   is_honest(sent, originals)
     and is_snug(sent, originals)
     and (every i in 0..sent.size {
-      merging.is_after_turns(
-        sent[i].entries,
-        originals[i].entries,
-        turns_of(i, sent.size, steps),
-        threshold,
-      )
+      turns = turns_taken(turns_of(i, sent.size, steps), is_favored(favored, i))
+      merging.is_after_turns(sent[i].entries, originals[i].entries, turns, threshold)
     })
-    and (if steps <= fast_turns * originals.size { keeps_slow_buckets(sent, originals, threshold) })
-    and (if steps >= fast_turns * originals.size {
+    and (if steps <= fast_steps { keeps_slow_buckets(sent, originals, threshold) })
+    and (if steps >= fast_steps {
       every each in sent { has_no_fast_merge(each.entries, threshold) }
     })
 }
 
-// How many turns a histogram gets, if steps are dealt out to them all like cards.
+// How many of the turns that it was offered a histogram has taken. It takes those of every second
+// round, and a favored one passes in the first.
+spec fn turns_taken(offered: Int, is_passing_first: Bool) -> Int {
+  since = if is_passing_first { offered - round_turns } else { offered }
+  min(max(since, 0), round_turns) + min(max(since - 2 * round_turns, 0), round_turns)
+}
+
+// How many turns a histogram is offered, if steps are dealt out to them all like cards.
 spec fn turns_of(position: Int, histograms: Int, steps: Int) -> Int {
   opaque
 
@@ -245,15 +310,27 @@ spec fn turns_of(position: Int, histograms: Int, steps: Int) -> Int {
 }
 
 // Whether the message is too large after each number of steps that's under `end`.
-spec fn are_all_too_few(end: Int, originals: [Histogram], allowance: u64, threshold: u64) -> Bool {
-  every steps in 0..end { is_too_few(steps, originals, allowance, threshold) }
+spec fn are_all_too_few(
+  end: Int,
+  originals: [Histogram],
+  favored: [Bool],
+  allowance: u64,
+  threshold: u64,
+) -> Bool {
+  every steps in 0..end { is_too_few(steps, originals, favored, allowance, threshold) }
 }
 
-spec fn is_too_few(steps: Int, originals: [Histogram], allowance: u64, threshold: u64) -> Bool {
+spec fn is_too_few(
+  steps: Int,
+  originals: [Histogram],
+  favored: [Bool],
+  allowance: u64,
+  threshold: u64,
+) -> Bool {
   opaque
 
   any finer: List<Histogram> {
-    is_after_steps(finer, originals, steps, threshold)
+    is_after_steps(finer, originals, favored, steps, threshold)
       and wire.message_bytes(finer).size > allowance
   }
 }

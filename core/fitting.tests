@@ -36,52 +36,62 @@ fn after_any_merges(original: Histogram, limit: u64) -> List<Histogram> {
   found
 }
 
-fn fewest_bytes(originals: [Histogram], limit: u64) -> u64 {
-  shortest = originals.filter_map(original => {
-    copy after_any_merges(original, limit).min_by(merged => wire.write([merged]).size)
-  })
-
+// The size of the smallest message that has one of the choices for each histogram.
+fn fewest_bytes(choices: [List<Histogram>]) -> u64 {
+  shortest = choices.filter_map(each => copy each.min_by(merged => wire.write([merged]).size))
   u64(wire.write(shortest).size)
 }
 
 // The message as it is, and then after each merge. The next is always a fast one if there is one,
-// and then the narrowest, the fastest, and the one in the earliest histogram.
-fn merged_in_order(originals: [Histogram], threshold: u64) -> List<List<Histogram>> {
+// and then one that isn't in a favored histogram, the narrowest, the fastest, and the one in the
+// earliest histogram.
+fn merged_in_order(
+  originals: [Histogram],
+  favored: [Bool],
+  threshold: u64,
+) -> List<List<Histogram>> {
   var stages = List<List<Histogram>>(), message = copy originals
   loop {
     stages.push(message)
-    var choices = List<((Bool, Int, Int, Int), Histogram)>()
+    var choices = List<((Bool, Bool, Int, Int, Int), Histogram)>()
     for i, before in message {
       for after in after_one_merge(before, u64.max_value()) {
         made = after.entries.first_where(entry => not before.entries.has(entry)) else never
         is_slow = buckets.highest_delay(made.bucket.last()) > threshold
-        choices.push(((is_slow, made.bucket.level, made.bucket.first, i), after))
+        waits = not favored.is_empty() and favored[i]
+        choices.push(((is_slow, waits, made.bucket.level, made.bucket.first, i), after))
       }
     }
 
     (order, after) = choices.min_by(choice => choice.0) else return stages
-    message[order.3] = after
+    message[order.4] = after
   }
 }
 
-// At every allowance, only fast merges are made if any are enough, and the message is refused only
-// if no merges are. It's the first in order that fits, unless that would cost the tail needlessly.
-fn expect_best_fit(originals: [Histogram], threshold: u64) {
+// At every allowance, the merges are of the first kind that's enough: fast ones that spare the
+// favored histograms, any fast ones, or any at all. The message is refused only if none are. It's
+// the first in order that fits if that's of this kind, and otherwise the shortest that is.
+fn expect_best_fit(originals: [Histogram], favored: [Bool], threshold: u64) {
   by_fast_merges = originals.map(original => after_any_merges(original, threshold))
   by_any_merges = originals.map(original => after_any_merges(original, u64.max_value()))
-  keeps_tail = fewest_bytes(originals, threshold)
-  least = fewest_bytes(originals, u64.max_value())
-  stages = merged_in_order(originals, threshold)
+  var sparing = copy by_fast_merges
+  for i, is_spared in favored {
+    if is_spared { sparing[i] = [originals[i]] }
+  }
 
-  expect fitted(originals, least - 1, threshold) is none
+  kinds = [sparing, by_fast_merges, by_any_merges].map(kind => (fewest_bytes(kind), copy kind))
+  least = fewest_bytes(by_any_merges)
+  stages = merged_in_order(originals, favored, threshold)
+
+  expect fitted(originals, favored, least - 1, threshold) is none
   for allowance in least..=u64(wire.write(originals).size) {
-    sent = fitted(originals, allowance, threshold) else panic("{allowance} bytes were refused")
-    allowed = if allowance >= keeps_tail { by_fast_merges } else { by_any_merges }
+    sent = fitted(originals, favored, allowance, threshold) else panic("{allowance} was refused")
+    (fewest, allowed) = kinds.first_where(kind => kind.0 <= allowance) else never
     for i, merged in sent { expect allowed[i].has(merged) }
 
     first_fit = stages.first_where(stage => wire.write(stage).size <= allowance) else never
     is_allowed = every i in 0..sent.size { allowed[i].has(first_fit[i]) }
-    if is_allowed { expect sent == first_fit } else { expect wire.write(sent).size == keeps_tail }
+    if is_allowed { expect sent == first_fit } else { expect wire.write(sent).size == fewest }
   }
 }
 
@@ -92,7 +102,7 @@ test "matches the model on every small histogram" {
   threshold = buckets.highest_delay(each(400..406))
   for digits in 0..3.pow(6) {
     counts = List.filled_by(6, i => awkward_counts[digits / 3.pow(i) % 3])
-    expect_best_fit([histogram.from_counts(List.filled(400, u64(0)) + counts, 0)], threshold)
+    expect_best_fit([histogram.from_counts(List.filled(400, u64(0)) + counts, 0)], [], threshold)
   }
 }
 
@@ -111,5 +121,14 @@ fn crowded(edit rng: random.Rng) -> Histogram {
 test "matches the model on several histograms, with buckets inside others" (seed: u64) {
   var rng = random.new(seed)
   originals = List.filled_by(1 + rng.below(3), _ => crowded(edit rng))
-  for edge in 400..412 { expect_best_fit(originals, buckets.highest_delay(edge)) }
+  for edge in 400..412 { expect_best_fit(originals, [], buckets.highest_delay(edge)) }
+}
+
+test "matches the model when some histograms are favored" (seed: u64) {
+  var rng = random.new(seed)
+  originals = List.filled_by(2 + rng.below(2), _ => crowded(edit rng))
+  favored = List.filled_by(originals.size, _ => rng.below(2) == 0)
+  for edge in 400..416 by 3 {
+    expect_best_fit(originals, favored, buckets.highest_delay(edge))
+  }
 }

@@ -2,22 +2,24 @@
 
 part of fitting
 
-// Whether the histograms before this position have had this turn, and the others are about to.
+// Whether the histograms before this position have been offered this turn, and the others are about
+// to be. Here turns are counted through all the rounds.
 spec fn is_at_turn(
   sent: [Histogram],
   originals: [Histogram],
+  favored: [Bool],
   turn: Int,
   position: Int,
   threshold: u64,
 ) -> Bool {
   sent.size == originals.size and every i in 0..sent.size {
-    turns = if i < position { turn + 1 } else { turn }
+    turns = turns_taken(if i < position { turn + 1 } else { turn }, is_favored(favored, i))
     merging.is_merged_for(sent[i].entries, originals[i].entries, turns, threshold)
   }
 }
 
-proof fn originals_are_at_the_start(originals: [Histogram], threshold: u64) {
-  claim is_at_turn(originals, originals, 0, 0, threshold)
+proof fn originals_are_at_the_start(originals: [Histogram], favored: [Bool], threshold: u64) {
+  claim is_at_turn(originals, originals, favored, 0, 0, threshold)
 }
 
 proof fn turns_are_dealt_out(i: Int, histograms: Int, turn: Int, position: Int) {
@@ -30,40 +32,32 @@ proof fn turns_are_dealt_out(i: Int, histograms: Int, turn: Int, position: Int) 
 proof fn turns_are_steps(
   sent: [Histogram],
   originals: [Histogram],
+  favored: [Bool],
   turn: Int,
   position: Int,
   threshold: u64,
 ) {
   require turn >= 0 and 0 <= position <= originals.size
-  require is_at_turn(sent, originals, turn, position, threshold)
+  require is_at_turn(sent, originals, favored, turn, position, threshold)
 
   spec steps = turn * originals.size + position
+  spec fast_steps = 2 * round_turns * originals.size
 
-  claim is_after_steps(sent, originals, steps, threshold)
-  claim if turn >= all_turns {
+  claim is_after_steps(sent, originals, favored, steps, threshold)
+  claim if turn >= 4 * round_turns {
     every each in sent { each.entries.size <= 1 }
   }
 
   prove every i in 0..sent.size {
-    merging.is_merged_for(
-      sent[i].entries,
-      originals[i].entries,
-      turns_of(i, sent.size, steps),
-      threshold,
-    )
-      and (if steps <= fast_turns * originals.size { turns_of(i, sent.size, steps) <= fast_turns })
-      and (if steps >= fast_turns * originals.size {
-        has_no_fast_merge(sent[i].entries, threshold)
-      })
-      and (if turn >= all_turns { sent[i].entries.size <= 1 })
+    turns = turns_taken(turns_of(i, sent.size, steps), is_favored(favored, i))
+    merging.is_merged_for(sent[i].entries, originals[i].entries, turns, threshold)
+      and (if steps <= fast_steps { turns <= fast_turns })
+      and (if steps >= fast_steps { has_no_fast_merge(sent[i].entries, threshold) })
+      and (if turn >= 4 * round_turns { sent[i].entries.size <= 1 })
   } by {
+    spec taken = turns_taken(turns_of(i, sent.size, steps), is_favored(favored, i))
     turns_are_dealt_out(i, sent.size, turn, position)
-    merging.what_turns_leave(
-      sent[i].entries,
-      originals[i].entries,
-      turns_of(i, sent.size, steps),
-      threshold,
-    )
+    merging.what_turns_leave(sent[i].entries, originals[i].entries, taken, threshold)
   }
 }
 
@@ -71,28 +65,37 @@ proof fn turns_are_steps(
 proof fn idle_steps_are_too_few(
   sent: [Histogram],
   originals: [Histogram],
+  favored: [Bool],
   turn: Size,
   allowance: u64,
   threshold: u64,
 ) {
-  require is_at_turn(sent, originals, turn, 0, threshold) and sent.size <= 1 << 48
+  require is_at_turn(sent, originals, favored, turn, 0, threshold) and sent.size <= 1 << 48
   require wire.message_bytes(sent).size > allowance
-  require are_all_too_few(turn * sent.size + 1, originals, allowance, threshold)
-  require every bucket: buckets.Bucket { merging.turn_of(bucket, threshold) != turn }
+  require are_all_too_few(turn * sent.size + 1, originals, favored, allowance, threshold)
+  require every i in 0..sent.size {
+    taken = turns_taken(turn, is_favored(favored, i))
+    taken == turns_taken(turn + 1, is_favored(favored, i))
+      or every bucket: buckets.Bucket { merging.turn_of(bucket, threshold) != taken }
+  }
 
-  claim is_at_turn(sent, originals, turn + 1, 0, threshold)
-  claim are_all_too_few((turn + 1) * sent.size + 1, originals, allowance, threshold)
+  claim is_at_turn(sent, originals, favored, turn + 1, 0, threshold)
+  claim are_all_too_few((turn + 1) * sent.size + 1, originals, favored, allowance, threshold)
 
   prove every i in 0..sent.size {
-    merging.is_merged_for(sent[i].entries, originals[i].entries, turn + 1, threshold)
+    turns = turns_taken(turn + 1, is_favored(favored, i))
+    merging.is_merged_for(sent[i].entries, originals[i].entries, turns, threshold)
   } by {
-    merging.idle_turn(sent[i].entries, originals[i].entries, turn, threshold)
+    spec taken = turns_taken(turn, is_favored(favored, i))
+    if taken != turns_taken(turn + 1, is_favored(favored, i)) {
+      merging.idle_turn(sent[i].entries, originals[i].entries, taken, threshold)
+    }
   }
 
   prove every steps in turn * sent.size..=(turn + 1) * sent.size {
-    is_too_few(steps, originals, allowance, threshold)
+    is_too_few(steps, originals, favored, allowance, threshold)
   } by {
-    turns_are_steps(sent, originals, turn, steps - turn * sent.size, threshold)
+    turns_are_steps(sent, originals, favored, turn, steps - turn * sent.size, threshold)
   }
 }
 
