@@ -131,8 +131,30 @@ export fn Report.encode(self, allowance: u64, slow_threshold: u64) -> List<u8> f
   claim succeeds == (allowance >= names_size + wire.size_with_one_bucket_each(@histograms))
   claim if allowance >= names_size + 8 + 13 * @histograms.size { succeeds }
 
+  @encode_favoring(allowance, slow_threshold, [])
+}
+
+// Like `encode`, but favors the histograms whose names begin with the prefix. Their fast buckets
+// are merged after the others' fast ones, and their slow buckets last of all. A prefix is empty or
+// a good name, and one that matches every name, or none, changes nothing.
+export fn Report.encode_favoring(
+  self,
+  allowance: u64,
+  slow_threshold: u64,
+  prefix: [u8],
+) -> List<u8> fails Problem {
+  spec names_size = @names.sum(name => 1 + name.size)
+
+  claim terminates
+  claim if succeeds { result.size <= allowance }
+  claim succeeds
+    == ((prefix.is_empty() or is_name(prefix))
+      and allowance >= names_size + wire.size_with_one_bucket_each(@histograms))
+
+  if not names.is_prefix(prefix) { fail :bad_name }
   room = allowance.checked_sub(u64(wire.names_size(@names))) else fail :allowance_too_small
-  sent = fitting.fitted(@histograms, [], room, slow_threshold) else fail :allowance_too_small
+  favored = names.favored_by(@names, prefix)
+  sent = fitting.fitted(@histograms, favored, room, slow_threshold) else fail :allowance_too_small
   wire.write(sent, @names)
 }
 
@@ -307,7 +329,7 @@ export fn Report.pool(self, prefix: [u8]) -> Report fails Problem {
       and has_same_counts(result.histograms[0].entries, pooled)
   }
 
-  if not prefix.is_empty() and not is_name(prefix) { fail :bad_name }
+  if not names.is_prefix(prefix) { fail :bad_name }
   if not @names.any(name => name.starts_with(prefix)) { fail :no_such_histogram }
 
   var sum = histogram.from_counts([], 0)

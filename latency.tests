@@ -503,6 +503,119 @@ test "a pool whose total would be too large is refused" {
   expect with_totals([("b", half), ("c", half - 1)]).pool("").total(0) == Int.max_value()
 }
 
+// ## Favoring
+
+fn favoring(report: Report, prefix: [u8], allowance: u64, threshold: u64 = slow) -> Report {
+  Report.decode(report.encode_favoring(allowance, threshold, prefix))
+}
+
+fn report_c() -> Report {
+  delays: List<u64> = [18, 19, 21, 24]
+  named_report([("eu/casual", delays), ("eu/ranked", delays), ("us/casual", delays)])
+}
+
+// Any of report C's histograms, after all its merges.
+const in_one_bucket: List<(u64, u64, Int)> = [(16_384, 24_575, 4)]
+
+test "a favored message is as long as its merges make it, and has every name and total" {
+  (prefix, allowance, size) = each(
+    ("eu/ranked", u64(62), 62),
+    ("eu/ranked", 59, 58),
+    ("eu/ranked", 50, 50),
+    ("eu/ranked", 49, 48),
+    ("eu/", 56, 56),
+    ("eu/", 55, 54),
+  )
+
+  expect report_c().encode_favoring(allowance, slow, prefix).size == size
+  expect totals(favoring(report_c(), prefix, allowance)) == "eu/casual=4 eu/ranked=4 us/casual=4"
+}
+
+test "the others give up their detail first, and evenly" {
+  other = each(0, 2)
+  expect favoring(report_c(), "eu/ranked", 62) == report_c()
+
+  roomy = favoring(report_c(), "eu/ranked", 59)
+  expect rows(roomy, 1) == rows(report_c(), 1)
+  expect rows(roomy, other).first() == (16_384, 20_479, 2)
+
+  tight = favoring(report_c(), "eu/ranked", 50)
+  expect rows(tight, 1) == rows(report_c(), 1) and rows(tight, other) == in_one_bucket
+  expect tight.percentile(1, 500_000) == DelayRange { low: 18_944, high: 19_455 }
+  expect received(report_c(), 50, slow).percentile(1, 500_000)
+    == DelayRange { low: 16_384, high: 20_479 }
+}
+
+test "a favored histogram is merged once the others have nothing left to give" {
+  tight = favoring(report_c(), "eu/ranked", 49)
+  expect rows(tight, each(0, 2)) == in_one_bucket
+  expect rows(tight, 1) == [(16_384, 20_479, 2), (20_992, 21_503, 1), (23_552, 24_063, 1)]
+  expect rows(favoring(report_c(), "eu/ranked", 44), each(0..3)) == in_one_bucket
+  expect report_c().encode_favoring(43, slow, "eu/ranked") fails :allowance_too_small
+}
+
+test "a prefix favors every name that begins with it" {
+  roomy = favoring(report_c(), "eu/", 56)
+  expect rows(roomy, 0) == rows(report_c(), 0) and rows(roomy, 1) == rows(report_c(), 1)
+  expect rows(roomy, 2) == in_one_bucket
+
+  tight = favoring(report_c(), "eu/", 55)
+  expect rows(tight, 0).first() == (16_384, 20_479, 2) and rows(tight, 1) == rows(report_c(), 1)
+}
+
+test "another's wide merge comes before a favored narrow one" {
+  expect report_a().encode_favoring(26, slow, "eu").size == 25
+  expect rows(favoring(report_a(), "eu", 26), 0) == rows(report_a(), 0)
+  expect rows(favoring(report_a(), "eu", 26), 1) == [(65_536, 98_303, 2)]
+}
+
+test "the others' slow buckets are merged before the favored slow ones" {
+  report = named_report([("a", [200, 210, 250]), ("b", [200, 210, 250])])
+  expect report.encode_favoring(20, slow, "a").size == 18
+  expect report.encode_favoring(17, slow, "a").size == 17
+  expect rows(favoring(report, "a", 20), 0) == rows(report, 0)
+  expect rows(favoring(report, "a", 17), 0) == [(196_608, 212_991, 2), (249_856, 253_951, 1)]
+  expect rows(favoring(report, "a", each(20, 17)), 1) == [(196_608, 262_143, 3)]
+}
+
+test "another's slow buckets wait for the favored fast ones" {
+  report = named_report([("a", [18, 19, 21, 24]), ("b", [200, 210, 250])])
+  kept = favoring(report, "a", 18)
+  expect rows(kept, 0) == in_one_bucket and rows(kept, 1) == rows(report, 1)
+
+  merged = favoring(report, "a", 17)
+  expect rows(merged, 0) == in_one_bucket
+  expect rows(merged, 1) == [(196_608, 212_991, 2), (249_856, 253_951, 1)]
+}
+
+test "another's costly merge is passed over if that keeps the favored histogram whole" {
+  var report = Report.new()
+  report.add_named("a", with_a_costly_merge(), 0)
+  for name in ["b", "c"] { report.add_named(name, counts_of([0, 30]), 0) }
+
+  tight = favoring(report, "c", 25, 120_000)
+  expect rows(tight, 0).size == 4 and rows(tight, 1) == [(0, 31, 2)]
+  expect rows(tight, 2) == rows(report, 2)
+}
+
+fn unnamed_c() -> Report { Report { names: [], histograms: report_c().histograms } }
+
+test "a prefix that matches every name, or none, changes no byte" {
+  (prefix, allowance) = (each("", "asia", "ranked"), u64(each(44..=62)))
+  expect report_c().encode_favoring(allowance, slow, prefix) == report_c().encode(allowance, slow)
+}
+
+test "a prefix matches nothing in a report that has no names" {
+  report = each(unnamed_c(), Report.new())
+  expect report.encode_favoring(20, slow, "eu") == report.encode(20, slow)
+}
+
+test "a bad prefix can't be favored, whatever the report" {
+  report = each(report_c(), unnamed_c(), Report.new())
+  prefix = each(bad_names.filter(name => not name.is_empty()))
+  expect report.encode_favoring(1000, slow, prefix) fails :bad_name
+}
+
 // ## Names, against a plain list of what was measured
 
 // There are few, so that they often meet, and some begin with others.
@@ -609,4 +722,31 @@ test "names cost their lengths and a byte each, and change nothing else" (
   expect message.size == plain.size + cost
   expect Report.decode(message).names == named.names
   expect Report.decode(message).histograms == Report.decode(plain).histograms
+}
+
+test "favoring changes no name, no total and no refusal" (
+  parts: List<Labeled>,
+  favorite: NameIndex,
+  allowance: u8,
+  threshold: u16,
+  share: PerMillion,
+) {
+  report = added_by_name(parts)
+  prefix = few_names[favorite]
+  plain = report.encode(allowance, threshold) catch _ {
+    expect report.encode_favoring(allowance, threshold, prefix) fails :allowance_too_small
+    return
+  }
+
+  message = report.encode_favoring(allowance, threshold, prefix)
+  arrived = Report.decode(message)
+  expect message.size <= allowance and arrived.names == report.names
+  for position, name in report.names {
+    expect_true_to(arrived, position, parts.filter(it => few_names[it.name].bytes == name), share)
+  }
+
+  matches = report.names.count(name => name.starts_with(prefix))
+  if matches == 0 or matches == report.size() or Report.decode(plain) == report {
+    expect message == plain
+  }
 }

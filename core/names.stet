@@ -9,6 +9,8 @@ pub fn is_name(bytes: [u8]) -> Bool {
   1 <= bytes.size <= 32 and bytes.all(byte => '!' <= byte <= '~')
 }
 
+pub fn is_prefix(bytes: [u8]) -> Bool { bytes.is_empty() or is_name(bytes) }
+
 pub fn checked(bytes: [u8]) -> Name fails Problem {
   claim succeeds == is_name(bytes)
   claim if succeeds { result == bytes }
@@ -67,4 +69,12 @@ pub fn find(names: [Name], name: [u8]) -> Size? {
 
   at = place_of(names, name)
   if at < names.size and names[at] == name { at } else { none }
+}
+
+// Returns whether each name begins with the prefix. If all do, or none, the list is empty, since no
+// histogram is then favored over another.
+pub fn favored_by(names: [Name], prefix: [u8]) -> List<Bool> {
+  if names.all(name => name.starts_with(prefix)) { return [] }
+  if not names.any(name => name.starts_with(prefix)) { return [] }
+  names.map(name => name.starts_with(prefix))
 }
