@@ -206,6 +206,18 @@ class Report {
     return detail::to_vector(message.ok, latency_drop_U8List);
   }
 
+  // The same, but favors the histograms whose names begin with the prefix. Their fast buckets are
+  // merged after the others' fast ones, and their slow buckets last of all. A prefix is empty or a
+  // good name, and one that matches every name, or none, changes nothing.
+  std::vector<uint8_t> encode(WholeNumber allowance, WholeNumber slow_threshold,
+                              const Name &favored_prefix) const {
+    uint64_t room = detail::not_negative(allowance, latency_Problem_allowance_too_small);
+    uint64_t threshold = detail::not_negative(slow_threshold, latency_Problem_negative_delay);
+    auto message = detail::checked(
+        latency_Report_encode_favoring(&handle_, room, threshold, favored_prefix.bytes()));
+    return detail::to_vector(message.ok, latency_drop_U8List);
+  }
+
   // Reads a message, and refuses any bytes that `encode` couldn't have returned.
   static Report decode(std::span<const uint8_t> message) {
     return Report(detail::checked(latency_Report_decode({message.data(), message.size()})).ok);

@@ -37,6 +37,8 @@ void try_each_call(int64_t a, int64_t b) {
   expect_return([&] { named.add("eu", std::vector<uint64_t>{1, uint64_t(a)}, b); });
   expect_return([&] { named.encode(uint64_t(a), uint64_t(b)); });
   expect_return([&] { named.name_at(a); });
+  named.add("us", std::vector<uint64_t>{1, 0, 1});
+  expect_return([&] { named.encode(uint64_t(a), uint64_t(b), "eu"); });
 }
 
 }  // namespace

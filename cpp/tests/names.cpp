@@ -43,6 +43,16 @@ void a_histogram_is_read_by_name_or_position() {
   EXPECT(report.pool("").total(0) == 14 && report.pool("u").total(0) == 4);
 }
 
+void a_prefix_is_favored() {
+  std::vector<uint8_t> message = report_a().encode(26, 100'000, "eu");
+  Report report = Report::decode(message);
+  EXPECT(message.size() == 25 && report.buckets("eu").size() == 5);
+  EXPECT(report.buckets("us").size() == 1 && report.total("us") == 2);
+  for (const char *prefix : {"", "asia"}) {
+    EXPECT(report_a().encode(26, 100'000, prefix) == report_a().encode(26, 100'000));
+  }
+}
+
 void a_name_comes_in_any_form() {
   const char *pointer = "us";
   const char padded[16] = "us", unended[2] = {'u', 's'};
@@ -62,6 +72,7 @@ void expect_eu_everywhere(auto &name) {
   EXPECT(report.position_of(name) == 0 && report.total(name) == 5);
   EXPECT(report.percentile(name, 500'000).low == 20'992 && report.buckets(name).size() == 5);
   EXPECT(report.pool(name).total(0) == 5);
+  EXPECT(report.encode(26, 100'000, name) == report.encode(26, 100'000, "eu"sv));
 
   report.add(name, Counts{1});
   EXPECT(report.size() == 2 && report.total("eu") == 6);
@@ -95,6 +106,8 @@ void expect_refused_everywhere(const auto &name) {
   EXPECT(is_bad_name([&] { report.percentile(name, 0); }));
   EXPECT(is_bad_name([&] { report.buckets(name); }));
   EXPECT(is_bad_name([&] { report.pool(name); }));
+  EXPECT(is_bad_name([&] { report.encode(1000, 100'000, name); }));
+  EXPECT(is_bad_name([&] { older.encode(1000, 100'000, name); }));
   EXPECT(is_bad_name([&] { older.assign_names({name}); }));
   EXPECT(message_of(report) == message_of(report_a()));
   EXPECT(message_of(older) == std::vector<uint8_t>({1, 1, 0}));
@@ -145,6 +158,7 @@ void a_list_of_names_comes_in_any_form() {
 
 int main() {
   a_histogram_is_read_by_name_or_position();
+  a_prefix_is_favored();
   a_name_comes_in_any_form();
   an_array_ends_at_its_first_zero();
   a_bad_name_is_never_cut_short();

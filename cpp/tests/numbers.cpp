@@ -135,6 +135,10 @@ auto as_per_million = PASSING(report.percentile(0, n), Numbers{result.low});
 auto as_named_level = PASSING(buckets_of_new_name(report, n), Numbers{result[0].delays.high});
 auto as_name_position = PASSING(named(report).name_at(n), Numbers{result.size()});
 auto as_named_per_million = PASSING(named(report).percentile("eu", n), Numbers{result.low});
+auto as_favoring_allowance =
+    PASSING(report.encode(n, 100'000, "eu"), Numbers(result.begin(), result.end()));
+auto as_favoring_threshold =
+    PASSING(report.encode(12, n, "eu"), Numbers(result.begin(), result.end()));
 auto as_code = PASSING(latency::Error(n), Numbers{result.problem});
 
 // Every number that the wrapper takes is listed here.
@@ -142,7 +146,7 @@ void for_each_parameter(auto check) {
   [&](auto... parameters) { (check(parameters), ...); }(
       as_delay, as_level, as_allowance, as_threshold, as_total_position, as_buckets_position,
       as_percentile_position, as_per_million, as_named_level, as_name_position,
-      as_named_per_million, as_code);
+      as_named_per_million, as_favoring_allowance, as_favoring_threshold, as_code);
 }
 
 Answer answer(auto parameter, auto &&n) {
@@ -212,6 +216,7 @@ void for_each_edge(auto check) {
 void a_message_is_never_over_its_allowance() {
   for_each_edge([](auto allowance) {
     Answer found = answer(as_allowance, allowance);
+    EXPECT(answer(as_favoring_allowance, allowance) == found);
     __int128_t room = allowance;
     if (room < 5) return EXPECT(found == Answer(latency_Problem_allowance_too_small));
     int64_t size = std::ssize(std::get<Numbers>(found));

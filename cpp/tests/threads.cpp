@@ -57,6 +57,8 @@ std::vector<uint64_t> read_by_name(const Report &report) {
   std::vector<uint64_t> answers = read_everything(report);
   for (int64_t i = 0; i < report.size(); ++i) EXPECT(report.position_of(report.name_at(i)) == i);
   answers.push_back(report.pool("eu/").percentile(0, 990'000).low);
+  std::vector<uint8_t> message = report.encode(100, 120'000, "eu/ranked");
+  answers.insert(answers.end(), message.begin(), message.end());
   return answers;
 }
 
