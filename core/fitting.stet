@@ -80,7 +80,7 @@ pub spec fn is_first_fit(
 ) -> Bool {
   opaque
 
-  any steps: Int {
+  any steps: i128 {
     steps >= 1
       and is_after_steps(sent, originals, favored, steps, threshold)
       and are_all_too_few(steps, originals, favored, allowance, threshold)
@@ -189,7 +189,17 @@ fn shortest_by_fast_merges(
 
   var chosen = List<Histogram>()
   for i, original in originals {
+    invariant chosen.size == i and every j in 0..i {
+      if is_favored(spared, j) {
+        chosen[j] == originals[j]
+      } else {
+        shortest.is_shortest(chosen[j], originals[j], threshold)
+      }
+    }
+
     if is_favored(spared, i) {
+      proof shortest.no_merges_are_a_choice(original, threshold)
+      proof merging.unmerged_is_snug(original.entries)
       chosen.push(original)
     } else {
       chosen.push(shortest.by_fast_merges(original, threshold))
@@ -229,7 +239,11 @@ fn fits_in_round(
       and are_all_too_few(end * count + 1, originals, favored, allowance, threshold)
   }
 
-  if round.is_favored and favored.is_empty() { return false }
+  if round.is_favored and favored.is_empty() {
+    proof passed_turns_are_too_few(sent, originals, favored, start, end, allowance, threshold)
+    proof turns_are_steps(sent, originals, favored, end, 0, threshold)
+    return false
+  }
 
   var size = wire.message_size(sent)
   for turn in 0..round_turns {
@@ -249,7 +263,10 @@ fn fits_in_round(
       invariant is_at_turn(sent, originals, favored, offered, i, threshold)
       invariant are_all_too_few(offered * count + i + 1, originals, favored, allowance, threshold)
 
-      if is_favored(favored, i) != round.is_favored { continue }
+      if is_favored(favored, i) != round.is_favored {
+        proof turns_are_steps(sent, originals, favored, offered, i + 1, threshold)
+        continue
+      }
 
       spec before = sent
       growth = merging.merge_into(edit sent[i], bucket)

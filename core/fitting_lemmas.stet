@@ -99,6 +99,34 @@ proof fn idle_steps_are_too_few(
   }
 }
 
+// It does through any turns that every histogram passes, too.
+proof fn passed_turns_are_too_few(
+  sent: [Histogram],
+  originals: [Histogram],
+  favored: [Bool],
+  from: Size,
+  end: Size,
+  allowance: u64,
+  threshold: u64,
+) {
+  require is_at_turn(sent, originals, favored, from, 0, threshold) and sent.size <= 1 << 48
+  require wire.message_bytes(sent).size > allowance
+  require are_all_too_few(from * sent.size + 1, originals, favored, allowance, threshold)
+  require from <= end and every i in 0..sent.size {
+    turns_taken(from, is_favored(favored, i)) == turns_taken(end, is_favored(favored, i))
+  }
+
+  decreases end - from
+
+  claim is_at_turn(sent, originals, favored, end, 0, threshold)
+  claim are_all_too_few(end * sent.size + 1, originals, favored, allowance, threshold)
+
+  if from < end {
+    idle_steps_are_too_few(sent, originals, favored, from, allowance, threshold)
+    passed_turns_are_too_few(sent, originals, favored, from + 1, end, allowance, threshold)
+  }
+}
+
 // No way of merging makes a smaller message than going all the way does.
 pub proof fn no_merging_is_smaller(sent: [Histogram], originals: [Histogram]) {
   require is_honest(sent, originals) and is_snug(sent, originals)

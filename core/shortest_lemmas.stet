@@ -63,6 +63,16 @@ proof fn no_longer_group(original: [Entry], from: Int, too_far: Int, threshold: 
 
 // ## Any cuts make an honest histogram
 
+pub proof fn no_merges_are_a_choice(original: Histogram, threshold: u64) {
+  spec entries = original.entries
+
+  claim is_by_fast_merges(entries, entries, threshold)
+
+  entries_are_few(original)
+  spec cuts = range_list(0, entries.size + 1)
+  prove is_cut_at(cuts, entries, entries, threshold) and cuts.last() == entries.size
+}
+
 proof fn cutting_is_honest(cuts: [Int], entries: [Entry], original: Histogram, threshold: u64) {
   require is_cut_at(cuts, entries, original.entries, threshold)
   require 0 <= cuts[entries.size] <= original.entries.size
