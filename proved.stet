@@ -9,7 +9,7 @@ import ./core/buckets { Bucket, Level }
 import ./core/fitting
 import ./core/histogram { Entry, Histogram, count_in, maybe_up_to, surely_up_to, total_of }
 import ./core/merging { has_no_fast_merge }
-import ./core/names { Name }
+import ./core/names { Name, is_prefix }
 import ./core/percentile
 import ./core/wire
 
@@ -118,18 +118,26 @@ proof fn tally_bounds(counts: [u64], level: Level, samples: [u64], size: Int, sl
 // Each name costs its length and one more byte.
 spec fn cost_of_names(report: Report) -> Int { report.names.sum(name => 1 + name.size) }
 
+// So the rules below, which are of any prefix, hold for `encode` too.
+pub proof fn no_prefix_is_the_empty_one(report: Report, allowance: u64, threshold: u64) {
+  claim if report.encode(allowance, threshold) returns message {
+    report.encode_favoring(allowance, threshold, []) == message
+  }
+}
+
 // What's encoded can be decoded, and is still true to the samples.
 pub proof fn sending_keeps_the_samples(
   report: Report,
   allowance: u64,
   threshold: u64,
+  prefix: [u8],
   position: Size,
   samples: [u64],
 ) {
   require position < report.histograms.size
     and describes(report.histograms[position].entries, samples)
 
-  claim if report.encode(allowance, threshold) returns message {
+  claim if report.encode_favoring(allowance, threshold, prefix) returns message {
     Report.decode(message).histograms.size == report.histograms.size
       and Report.decode(message).names == report.names
       and describes(Report.decode(message).histograms[position].entries, samples)
@@ -140,12 +148,13 @@ pub proof fn sending_keeps_each_names_samples(
   report: Report,
   allowance: u64,
   threshold: u64,
+  prefix: [u8],
   name: Name,
   samples: [u64],
 ) {
   require describes(report.under(name), samples)
 
-  claim if report.encode(allowance, threshold) returns message {
+  claim if report.encode_favoring(allowance, threshold, prefix) returns message {
     describes(Report.decode(message).under(name), samples)
   }
 }
@@ -180,6 +189,7 @@ pub proof fn the_same_counts_give_the_same_message(
   b: Report,
   allowance: u64,
   threshold: u64,
+  prefix: [u8],
 ) {
   require a.is_named() and b.is_named()
   require every name: Name {
@@ -189,8 +199,8 @@ pub proof fn the_same_counts_give_the_same_message(
   }
 
   claim a == b
-  claim if a.encode(allowance, threshold) returns message {
-    b.encode(allowance, threshold) == message
+  claim if a.encode_favoring(allowance, threshold, prefix) returns message {
+    b.encode_favoring(allowance, threshold, prefix) == message
   }
 
   names.same_names_same_order(a.names, b.names)
@@ -204,15 +214,21 @@ pub proof fn only_a_named_message_has_a_new_version(
   report: Report,
   allowance: u64,
   threshold: u64,
+  prefix: [u8],
 ) {
-  claim if report.encode(allowance, threshold) returns message {
+  claim if report.encode_favoring(allowance, threshold, prefix) returns message {
     (message[0] != 1) == report.is_named()
   }
 }
 
 // Either every slow bucket arrives as it was, or no histogram has a fast merge left.
-pub proof fn slow_buckets_are_merged_last(report: Report, allowance: u64, threshold: u64) {
-  claim if report.encode(allowance, threshold) returns message {
+pub proof fn slow_buckets_are_merged_last(
+  report: Report,
+  allowance: u64,
+  threshold: u64,
+  prefix: [u8],
+) {
+  claim if report.encode_favoring(allowance, threshold, prefix) returns message {
     fitting.keeps_slow_buckets(Report.decode(message).histograms, report.histograms, threshold)
       or every each in Report.decode(message).histograms {
         has_no_fast_merge(each.entries, threshold)
@@ -221,7 +237,13 @@ pub proof fn slow_buckets_are_merged_last(report: Report, allowance: u64, thresh
 }
 
 // If any choice of fast merges would fit, in any order, every slow bucket arrives as it was.
-pub proof fn the_tail_is_kept_if_it_can_be(report: Report, allowance: u64, threshold: u64) {
+pub proof fn the_tail_is_kept_if_it_can_be(
+  report: Report,
+  allowance: u64,
+  threshold: u64,
+  prefix: [u8],
+) {
+  require is_prefix(prefix)
   require allowance >= cost_of_names(report)
   require fitting.fast_merges_are_enough(
     report.histograms,
@@ -230,7 +252,7 @@ pub proof fn the_tail_is_kept_if_it_can_be(report: Report, allowance: u64, thres
   )
 
   claim fitting.keeps_slow_buckets(
-    Report.decode(report.encode(allowance, threshold)).histograms,
+    Report.decode(report.encode_favoring(allowance, threshold, prefix)).histograms,
     report.histograms,
     threshold,
   )
@@ -238,34 +260,79 @@ pub proof fn the_tail_is_kept_if_it_can_be(report: Report, allowance: u64, thres
 
 // Merges are made in their order, up to the first that makes the message fit. The one exception is
 // a choice of fast merges that fits where making them in order never does.
-pub proof fn merging_stops_where_it_fits(report: Report, allowance: u64, threshold: u64) {
+pub proof fn merging_stops_where_it_fits(
+  report: Report,
+  allowance: u64,
+  threshold: u64,
+  prefix: [u8],
+) {
   spec originals = report.histograms
+  spec favored = names.favored_by(report.names, prefix)
 
-  claim if report.encode(allowance, threshold) returns message {
+  claim if report.encode_favoring(allowance, threshold, prefix) returns message {
     received = Report.decode(message).histograms
     room = allowance - u64(cost_of_names(report))
     received == originals
-      or fitting.is_first_fit(received, originals, [], room, threshold)
-      or fitting.is_out_of_turn(received, originals, [], room, threshold)
+      or fitting.is_first_fit(received, originals, favored, room, threshold)
+      or fitting.is_out_of_turn(received, originals, favored, room, threshold)
   }
 }
 
-pub proof fn no_bucket_is_needlessly_wide(report: Report, allowance: u64, threshold: u64) {
-  claim if report.encode(allowance, threshold) returns message {
+pub proof fn no_bucket_is_needlessly_wide(
+  report: Report,
+  allowance: u64,
+  threshold: u64,
+  prefix: [u8],
+) {
+  claim if report.encode_favoring(allowance, threshold, prefix) returns message {
     fitting.is_snug(Report.decode(message).histograms, report.histograms)
   }
 }
 
-pub proof fn what_fits_loses_nothing(report: Report, allowance: u64, threshold: u64) {
+pub proof fn what_fits_loses_nothing(report: Report, allowance: u64, threshold: u64, prefix: [u8]) {
+  require is_prefix(prefix)
   require wire.message_bytes(report.histograms).size + cost_of_names(report) <= allowance
 
-  claim Report.decode(report.encode(allowance, threshold)) == report
+  claim Report.decode(report.encode_favoring(allowance, threshold, prefix)) == report
 }
 
 // No bytes are accepted but those that `encode` writes for the report that they're read as.
 pub proof fn only_what_is_encoded_is_decoded(message: [u8], threshold: u64) {
   claim if Report.decode(message) returns report {
     report.encode(u64(message.size), threshold) == message
+  }
+}
+
+// ## Favoring
+
+pub proof fn favoring_changes_no_refusal(
+  report: Report,
+  allowance: u64,
+  threshold: u64,
+  prefix: [u8],
+) {
+  require is_prefix(prefix)
+
+  claim if report.encode(allowance, threshold) returns _ {
+    report.encode_favoring(allowance, threshold, prefix).size <= allowance
+  }
+
+  claim if report.encode_favoring(allowance, threshold, prefix) returns _ {
+    report.encode(allowance, threshold).size <= allowance
+  }
+}
+
+pub proof fn favoring_all_or_none_changes_no_byte(
+  report: Report,
+  allowance: u64,
+  threshold: u64,
+  prefix: [u8],
+) {
+  require (every name in report.names { name.starts_with(prefix) })
+    or (every name in report.names { not name.starts_with(prefix) })
+
+  claim if report.encode_favoring(allowance, threshold, prefix) returns message {
+    report.encode(allowance, threshold) == message
   }
 }
 
