@@ -8,7 +8,7 @@ import ./latency { Report }
 import ./core/buckets { Bucket, Level }
 import ./core/fitting
 import ./core/histogram { Entry, Histogram, count_in, maybe_up_to, surely_up_to, total_of }
-import ./core/merging { has_no_fast_merge }
+import ./core/merging { has_no_fast_merge, slow_entries }
 import ./core/names { Name, is_prefix }
 import ./core/percentile
 import ./core/wire
@@ -333,6 +333,65 @@ pub proof fn favoring_all_or_none_changes_no_byte(
 
   claim if report.encode_favoring(allowance, threshold, prefix) returns message {
     report.encode(allowance, threshold) == message
+  }
+}
+
+// Whether each name begins with the prefix.
+spec fn matching(report: Report, prefix: [u8]) -> List<Bool> {
+  report.names.map(name => name.starts_with(prefix))
+}
+
+// If any choice of fast merges in the others would fit, the favored histograms arrive whole.
+pub proof fn the_favored_are_kept_if_they_can_be(
+  report: Report,
+  allowance: u64,
+  threshold: u64,
+  prefix: [u8],
+) {
+  require is_prefix(prefix) and allowance >= cost_of_names(report)
+  require fitting.others_fast_merges_are_enough(
+    report.histograms,
+    matching(report, prefix),
+    allowance - u64(cost_of_names(report)),
+    threshold,
+  )
+
+  claim fitting.keeps_favored(
+    Report.decode(report.encode_favoring(allowance, threshold, prefix)).histograms,
+    report.histograms,
+    matching(report, prefix),
+  )
+}
+
+// A favored histogram is merged only once another has no fast merge left, unless merges were passed
+// over to save the slow buckets. Its own slow buckets wait until the other has no merge at all.
+pub proof fn the_others_give_way_first(
+  report: Report,
+  allowance: u64,
+  threshold: u64,
+  prefix: [u8],
+  favorite: Size,
+  other: Size,
+) {
+  require favorite < report.names.size and report.names[favorite].starts_with(prefix)
+  require other < report.names.size and not report.names[other].starts_with(prefix)
+
+  spec originals = report.histograms
+  spec favored = matching(report, prefix)
+
+  claim if report.encode_favoring(allowance, threshold, prefix) returns message {
+    received = Report.decode(message).histograms
+    room = allowance - u64(cost_of_names(report))
+    received[favorite] == originals[favorite]
+      or has_no_fast_merge(received[other].entries, threshold)
+      or fitting.is_out_of_turn(received, originals, favored, room, threshold)
+  }
+
+  claim if report.encode_favoring(allowance, threshold, prefix) returns message {
+    received = Report.decode(message).histograms
+    slow_entries(received[favorite].entries, threshold)
+        == slow_entries(originals[favorite].entries, threshold)
+      or received[other].entries.size <= 1
   }
 }
 

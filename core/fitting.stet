@@ -54,6 +54,30 @@ pub spec fn keeps_favored(sent: [Histogram], originals: [Histogram], favored: [B
   }
 }
 
+// Whether every slow bucket of a favored histogram is as it was.
+pub spec fn keeps_favored_tails(
+  sent: [Histogram],
+  originals: [Histogram],
+  favored: [Bool],
+  threshold: u64,
+) -> Bool {
+  sent.size == originals.size and every i in 0..sent.size {
+    if is_favored(favored, i) {
+      slow_entries(sent[i].entries, threshold) == slow_entries(originals[i].entries, threshold)
+    }
+  }
+}
+
+pub spec fn others_have_no_fast_merge(sent: [Histogram], favored: [Bool], threshold: u64) -> Bool {
+  every i in 0..sent.size {
+    is_favored(favored, i) or has_no_fast_merge(sent[i].entries, threshold)
+  }
+}
+
+pub spec fn others_have_no_merge(sent: [Histogram], favored: [Bool]) -> Bool {
+  every i in 0..sent.size { is_favored(favored, i) or sent[i].entries.size <= 1 }
+}
+
 // Whether each histogram is the original after some choice of fast merges.
 pub spec fn is_by_fast_merges(sent: [Histogram], originals: [Histogram], threshold: u64) -> Bool {
   sent.size == originals.size and every i in 0..sent.size {
@@ -67,6 +91,22 @@ pub spec fn fast_merges_are_enough(originals: [Histogram], allowance: u64, thres
 
   any other: List<Histogram> {
     is_by_fast_merges(other, originals, threshold) and wire.message_bytes(other).size <= allowance
+  }
+}
+
+// The same, with no merge in a favored histogram.
+pub spec fn others_fast_merges_are_enough(
+  originals: [Histogram],
+  favored: [Bool],
+  allowance: u64,
+  threshold: u64,
+) -> Bool {
+  opaque
+
+  any other: List<Histogram> {
+    is_by_fast_merges(other, originals, threshold)
+      and keeps_favored(other, originals, favored)
+      and wire.message_bytes(other).size <= allowance
   }
 }
 
@@ -137,6 +177,19 @@ pub fn fitted(
 
   claim if fast_merges_are_enough(originals, allowance, threshold) {
     result is some(sent) and keeps_slow_buckets(sent, originals, threshold)
+  }
+
+  claim if others_fast_merges_are_enough(originals, favored, allowance, threshold) {
+    result is some(sent) and keeps_favored(sent, originals, favored)
+  }
+
+  claim if result is some(sent) and not keeps_favored(sent, originals, favored) {
+    others_have_no_fast_merge(sent, favored, threshold)
+      or is_out_of_turn(sent, originals, favored, allowance, threshold)
+  }
+
+  claim if result is some(sent) {
+    keeps_favored_tails(sent, originals, favored, threshold) or others_have_no_merge(sent, favored)
   }
 
   claim if result is some(sent) and sent != originals {
@@ -297,17 +350,21 @@ spec fn is_after_steps(
   steps: Int,
   threshold: u64,
 ) -> Bool {
-  fast_steps = 2 * round_turns * originals.size
+  round_steps = round_turns * originals.size
   is_honest(sent, originals)
     and is_snug(sent, originals)
     and (every i in 0..sent.size {
       turns = turns_taken(turns_of(i, sent.size, steps), is_favored(favored, i))
       merging.is_after_turns(sent[i].entries, originals[i].entries, turns, threshold)
     })
-    and (if steps <= fast_steps { keeps_slow_buckets(sent, originals, threshold) })
-    and (if steps >= fast_steps {
+    and (if steps <= round_steps { keeps_favored(sent, originals, favored) })
+    and (if steps >= round_steps { others_have_no_fast_merge(sent, favored, threshold) })
+    and (if steps <= 2 * round_steps { keeps_slow_buckets(sent, originals, threshold) })
+    and (if steps >= 2 * round_steps {
       every each in sent { has_no_fast_merge(each.entries, threshold) }
     })
+    and (if steps <= 3 * round_steps { keeps_favored_tails(sent, originals, favored, threshold) })
+    and (if steps >= 3 * round_steps { others_have_no_merge(sent, favored) })
 }
 
 // How many of the turns that it was offered a histogram has taken. It takes those of every second

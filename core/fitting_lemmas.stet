@@ -15,6 +15,7 @@ spec fn is_at_turn(
   sent.size == originals.size and every i in 0..sent.size {
     turns = turns_taken(if i < position { turn + 1 } else { turn }, is_favored(favored, i))
     merging.is_merged_for(sent[i].entries, originals[i].entries, turns, threshold)
+      and if turns == 0 { sent[i] == originals[i] }
   }
 }
 
@@ -41,7 +42,7 @@ proof fn turns_are_steps(
   require is_at_turn(sent, originals, favored, turn, position, threshold)
 
   spec steps = turn * originals.size + position
-  spec fast_steps = 2 * round_turns * originals.size
+  spec round_steps = round_turns * originals.size
 
   claim is_after_steps(sent, originals, favored, steps, threshold)
   claim if turn >= 4 * round_turns {
@@ -49,11 +50,19 @@ proof fn turns_are_steps(
   }
 
   prove every i in 0..sent.size {
-    turns = turns_taken(turns_of(i, sent.size, steps), is_favored(favored, i))
+    offered = turns_of(i, sent.size, steps)
+    turns = turns_taken(offered, is_favored(favored, i))
     merging.is_merged_for(sent[i].entries, originals[i].entries, turns, threshold)
-      and (if steps <= fast_steps { turns <= fast_turns })
-      and (if steps >= fast_steps { has_no_fast_merge(sent[i].entries, threshold) })
-      and (if turn >= 4 * round_turns { sent[i].entries.size <= 1 })
+      and (if turns == 0 { sent[i] == originals[i] })
+      and (if turns >= fast_turns { has_no_fast_merge(sent[i].entries, threshold) })
+      and (if turns >= all_turns { sent[i].entries.size <= 1 })
+      and (if steps <= round_steps { offered <= round_turns })
+      and (if steps <= 2 * round_steps { offered <= 2 * round_turns })
+      and (if steps <= 3 * round_steps { offered <= 3 * round_turns })
+      and (if steps >= round_steps { offered >= round_turns })
+      and (if steps >= 2 * round_steps { offered >= 2 * round_turns })
+      and (if steps >= 3 * round_steps { offered >= 3 * round_turns })
+      and offered >= turn
   } by {
     spec taken = turns_taken(turns_of(i, sent.size, steps), is_favored(favored, i))
     turns_are_dealt_out(i, sent.size, turn, position)

@@ -74,6 +74,14 @@ pub fn find(names: [Name], name: [u8]) -> Size? {
 // Returns whether each name begins with the prefix. If all do, or none, the list is empty, since no
 // histogram is then favored over another.
 pub fn favored_by(names: [Name], prefix: [u8]) -> List<Bool> {
+  claim result.is_empty() or result.size == names.size
+  claim every i in 0..result.size { result[i] == names[i].starts_with(prefix) }
+  claim if result.is_empty() {
+    every a in names {
+      every b in names { a.starts_with(prefix) == b.starts_with(prefix) }
+    }
+  }
+
   if names.all(name => name.starts_with(prefix)) { return [] }
   if not names.any(name => name.starts_with(prefix)) { return [] }
   names.map(name => name.starts_with(prefix))
