@@ -65,6 +65,8 @@ proof fn turns_are_steps(
       and offered >= turn
   } by {
     spec taken = turns_taken(turns_of(i, sent.size, steps), is_favored(favored, i))
+
+    // Dealing out this many steps offers each histogram the turns that `is_at_turn` says it had.
     turns_are_dealt_out(i, sent.size, turn, position)
     merging.what_turns_leave(sent[i].entries, originals[i].entries, taken, threshold)
   }

@@ -65,10 +65,6 @@ proof fn nothing_to_merge(entries: [Entry], bucket: Bucket, from: Int, end: Int,
   require has_no_due_merge(entries, turn_of(bucket, threshold), threshold)
 
   claim has_no_due_merge(entries, turn_of(bucket, threshold) + 1, threshold)
-
-  prove every other: Bucket {
-    other == bucket or turn_of(other, threshold) != turn_of(bucket, threshold)
-  }
 }
 
 proof fn joining_leaves_no_due_merge(
