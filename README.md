@@ -51,29 +51,40 @@ A name is 1 to 32 bytes, each a printable ASCII character other than a space, an
 
 In a message each name costs its length plus one byte, out of the allowance. A receiver from before there were names refuses a named message as an unknown version, so upgrade the collector first. Unnamed messages are as they always were.
 
+## Favoring
+`report.encode(64, 100'000, "eu/ranked")` favors the histograms whose names begin with that prefix. If the message is too large, merges are made in this order until it fits:
+1. The others' fast merges.
+2. The favored ones' fast merges.
+3. The others' slow merges.
+4. The favored ones' slow merges.
+
+So a favored histogram does lose its crowded middle before any other loses its slow tail. A prefix that matches every name, or none, gives the same bytes as no prefix, and one that's neither empty nor a good name is refused as `latency_Problem_bad_name`. The prefix isn't sent, so a receiver needs no change, and a collector that sends a sum on has to give its own. In C, the call is `latency_Report_encode_favoring`.
+
 ## How it works
 - **Buckets.** There are 1,024 at the finest level, each no wider than 1/32 of the delays in it, apart from the last, which has everything from about 19 hours up. Each level above joins them in pairs. If you count at level n, in `counts[slot_of(delay) >> n]`, call `add(counts, n)`. A histogram can have up to 2^63 - 1 samples.
-- **Merging.** A message that's too large has its narrowest buckets merged first, evenly across its histograms, until it fits. A bucket is slow if it can hold a delay above the slow threshold, and a merge is fast if the bucket that it makes isn't slow. Slow buckets wait until no fast merge is left, and are left alone if any choice of fast merges is enough. If the message is still too large with each histogram in the smallest bucket that holds all of it, the call is refused.
+- **Merging.** A message that's too large has its narrowest buckets merged first, evenly across its histograms unless some are favored, until it fits. A bucket is slow if it can hold a delay above the slow threshold, and a merge is fast if the bucket that it makes isn't slow. Slow buckets wait until no fast merge is left, and are left alone if any choice of fast merges is enough. If the message is still too large with each histogram in the smallest bucket that holds all of it, the call is refused.
 - **Combining** merges nothing. A fine bucket stays beside a coarse one that covers it, so one coarse message widens a range only by its own samples. The sum can be encoded and sent on.
 - **Percentiles** are asked for in parts per million, so 99.9% is `999'000`. They go by nearest rank, and a range includes both its ends.
 - **Messages** have no checksum, so the transport has to catch damage. A decoded one takes up to some tens of times its size in memory. Their format is at the top of [core/wire.stet](core/wire.stet).
 
-Four histograms of about 200 buckets each take about 1,170 bytes unmerged. Fitting them into 256 took about 220 µs, decoding and combining that message 2 µs, and a percentile 4 µs.
+Four histograms of about 200 buckets each take about 1,170 bytes unmerged. Fitting them into 256 took about 220 µs, or 310 µs with two favored, decoding and combining that message 2 µs, and a percentile 4 µs.
 
 A collector with 5,000 names of 200 buckets each decoded and combined 100,000 small messages in about 0.6 s. A name that's already there is found by a binary search. A new one moves those that come after it, so taking in 5,000 new names in the worst order took 0.01 s, and 100,000 took 4 s.
 
 ## What's proved
-These hold for any samples, provided that the caller counts each one where `slot_of` says. Those about the samples are stated in [proved.stet](proved.stet), a call at a time.
+These hold for any samples, provided that the caller counts each one where `slot_of` says, and whatever is favored. Those about the samples are stated in [proved.stet](proved.stet), a call at a time.
 - Each histogram's total is exactly its number of samples, after any adding, naming, encoding, decoding, combining and pooling.
 - After any of those, the true percentile of the samples is within the range that's returned, and the range is no wider than the buckets make it. `buckets` lists those buckets and their counts.
 - A sample is counted under the name that it was given, and no other, through adding, naming, sending and combining, and none of those drops or invents a name. A pool has the samples of just the names that begin with its prefix.
-- Adding, naming, combining and pooling add up each bucket's counts, and merge none. Two reports with the same counts under the same names give the same message.
-- A named report sends the buckets that it would send unnamed, with the allowance less what its names cost, and is refused just when that would be. Its message is longer by just that cost, and doesn't begin with the old version's byte.
+- Adding, naming, combining and pooling add up each bucket's counts, and merge none. Two reports with the same counts under the same names give the same message, if the same prefix is favored.
+- With no prefix, a named report sends the buckets that it would send unnamed, with the allowance less what its names cost, and is refused just when that would be. Its message is longer by just that cost. A named message never begins with the old version's byte.
 - Whatever is encoded can be decoded, and nothing else can: any bytes that `decode` accepts are just what `encode` writes for the report that it returns.
 - If any choice of fast merges would make a message fit, every slow bucket arrives as it was. If a slow bucket is merged, no histogram in the message has a fast merge left.
-- A message is never over its allowance. If it fits as it is, nothing is merged. Otherwise merges are made in order, and stop as soon as it fits. The exception is a message that fast merges can fit only if some are passed over, which gets a choice of fast merges instead.
+- A message is never over its allowance. If it fits as it is, nothing is merged. Otherwise merges are made in order, and stop as soon as it fits. The exception is a message that fast merges can fit only if some are passed over, or can fit with the favored histograms whole only in that way. It gets a choice of fast merges instead.
+- If any choice of fast merges in the other histograms would make a message fit, the favored ones arrive whole. Apart from that exception, a favored one is merged only when no other has a fast merge left. Its slow buckets are merged only when every other is down to one bucket.
+- Favoring a good prefix changes no name, no total and no refusal. If it matches every name, or none, it changes no byte.
 - Each bucket that's sent is an original one, or the smallest that holds two of them.
-- `encode` refuses just when the message is too large with each histogram in the smallest bucket that holds all of it, and no other merging is smaller than that. An allowance of 8 bytes, 13 for each histogram, and what the names cost, is never refused.
+- `encode` refuses a bad prefix, and otherwise just when the message is too large with each histogram in the smallest bucket that holds all of it, and no other merging is smaller than that. An allowance of 8 bytes, 13 for each histogram, and what the names cost, is never too small.
 - `add`, `combine`, `assign_names`, `pool`, `name_at`, `position_of` and `percentile` refuse only a bad name, or what's out of range, missing, mismatched or empty, and a refusal leaves the report as it was.
 - The Stet code can't panic or loop forever on any message or arguments, unless memory runs out.
 
@@ -86,7 +97,7 @@ Where the proofs stop:
 - That the finest buckets are as narrow as stated. The test tries all 1,024.
 - That the bytes follow the written format, and which problem a refusal names.
 - That the wrapper refuses fractions and negative numbers, and changes no other number's meaning. Each parameter is tried with floating-point types, and with the edges of integers of up to 128 bits.
-- That the wrapper passes a name on whole, from each kind of string.
+- That the wrapper passes a name on whole, from each kind of string, and ends an array at its first zero.
 - That a collector with 5,000 names takes 100,000 messages in under 10 seconds.
 - The rest of the wrapper, and that no number aborts a call on its way into Stet. The C++ tests also check totals, percentiles and the slow tail against raw samples, at every allowance for 90 made-up matches.
 - That several threads may call a report's const methods at once. Four threads have to get the answers that one does, and Helgrind has to see no race.
@@ -101,5 +112,5 @@ Other times, and memory use, were only measured by hand.
 | proved.stet | The rules, stated of the original samples |
 | cpp/ | The C++ wrapper, the example and the C++ tests |
 | test/hosts.sh | Builds the library and runs the C++ programs, from this folder |
-| test/names.sh | The same, for the tests of names and of a collector's speed |
+| test/names.sh | The same, for the tests of names, of prefixes and of a collector's speed |
 | test/races.sh | Runs the test of threads under Helgrind, if valgrind is installed |
