@@ -60,8 +60,10 @@ In a message each name costs its length plus one byte, out of the allowance. A r
 
 So a favored histogram does lose its crowded middle before any other loses its slow tail. A prefix that matches every name, or none, gives the same bytes as no prefix, and one that's neither empty nor a good name is refused as `latency_Problem_bad_name`. The prefix isn't sent, so a receiver needs no change, and a collector that sends a sum on has to give its own. In C, the call is `latency_Report_encode_favoring`.
 
+**Favoring can backfire, though rarely.** If the others' merges add bytes, a favored histogram has to make up for them, and can arrive coarser than it would with no prefix. If merges are [passed over](#when-merges-are-passed-over), it can even lose its whole middle while the others arrive whole. [REVIEWS.md](REVIEWS.md) has examples.
+
 ## How it works
-- **Buckets.** There are 1,024 at the finest level, each no wider than 1/32 of the delays in it, apart from the last, which has everything from about 19 hours up. Each level above joins them in pairs. If you count at level n, in `counts[slot_of(delay) >> n]`, call `add(counts, n)`. A histogram can have up to 2^63 - 1 samples.
+- **Buckets.** There are 1,024 at the finest level, each no wider than 1/32 of the delays in it, apart from the last, which has everything from about 19 hours up. Each level above joins them in pairs. If you count at level n, in `counts[slot_of(delay) >> n]`, call `add(counts, n)` with at most `1024 >> n` counts, so not with a whole `latency::Counts`. A histogram can have up to 2^63 - 1 samples.
 - **Merging.** A message that's too large has its narrowest buckets merged first, evenly across its histograms unless some are favored, until it fits. A bucket is slow if it can hold a delay above the slow threshold, and a merge is fast if the bucket that it makes isn't slow. Slow buckets wait until no fast merge is left, and are left alone if any choice of fast merges is enough. If the message is still too large with each histogram in the smallest bucket that holds all of it, the call is refused.
 - **Combining** merges nothing. A fine bucket stays beside a coarse one that covers it, so one coarse message widens a range only by its own samples. The sum can be encoded and sent on.
 - **Percentiles** are asked for in parts per million, so 99.9% is `999'000`. They go by nearest rank, and a range includes both its ends.
@@ -71,30 +73,51 @@ Four histograms of about 200 buckets each take about 1,170 bytes unmerged. Fitti
 
 A collector with 5,000 names of 200 buckets each decoded and combined 100,000 small messages in about 0.6 s. A name that's already there is found by a binary search. A new one moves those that come after it, so taking in 5,000 new names in the worst order took 0.01 s, and 100,000 took 4 s.
 
+### When merges are passed over
+A merge can add bytes, so some choice of fast merges may fit where making them in order never does. If passing over some merges keeps the favored histograms whole, or failing that the slow buckets, the shortest message that does so is sent. It can be well under the allowance.
+
 ## What's proved
-These hold for any samples, provided that the caller counts each one where `slot_of` says, and whatever is favored. Those about the samples are stated in [proved.stet](proved.stet), a call at a time.
-- Each histogram's total is exactly its number of samples, after any adding, naming, encoding, decoding, combining and pooling.
-- After any of those, the true percentile of the samples is within the range that's returned, and the range is no wider than the buckets make it. `buckets` lists those buckets and their counts.
-- A sample is counted under the name that it was given, and no other, through adding, naming, sending and combining, and none of those drops or invents a name. A pool has the samples of just the names that begin with its prefix.
-- Adding, naming, combining and pooling add up each bucket's counts, and merge none. Two reports with the same counts under the same names give the same message, if the same prefix is favored.
-- With no prefix, a named report sends the buckets that it would send unnamed, with the allowance less what its names cost, and is refused just when that would be. Its message is longer by just that cost. A named message never begins with the old version's byte.
-- Whatever is encoded can be decoded, and nothing else can: any bytes that `decode` accepts are just what `encode` writes for the report that it returns.
-- If any choice of fast merges would make a message fit, every slow bucket arrives as it was. If a slow bucket is merged, no histogram in the message has a fast merge left.
-- A message is never over its allowance. If it fits as it is, nothing is merged. Otherwise merges are made in order, and stop as soon as it fits. The exception is a message that fast merges can fit only if some are passed over, or can fit with the favored histograms whole only in that way. It gets a choice of fast merges instead.
-- If any choice of fast merges in the other histograms would make a message fit, the favored ones arrive whole. Apart from that exception, a favored one is merged only when no other has a fast merge left. Its slow buckets are merged only when every other is down to one bucket.
-- Favoring a good prefix changes no name, no total and no refusal. If it matches every name, or none, it changes no byte.
+These hold for any samples and any favored prefix, provided that the caller counts each sample where `slot_of` says. Most are stated in [proved.stet](proved.stet), a call at a time.
+
+**Samples,** after any adding, naming, sending, combining and pooling:
+- Each histogram's total is exactly its number of samples.
+- The true percentile is within the range that's returned, and the range is no wider than the buckets make it. `buckets` lists those buckets and their counts.
+- A sample stays under the name that it was given, and no name is dropped or invented. A pool has the samples of just the names that begin with its prefix.
+- Adding by name, naming, combining and pooling add up each bucket's counts, and merge none.
+
+**Messages**
+- A message is never over its allowance.
+- Whatever `encode` writes can be decoded, and `decode` accepts nothing else.
+- The same counts under the same names give the same message, given the same allowance, threshold and prefix.
+- Names cost only their own bytes. With no prefix, a named report sends the buckets that it would send unnamed, if its allowance is larger by that cost.
+- A named message never begins with the version byte of an unnamed one.
+
+**Merging**
+- If a message fits as it is, nothing is merged.
+- If any choice of fast merges would make it fit, every slow bucket arrives as it was. If a slow bucket is merged, no histogram has a fast merge left.
 - Each bucket that's sent is an original one, or the smallest that holds two of them.
-- `encode` refuses a bad prefix, and otherwise just when the message is too large with each histogram in the smallest bucket that holds all of it, and no other merging is smaller than that. An allowance of 8 bytes, 13 for each histogram, and what the names cost, is never too small.
-- `add`, `combine`, `assign_names`, `pool`, `name_at`, `position_of` and `percentile` refuse only a bad name, or what's out of range, missing, mismatched or empty, and a refusal leaves the report as it was.
+- Merges are made in order, and stop as soon as the message fits, unless some are [passed over](#when-merges-are-passed-over).
+
+**Favoring**
+- A good prefix changes no name, no total and no refusal. If it matches every name, or none, it changes no byte.
+- If any choice of fast merges in the other histograms would make the message fit, the favored ones arrive whole.
+- Unless merges are passed over, a favored histogram is merged only when no other has a fast merge left.
+- A favored histogram's slow buckets are merged only when every other histogram is down to one bucket.
+
+**Refusals**
+- `encode` refuses only a bad prefix, or an allowance that no merging could meet. An allowance of 8 bytes, plus 13 for each histogram, plus what the names cost, is always enough.
+- The other calls that take a report refuse only a bad name, or what's out of range, missing, mismatched or empty. A refusal leaves the report as it was.
 - The Stet code can't panic or loop forever on any message or arguments, unless memory runs out.
 
 Where the proofs stop:
-- They take the definitions of a slot's delays, a bucket's slots and an entry's place in the format from the code. Examples worked by hand test those.
+- They cover the Stet code, and assume the claims of Stet's own libraries. They don't cover the C++ wrapper or the generated C interface.
+- When merges are passed over, they say that the message fits and has only fast merges, but not how much detail it keeps. That it's the shortest such message is only tested.
+- They take three definitions from the code: which delays a slot has, which slots a bucket has, and how a bucket's place is written in a message. Examples worked by hand test those.
 - They take a "choice of fast merges" to be as `is_by_fast_merges` defines it, in [core/shortest.stet](core/shortest.stet). That this covers every series of single merges is only tested, against a model that tries them all on small histograms.
-- They end at the Stet exports, and assume the claims of Stet's own libraries.
 
 ## What's only tested
 - That the finest buckets are as narrow as stated. The test tries all 1,024.
+- That `add` without a name merges no buckets.
 - That the bytes follow the written format, and which problem a refusal names.
 - That the wrapper refuses fractions and negative numbers, and changes no other number's meaning. Each parameter is tried with floating-point types, and with the edges of integers of up to 128 bits.
 - That the wrapper passes a name on whole, from each kind of string, and ends an array at its first zero.
