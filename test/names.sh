@@ -1,6 +1,6 @@
 #!/bin/sh
-# Builds the library, and runs the C++ tests of names. They're apart from hosts.sh so that the two
-# run side by side.
+# Builds the library, and runs the C++ tests of names and sizes. They're apart from hosts.sh so that
+# the two run side by side.
 set -eu
 
 stet build --lib c latency.stet -o dist/named
@@ -13,4 +13,5 @@ run() {
 }
 
 run cpp/tests/names.cpp
+run cpp/tests/sizes.cpp
 run cpp/tests/collector.cpp
