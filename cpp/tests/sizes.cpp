@@ -1,5 +1,6 @@
 // Checks that the wrapper refuses a negative size, such as the -1 that a failed read returns.
 #include <cstdio>
+#include <ranges>
 
 #include "expect.hpp"
 #include "latency.hpp"
@@ -25,6 +26,8 @@ Report named_report() {
 }
 
 std::vector<uint8_t> message_of(const Report &report) { return report.encode(SIZE_MAX, 100'000); }
+
+// ---- Examples ----
 
 void a_failed_read_is_refused() {
   for (int64_t size : {int64_t{-1}, INT64_MIN}) {
@@ -52,9 +55,58 @@ void counts_and_names_of_size_minus_one_are_refused() {
   EXPECT(message_of(unnamed) == message_of(unnamed_report()));
 }
 
+// ---- Every parameter that has a size, with every kind of negative one ----
+
+bool is_too_many(auto call) { return is_refused(latency_Problem_too_many_buckets, call); }
+bool is_bad_name(auto call) { return is_refused(latency_Problem_bad_name, call); }
+bool is_other_size(auto call) { return is_refused(latency_Problem_different_sizes, call); }
+
+// Every message, list or string that the wrapper takes is listed here.
+void expect_refused_everywhere(size_t size) {
+  Report named = named_report(), unnamed = unnamed_report(), empty;
+
+  EXPECT(is_refused(latency_Problem_malformed, [&] { Report::decode({buffer, size}); }));
+
+  for (Report *report : {&named, &unnamed, &empty}) {
+    EXPECT(is_too_many([&] { report->add({counts.data(), size}); }));
+    EXPECT(is_too_many([&] { report->add("us", {counts.data(), size}, 3); }));
+
+    std::string_view name("eu", size);
+    EXPECT(is_bad_name([&] { report->add(name, counts); }));
+    EXPECT(is_bad_name([&] { report->position_of(name); }));
+    EXPECT(is_bad_name([&] { report->total(name); }));
+    EXPECT(is_bad_name([&] { report->percentile(name, 0); }));
+    EXPECT(is_bad_name([&] { report->buckets(name); }));
+    EXPECT(is_bad_name([&] { report->pool(name); }));
+    EXPECT(is_bad_name([&] { report->encode(64, 100'000, name); }));
+    EXPECT(is_bad_name([&] { report->assign_names(std::array{name}); }));
+
+    const std::string_view one_name[] = {"eu"};
+    std::span names(one_name, size);
+    auto viewed = names | std::views::transform([](std::string_view each) { return each; });
+    EXPECT(is_other_size([&] { report->assign_names(names); }));
+    EXPECT(is_other_size([&] { report->assign_names(viewed); }));
+  }
+
+  EXPECT(message_of(named) == message_of(named_report()));
+  EXPECT(message_of(unnamed) == message_of(unnamed_report()));
+  EXPECT(empty.size() == 0);
+}
+
+// Some of these look small once they're cut to 32 bits, or multiplied by an item's size.
+void no_parameter_takes_a_negative_size() {
+  for (int bit = 0; bit <= 63; ++bit) {
+    for (size_t offset : {0, 1, 2}) {
+      size_t size = offset - (size_t{1} << bit);
+      if (size > INT64_MAX) expect_refused_everywhere(size);
+    }
+  }
+}
+
 }  // namespace
 
 int main() {
+  no_parameter_takes_a_negative_size();
   a_failed_read_is_refused();
   counts_and_names_of_size_minus_one_are_refused();
   std::puts("Every negative size was refused.");
