@@ -10,7 +10,7 @@ They hold for named reports, their messages and their pools, as for unnamed ones
 2. The true percentile of the original samples is always within the range that's returned.
 3. No bucket above the slow threshold is merged while a merge below it remains, in any histogram of the message, or if any choice of merges below it would make the message fit.
 4. A message is never larger than its allowance, and merging stops as soon as it fits. It's refused only if no merging would make it fit.
-5. No bytes and no arguments crash the program that calls the library, and what's refused changes nothing. The one exception is combining a report with itself through the generated latency.h, which aborts.
+5. No bytes and no arguments crash the program that calls the wrapper, nor does a negative size, and what's refused changes nothing. But the wrapper can't notice an untrue size below 2^63. The same holds through the generated latency.h, except that every size there has to be true, and combining a report with itself aborts.
 6. `decode` accepts just the bytes that `encode` can write.
 7. A number that's passed through the C++ wrapper means just what was written, or the call is refused or doesn't compile.
 8. A sample is counted under the name that it was given, and no other, through any adding, naming, sending and combining.
@@ -24,6 +24,7 @@ They hold for named reports, their messages and their pools, as for unnamed ones
 - A prefix that matches every name or none gives the same bytes as no prefix. In an unnamed report nothing matches.
 - A prefix that's neither empty nor a good name is refused as a bad name, whatever the report. If a number is wrong as well, either may be the one that's refused.
 - A number that's too large for 64 bits counts as the largest that isn't. An `Error` that's made from a number outside 0 to 255 has the unknown code 255.
+- A size of 2^63 or more is refused before the report is looked at. If two arguments have one, either may be the one that's refused.
 - If both an allowance and a threshold are negative, the allowance is the one that's refused.
 - A message may be under its allowance. It isn't padded, and bytes after its end are refused.
 - A report with no histograms combines with any other. One that has histograms, even empty ones, has to match in kind, and if it's unnamed, in number.

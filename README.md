@@ -35,6 +35,8 @@ The wrapper takes any integer or plain enum as a number. A floating-point value 
 
 Counts and messages are passed as a `std::span`, which takes no container of another type. If you build one in braces from a variable of the wrong type, GCC only warns, so compile with `-Werror=narrowing`.
 
+A size of 2^63 or more is refused, since that's what a negative one becomes, such as the -1 of a failed `recv`. A message is then refused as `latency_Problem_malformed`, counts as `too_many_buckets`, a name or a prefix as `bad_name`, and a list of names as `different_sizes`. The wrapper can't notice an untrue size below 2^63, which can crash your program.
+
 ## Names
 A name is 1 to 32 bytes, each a printable ASCII character other than a space, and any other is refused as `latency_Problem_bad_name`. Names compare byte for byte. Pass a literal, a `std::string`, a `std::string_view`, a `char` array or a C string. A literal or any other array ends at its first zero byte, if it has one, but every byte of a `std::string` or a `std::string_view` counts.
 
@@ -120,6 +122,7 @@ Where the proofs stop:
 - That `add` without a name merges no buckets.
 - That the bytes follow the written format, and which problem a refusal names.
 - That the wrapper refuses fractions and negative numbers, and changes no other number's meaning. Each parameter is tried with floating-point types, and with the edges of integers of up to 128 bits.
+- That the wrapper refuses a negative size, wherever it takes a message, a list or a string.
 - That the wrapper passes a name on whole, from each kind of string, and ends an array at its first zero.
 - That a collector with 5,000 names takes 100,000 messages in under 10 seconds.
 - The rest of the wrapper, and that no number aborts a call on its way into Stet. The C++ tests also check totals, percentiles and the slow tail against raw samples, at every allowance for 90 made-up matches.
@@ -135,5 +138,5 @@ Other times, and memory use, were only measured by hand.
 | proved.stet | The rules, stated of the original samples |
 | cpp/ | The C++ wrapper, the example and the C++ tests |
 | test/hosts.sh | Builds the library and runs the C++ programs, from this folder |
-| test/names.sh | The same, for the tests of names, of prefixes and of a collector's speed |
+| test/names.sh | The same, for the tests of names, of prefixes, of sizes and of a collector's speed |
 | test/races.sh | Runs the test of threads under Helgrind, if valgrind is installed |

@@ -1,7 +1,8 @@
 // The C++20 interface of the latency library. It wraps the generated latency.h, so that values free
 // themselves and a refusal is an exception. A program built without exceptions can use latency.h.
 //
-// Every delay is in microseconds.
+// Every delay is in microseconds. A span, a string view or a list of names has to have its true
+// size. One of 2^63 or more, which is what a negative size becomes, is refused.
 #pragma once
 
 #include <algorithm>
@@ -9,6 +10,7 @@
 #include <cstdint>
 #include <initializer_list>
 #include <limits>
+#include <ranges>
 #include <span>
 #include <stdexcept>
 #include <string>
@@ -98,6 +100,18 @@ class Error : public std::runtime_error {
   }
 };
 
+namespace detail {
+
+// Returns a range's size. One of 2^63 or more was negative, such as the -1 of a failed read, and
+// is refused before any item is read.
+size_t checked_size(auto &range, latency_Problem otherwise) {
+  auto size = static_cast<size_t>(std::ranges::size(range));
+  if (size > INT64_MAX) throw Error(otherwise);
+  return size;
+}
+
+}  // namespace detail
+
 // The type of every name or prefix that's passed in. Pass a literal, a std::string, a
 // std::string_view, a char array or a C string. A good name is 1 to 32 bytes, each a printable
 // ASCII character other than a space, and a call that's given any other refuses it.
@@ -108,7 +122,10 @@ class Name {
  public:
   template <class T>
     requires std::is_class_v<T> && std::is_convertible_v<const T &, std::string_view>
-  Name(const T &text) : text_(std::string_view(text)) {}
+  Name(const T &text) {
+    std::string_view view(text);
+    text_.assign(view.data(), detail::checked_size(view, latency_Problem_bad_name));
+  }
 
   // An array ends at its first zero, if it has one, and may have anything after that.
   template <size_t size>
@@ -185,13 +202,14 @@ class Report {
 
   // Appends an unnamed histogram. At level n, a delay is counted in `counts[slot_of(delay) >> n]`.
   void add(std::span<const uint64_t> counts, WholeNumber level = 0) {
-    detail::checked(
-        latency_Report_add(&handle_, {counts.data(), counts.size()}, level.closest<int64_t>()));
+    size_t size = detail::checked_size(counts, latency_Problem_too_many_buckets);
+    detail::checked(latency_Report_add(&handle_, {counts.data(), size}, level.closest<int64_t>()));
   }
 
   // Adds samples to the histogram of this name, which is made if it's new.
   void add(const Name &name, std::span<const uint64_t> counts, WholeNumber level = 0) {
-    detail::checked(latency_Report_add_named(&handle_, name.bytes(), {counts.data(), counts.size()},
+    size_t size = detail::checked_size(counts, latency_Problem_too_many_buckets);
+    detail::checked(latency_Report_add_named(&handle_, name.bytes(), {counts.data(), size},
                                              level.closest<int64_t>()));
   }
 
@@ -220,7 +238,8 @@ class Report {
 
   // Reads a message, and refuses any bytes that `encode` couldn't have returned.
   static Report decode(std::span<const uint8_t> message) {
-    return Report(detail::checked(latency_Report_decode({message.data(), message.size()})).ok);
+    size_t size = detail::checked_size(message, latency_Problem_malformed);
+    return Report(detail::checked(latency_Report_decode({message.data(), size})).ok);
   }
 
   // Adds the samples of each of another report's histograms to the one with the same name here, and
@@ -240,6 +259,9 @@ class Report {
   // range. Positions that get the same name have their samples added.
   template <class Names = std::initializer_list<Name>>
   void assign_names(Names &&names) {
+    if constexpr (std::ranges::sized_range<Names>) {
+      detail::checked_size(names, latency_Problem_different_sizes);
+    }
     std::vector<Name> owned;
     for (auto &&name : names) owned.push_back(name);
     std::vector<latency_Bytes> given;
