@@ -616,6 +616,58 @@ test "a bad prefix can't be favored, whatever the report" {
   expect report.encode_favoring(1000, slow, prefix) fails :bad_name
 }
 
+// ## Favoring never makes a histogram worse
+
+// Merging a casual mode's two buckets of 40 adds a byte.
+fn with_casual_modes(modes: Size) -> Report {
+  var report = named_report([("eu/ranked", [33, 34, 45, 60])])
+  for mode in 1..=modes {
+    delays = List.filled(40, u64(95)) + List.filled(40, u64(97)) + [99]
+    report.add_named("casual{mode}", counts_in_ms(delays), 0)
+  }
+
+  report
+}
+
+// `eu/ranked`, after just its narrowest merge.
+const barely_merged: List<(u64, u64, Int)> = [
+  (32_768, 34_815, 2),
+  (44_032, 45_055, 1),
+  (59_392, 60_415, 1),
+]
+
+test "a favored histogram doesn't lose its middle where no prefix would keep it" {
+  report = with_casual_modes(7)
+  message = report.encode_favoring(119, slow, "eu/ranked")
+  expect message.size == 119 and message == report.encode(119, slow)
+  expect Report.decode(message).histograms[..7] == report.histograms[..7]
+  expect rows(Report.decode(message), 7) == barely_merged
+
+  expect favoring(report, "eu/ranked", 120) == report
+  prefix = each("eu/ranked", "")
+  expect report.encode_favoring(118, slow, prefix).size == 113
+  expect rows(favoring(report, prefix, 118), 7) == [(32_768, 65_535, 4)]
+}
+
+test "a favored histogram doesn't pay for another's merge that added a byte" {
+  report = with_casual_modes(1)
+  (allowance, high) = each((u64(35), u64(34_815)), (34, 49_151))
+  expect report.encode_favoring(allowance, slow, "eu/ranked").size == allowance
+  expect favoring(report, "eu/ranked", allowance).percentile(1, 500_000)
+    == DelayRange { low: 32_768, high }
+  expect rows(favoring(report, "eu/ranked", 35), 0) == rows(report, 0)
+}
+
+test "favoring makes none of several favored histograms worse" {
+  var report = with_casual_modes(1)
+  report.add_named("eu/solo", counts_in_ms([18, 19, 21, 24]), 0)
+
+  arrived = favoring(report, "eu/", 53)
+  expect report.encode_favoring(53, slow, "eu/").size == 53
+  expect rows(arrived, 0) == rows(report, 0) and rows(arrived, 2) == rows(report, 2)
+  expect rows(arrived, 1) == barely_merged
+}
+
 // ## Names, against a plain list of what was measured
 
 // There are few, so that they often meet, and some begin with others.
