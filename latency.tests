@@ -1,3 +1,5 @@
+import random
+
 const max_total = u64(Int.max_value())
 
 fn report_of(counts: [u64], level: Int = 0) -> Report {
@@ -619,13 +621,13 @@ test "a bad prefix can't be favored, whatever the report" {
 // ## Favoring never makes a histogram worse
 
 // Merging a casual mode's two buckets of 40 adds a byte.
+fn casual_counts() -> List<u64> {
+  counts_in_ms(List.filled(40, u64(95)) + List.filled(40, u64(97)) + [99])
+}
+
 fn with_casual_modes(modes: Size) -> Report {
   var report = named_report([("eu/ranked", [33, 34, 45, 60])])
-  for mode in 1..=modes {
-    delays = List.filled(40, u64(95)) + List.filled(40, u64(97)) + [99]
-    report.add_named("casual{mode}", counts_in_ms(delays), 0)
-  }
-
+  for mode in 1..=modes { report.add_named("casual{mode}", casual_counts(), 0) }
   report
 }
 
@@ -666,6 +668,47 @@ test "favoring makes none of several favored histograms worse" {
   expect report.encode_favoring(53, slow, "eu/").size == 53
   expect rows(arrived, 0) == rows(report, 0) and rows(arrived, 2) == rows(report, 2)
   expect rows(arrived, 1) == barely_merged
+}
+
+// Each name has a casual mode's samples, or scattered ones at several levels, or both.
+fn awkward_report(edit rng: random.Rng) -> Report {
+  var report = Report.new()
+  for name in few_names {
+    if rng.below(3) > 0 { report.add_named(name, casual_counts(), 0) }
+    while rng.below(3) == 0 {
+      delays = List.filled_by(rng.below(7), _ => u64(30 + rng.below(90)))
+      level = max(rng.below(8) - 4, 0)
+      report.add_named(name, counts_in_ms(delays, level), level)
+    }
+  }
+
+  report
+}
+
+// The samples of a bucket arrive in the narrowest one that has all its delays.
+fn width_on_arrival(sent: DelayRange, arrived: Report, position: Int) -> u64 {
+  around = rows(arrived, position).filter(row => row.0 <= sent.low and sent.high <= row.1)
+  around.map(row => row.1 - row.0).min() else panic("no bucket has the samples")
+}
+
+test "no favored sample arrives in a wider bucket than with no prefix" (
+  seed: u64,
+  favorite: NameIndex,
+) {
+  var rng = random.new(seed)
+  report = awkward_report(edit rng)
+  prefix = few_names[favorite]
+  for allowance in 0..=u64(report.encode(u64.max_value(), slow).size) {
+    plain = received(report, allowance, slow) catch :allowance_too_small { continue }
+    arrived = favoring(report, prefix, allowance)
+    for i, name in report.names {
+      if not name.starts_with(prefix) { continue }
+      for bucket in report.buckets(i) {
+        width = width_on_arrival(bucket.delays, arrived, i)
+        expect width <= width_on_arrival(bucket.delays, plain, i)
+      }
+    }
+  }
 }
 
 // ## Names, against a plain list of what was measured

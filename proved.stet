@@ -336,6 +336,24 @@ pub proof fn favoring_all_or_none_changes_no_byte(
   }
 }
 
+// A favored histogram arrives whole, or else with no sample in a wider bucket than with no prefix.
+pub proof fn favoring_never_backfires(
+  report: Report,
+  allowance: u64,
+  threshold: u64,
+  prefix: [u8],
+  favorite: Size,
+) {
+  require favorite < report.names.size and report.names[favorite].starts_with(prefix)
+
+  claim if report.encode_favoring(allowance, threshold, prefix) returns message {
+    received = Report.decode(message).histograms[favorite]
+    plain = Report.decode(report.encode(allowance, threshold)).histograms[favorite]
+    received == report.histograms[favorite]
+      or histogram.is_no_wider(received.entries, plain.entries)
+  }
+}
+
 // Whether each name begins with the prefix.
 spec fn matching(report: Report, prefix: [u8]) -> List<Bool> {
   report.names.map(name => name.starts_with(prefix))

@@ -198,6 +198,25 @@ pub fn Histogram.join(edit self, bucket: Bucket, from: Size, end: Size) {
   prove @entries == before[..from] + [joined] + before[end..]
 }
 
+// Whether the entry at this position has a sample, if they're numbered from 0 in the entries'
+// order. A merge joins neighbors, so a sample keeps its number through any merging.
+spec fn has_sample(entries: [Entry], at: Int, sample: Int) -> Bool {
+  0 <= at < entries.size and total_of(entries[..at]) <= sample < total_of(entries[..at + 1])
+}
+
+// Given two mergings of one histogram, whether no sample's bucket is wider in `a` than in `b`.
+pub spec fn is_no_wider(a: [Entry], b: [Entry]) -> Bool {
+  every i in 0..a.size {
+    every j in 0..b.size {
+      every sample: Int {
+        if has_sample(a, i, sample) and has_sample(b, j, sample) {
+          a[i].bucket.level <= b[j].bucket.level
+        }
+      }
+    }
+  }
+}
+
 // Whether `sum` says all that the other two say about their samples, and no more.
 pub spec fn is_sum_of(sum: [Entry], a: [Entry], b: [Entry]) -> Bool {
   total_of(sum) == total_of(a) + total_of(b)
