@@ -72,7 +72,7 @@ proof fn turns_are_steps(
   }
 }
 
-// The message stays too large through a turn that no bucket has.
+// The message stays too large through a turn that no bucket has, or just a single slot.
 proof fn idle_steps_are_too_few(
   sent: [Histogram],
   originals: [Histogram],
@@ -86,8 +86,9 @@ proof fn idle_steps_are_too_few(
   require are_all_too_few(turn * sent.size + 1, originals, favored, allowance, threshold)
   require every i in 0..sent.size {
     taken = turns_taken(turn, is_favored(favored, i))
-    taken == turns_taken(turn + 1, is_favored(favored, i))
-      or every bucket: buckets.Bucket { merging.turn_of(bucket, threshold) != taken }
+    taken == turns_taken(turn + 1, is_favored(favored, i)) or every bucket: buckets.Bucket {
+      merging.turn_of(bucket, threshold) != taken or bucket.level == 0
+    }
   }
 
   claim is_at_turn(sent, originals, favored, turn + 1, 0, threshold)

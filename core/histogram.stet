@@ -36,7 +36,7 @@ pub spec fn is_in_order(entries: [Entry]) -> Bool {
   every i in 1..entries.size { entries[i - 1].bucket.is_before(entries[i].bucket) }
 }
 
-proof fn all_pairs_are_in_order(entries: [Entry]) {
+pub proof fn all_pairs_are_in_order(entries: [Entry]) {
   require is_in_order(entries)
 
   claim every j in 0..entries.size {

@@ -59,12 +59,16 @@ pub proof fn turns_are_in_order(a: Bucket, b: Bucket, threshold: u64) {
     }
 }
 
-// Returns the bucket that has this turn. Most turns have none.
+// Returns the bucket that has this turn. Most turns have none. A single slot is left out, since it
+// can't hold two entries, and trying it would double the work.
 pub fn bucket_of_turn(turn: Size, threshold: u64) -> Bucket? {
-  claim every bucket: Bucket { (result == bucket) == (turn_of(bucket, threshold) == turn) }
+  claim every bucket: Bucket {
+    (result == bucket) == (turn_of(bucket, threshold) == turn and bucket.level > 0)
+  }
 
   first = turn % slot_count
   bucket = buckets.around(first, turn % fast_turns / slot_count)
+  if bucket.level == 0 { return none }
   if bucket.first == first and turn_of(bucket, threshold) == turn { bucket } else { none }
 }
 

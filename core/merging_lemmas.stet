@@ -10,9 +10,12 @@ pub proof fn inside_fast_is_fast(outer: Bucket, inner: Bucket, threshold: u64) {
 
 pub proof fn idle_turn(entries: [Entry], original: [Entry], turn: Size, threshold: u64) {
   require is_merged_for(entries, original, turn, threshold)
-  require every bucket: Bucket { turn_of(bucket, threshold) != turn }
+  require histogram.is_in_order(entries)
+  require every bucket: Bucket { turn_of(bucket, threshold) != turn or bucket.level == 0 }
 
   claim is_merged_for(entries, original, turn + 1, threshold)
+
+  histogram.all_pairs_are_in_order(entries)
 }
 
 pub proof fn bucket_has_its_turn(
