@@ -18,6 +18,7 @@ They hold for named reports, their messages and their pools, as for unnamed ones
 10. A name is never trimmed, cut short or dropped. In a message it costs its length plus one byte, and naming costs nothing else.
 11. Favoring changes only which buckets are merged, and never a name, a total, or whether an allowance is too small. The prefix isn't sent.
 12. A message that fits as it is loses nothing.
+13. No sample of a favored histogram arrives in a wider bucket than it would with no prefix. That outranks the order of favored merges.
 
 ## Other rules that a user would notice
 - Among merges of the same width, the fastest bucket goes first, and then the earliest histogram. With a prefix, that's the order within the favored histograms, and within the others.

@@ -62,7 +62,7 @@ In a message each name costs its length plus one byte, out of the allowance. A r
 
 So a favored histogram does lose its crowded middle before any other loses its slow tail. A prefix that matches every name, or none, gives the same bytes as no prefix, and one that's neither empty nor a good name is refused as `latency_Problem_bad_name`. The prefix isn't sent, so a receiver needs no change, and a collector that sends a sum on has to give its own. In C, the call is `latency_Report_encode_favoring`.
 
-**Favoring can backfire, though rarely.** If the others' merges add bytes, a favored histogram has to make up for them, and can arrive coarser than it would with no prefix. If merges are [passed over](#when-merges-are-passed-over), it can even lose its whole middle while the others arrive whole. [REVIEWS.md](REVIEWS.md) has examples.
+**Favoring never makes a favored histogram worse.** The others' merges can add bytes, which a favored histogram would have to make up for. If that, or [passing merges over](#when-merges-are-passed-over), would put any favored sample in a wider bucket than no prefix does, the message with no prefix is sent instead.
 
 ## How it works
 - **Buckets.** There are 1,024 at the finest level, each no wider than 1/32 of the delays in it, apart from the last, which has everything from about 19 hours up. Each level above joins them in pairs. If you count at level n, in `counts[slot_of(delay) >> n]`, call `add(counts, n)` with at most `1024 >> n` counts, so not with a whole `latency::Counts`. A histogram can have up to 2^63 - 1 samples.
@@ -98,13 +98,15 @@ These hold for any samples and any favored prefix, provided that the caller coun
 - If a message fits as it is, nothing is merged.
 - If any choice of fast merges would make it fit, every slow bucket arrives as it was. If a slow bucket is merged, no histogram has a fast merge left.
 - Each bucket that's sent is an original one, or the smallest that holds two of them.
-- Merges are made in order, and stop as soon as the message fits, unless some are [passed over](#when-merges-are-passed-over).
+- Merges are made in order, and stop as soon as the message fits, unless some are [passed over](#when-merges-are-passed-over). The order is the one for no prefix if that's the message that's sent.
 
 **Favoring**
 - A good prefix changes no name, no total and no refusal. If it matches every name, or none, it changes no byte.
 - If any choice of fast merges in the other histograms would make the message fit, the favored ones arrive whole.
-- Unless merges are passed over, a favored histogram is merged only when no other has a fast merge left.
-- A favored histogram's slow buckets are merged only when every other histogram is down to one bucket.
+- A favored histogram arrives whole, or else with no sample in a wider bucket than it would with no prefix.
+- If the favored order would break that rule, the message is the one with no prefix. In every other message:
+  - Unless merges are passed over, a favored histogram is merged only when no other has a fast merge left.
+  - A favored histogram's slow buckets are merged only when every other histogram is down to one bucket.
 
 **Refusals**
 - `encode` refuses only a bad prefix, or an allowance that no merging could meet. An allowance of 8 bytes, plus 13 for each histogram, plus what the names cost, is always enough.
@@ -116,8 +118,10 @@ Where the proofs stop:
 - When merges are passed over, they say that the message fits and has only fast merges, but not how much detail it keeps. That it's the shortest such message is only tested.
 - They take three definitions from the code: which delays a slot has, which slots a bucket has, and how a bucket's place is written in a message. Examples worked by hand test those.
 - They take a "choice of fast merges" to be as `is_by_fast_merges` defines it, in [core/shortest.stet](core/shortest.stet). That this covers every series of single merges is only tested, against a model that tries them all on small histograms.
+- To compare two messages, they number a histogram's samples in the order of its buckets. That merging keeps each sample's number is only tested, against a model that finds the narrowest bucket around it.
 
 ## What's only tested
+- That the message with no prefix never replaces a favored one if it has a slow merge.
 - That the finest buckets are as narrow as stated. The test tries all 1,024.
 - That `add` without a name merges no buckets.
 - That the bytes follow the written format, and which problem a refusal names.

@@ -135,8 +135,9 @@ export fn Report.encode(self, allowance: u64, slow_threshold: u64) -> List<u8> f
 }
 
 // Like `encode`, but favors the histograms whose names begin with the prefix. Their fast buckets
-// are merged after the others' fast ones, and their slow buckets last of all. A prefix is empty or
-// a good name, and one that matches every name, or none, changes nothing.
+// are merged after the others' fast ones, and their slow buckets last of all. If that would put any
+// of their samples in a wider bucket than `encode` does, the message is `encode`'s. A prefix is
+// empty or a good name, and one that matches every name, or none, changes nothing.
 export fn Report.encode_favoring(
   self,
   allowance: u64,
@@ -154,7 +155,7 @@ export fn Report.encode_favoring(
   if not names.is_prefix(prefix) { fail :bad_name }
   room = allowance.checked_sub(u64(wire.names_size(@names))) else fail :allowance_too_small
   favored = names.favored_by(@names, prefix)
-  sent = fitting.fitted(@histograms, favored, room, slow_threshold) else fail :allowance_too_small
+  sent = fitting.to_send(@histograms, favored, room, slow_threshold) else fail :allowance_too_small
   wire.write(sent, @names)
 }
 

@@ -259,7 +259,8 @@ pub proof fn the_tail_is_kept_if_it_can_be(
 }
 
 // Merges are made in their order, up to the first that makes the message fit. The one exception is
-// a choice of fast merges that fits where making them in order never does.
+// a choice of fast merges that fits where making them in order never does. If favoring would
+// backfire, the order is the one for no prefix.
 pub proof fn merging_stops_where_it_fits(
   report: Report,
   allowance: u64,
@@ -267,11 +268,12 @@ pub proof fn merging_stops_where_it_fits(
   prefix: [u8],
 ) {
   spec originals = report.histograms
-  spec favored = names.favored_by(report.names, prefix)
 
   claim if report.encode_favoring(allowance, threshold, prefix) returns message {
     received = Report.decode(message).histograms
     room = allowance - u64(cost_of_names(report))
+    asked = names.favored_by(report.names, prefix)
+    favored = if fitting.backfires(originals, asked, room, threshold) { [] } else { asked }
     received == originals
       or fitting.is_first_fit(received, originals, favored, room, threshold)
       or fitting.is_out_of_turn(received, originals, favored, room, threshold)
@@ -352,6 +354,10 @@ pub proof fn favoring_never_backfires(
     received == report.histograms[favorite]
       or histogram.is_no_wider(received.entries, plain.entries)
   }
+
+  prove every each: Histogram { histogram.is_no_wider(each.entries, each.entries) } by {
+    histogram.is_as_wide_as_itself(each.entries)
+  }
 }
 
 // Whether each name begins with the prefix.
@@ -383,6 +389,7 @@ pub proof fn the_favored_are_kept_if_they_can_be(
 
 // A favored histogram is merged only once another has no fast merge left, unless merges were passed
 // over to save the slow buckets. Its own slow buckets wait until the other has no merge at all.
+// Only where that order would backfire is the message the one with no prefix instead.
 pub proof fn the_others_give_way_first(
   report: Report,
   allowance: u64,
@@ -403,13 +410,23 @@ pub proof fn the_others_give_way_first(
     received[favorite] == originals[favorite]
       or has_no_fast_merge(received[other].entries, threshold)
       or fitting.is_out_of_turn(received, originals, favored, room, threshold)
+      or fitting.backfires(originals, favored, room, threshold)
   }
 
   claim if report.encode_favoring(allowance, threshold, prefix) returns message {
     received = Report.decode(message).histograms
+    room = allowance - u64(cost_of_names(report))
     slow_entries(received[favorite].entries, threshold)
         == slow_entries(originals[favorite].entries, threshold)
       or received[other].entries.size <= 1
+      or fitting.backfires(originals, favored, room, threshold)
+  }
+
+  claim if report.encode_favoring(allowance, threshold, prefix) returns message {
+    room = allowance - u64(cost_of_names(report))
+    if fitting.backfires(originals, favored, room, threshold) {
+      message == report.encode(allowance, threshold)
+    }
   }
 }
 

@@ -147,7 +147,60 @@ pub spec fn is_out_of_turn(
     )
 }
 
-// Returns the histograms to send, or none if they don't fit even with one bucket each.
+// Whether the rounds would put a favored sample in a wider bucket than favoring nothing does.
+pub spec fn backfires(
+  originals: [Histogram],
+  favored: [Bool],
+  allowance: u64,
+  threshold: u64,
+) -> Bool {
+  fitted(originals, favored, allowance, threshold) is some(sent)
+    and fitted(originals, [], allowance, threshold) is some(plain)
+    and any i in 0..originals.size {
+      is_favored(favored, i)
+        and sent[i] != originals[i]
+        and not histogram.is_no_wider(sent[i].entries, plain[i].entries)
+    }
+}
+
+// Returns the histograms to send, or none if they don't fit even with one bucket each. The others'
+// merges can add bytes, which a favored histogram then has to make up for. If that would leave it
+// worse off than favoring nothing, nothing is favored.
+pub fn to_send(
+  originals: [Histogram],
+  favored: [Bool],
+  allowance: u64,
+  threshold: u64,
+) -> List<Histogram>? {
+  claim result
+    == if backfires(originals, favored, allowance, threshold) {
+      fitted(originals, [], allowance, threshold)
+    } else {
+      fitted(originals, favored, allowance, threshold)
+    }
+
+  claim if fast_merges_are_enough(originals, allowance, threshold) {
+    result is some(sent) and keeps_slow_buckets(sent, originals, threshold)
+  }
+
+  claim if others_fast_merges_are_enough(originals, favored, allowance, threshold) {
+    result is some(sent) and keeps_favored(sent, originals, favored)
+  }
+
+  sent = try fitted(originals, favored, allowance, threshold)
+  is_whole = every i in 0..sent.size { not is_favored(favored, i) or sent[i] == originals[i] }
+  if is_whole { return sent }
+
+  plain = try fitted(originals, [], allowance, threshold)
+  for i, merged in sent {
+    if not is_favored(favored, i) or merged == originals[i] { continue }
+    if merged.has_wider_sample_than(plain[i]) { return plain }
+  }
+
+  sent
+}
+
+// Returns the histograms after the rounds of merging, or none if they never fit.
 pub fn fitted(
   originals: [Histogram],
   favored: [Bool],

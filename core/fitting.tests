@@ -68,9 +68,21 @@ fn merged_in_order(
   }
 }
 
+// The samples of an original entry are in the narrowest bucket that contains its own.
+fn level_of(entry: Entry, sent: Histogram) -> Int {
+  around = sent.entries.filter(each => each.bucket.contains(entry.bucket))
+  around.map(each => each.bucket.level).min() else panic("no bucket has the samples")
+}
+
+fn widens_a_sample(original: Histogram, sent: Histogram, plain: Histogram) -> Bool {
+  original.entries.any(entry => level_of(entry, sent) > level_of(entry, plain))
+}
+
 // At every allowance, the merges are of the first kind that's enough: fast ones that spare the
 // favored histograms, any fast ones, or any at all. The message is refused only if none are. It's
-// the first in order that fits if that's of this kind, and otherwise the shortest that is.
+// the first in order that fits if that's of this kind, and otherwise the shortest that is. But if
+// that widens a favored sample, it's the message that favors nothing, and never one with a slow
+// merge.
 fn expect_best_fit(originals: [Histogram], favored: [Bool], threshold: u64) {
   by_fast_merges = originals.map(original => after_any_merges(original, threshold))
   by_any_merges = originals.map(original => after_any_merges(original, u64.max_value()))
@@ -92,6 +104,15 @@ fn expect_best_fit(originals: [Histogram], favored: [Bool], threshold: u64) {
     first_fit = stages.first_where(stage => wire.write(stage).size <= allowance) else never
     is_allowed = every i in 0..sent.size { allowed[i].has(first_fit[i]) }
     if is_allowed { expect sent == first_fit } else { expect wire.write(sent).size == fewest }
+
+    if favored.is_empty() { continue }
+    plain = fitted(originals, [], allowance, threshold) else panic("{allowance} was refused")
+    is_worse = any i in 0..favored.size {
+      favored[i] and widens_a_sample(originals[i], sent[i], plain[i])
+    }
+
+    expect to_send(originals, favored, allowance, threshold) == if is_worse { plain } else { sent }
+    expect not is_worse or every i in 0..plain.size { by_fast_merges[i].has(plain[i]) }
   }
 }
 
@@ -130,5 +151,23 @@ test "matches the model when some histograms are favored" (seed: u64) {
   favored = List.filled_by(originals.size, _ => rng.below(2) == 0)
   for edge in 400..416 by 3 {
     expect_best_fit(originals, favored, buckets.highest_delay(edge))
+  }
+}
+
+test "matches the model when the others' merges add bytes" (seed: u64) {
+  var rng = random.new(seed)
+  costly = histogram.from_counts(List.filled(414, u64(0)) + [40, 40, 1], 0)
+  originals = [crowded(edit rng), costly, crowded(edit rng), costly]
+  expect_best_fit(originals, [true, false, true, false], buckets.highest_delay(415))
+}
+
+test "a wider sample is found between any two mergings of a histogram" (seed: u64) {
+  var rng = random.new(seed)
+  original = crowded(edit rng)
+  mergings = after_any_merges(original, u64.max_value())
+  for a in mergings {
+    for b in mergings {
+      expect a.has_wider_sample_than(b) == widens_a_sample(original, a, b)
+    }
   }
 }

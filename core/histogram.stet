@@ -198,23 +198,64 @@ pub fn Histogram.join(edit self, bucket: Bucket, from: Size, end: Size) {
   prove @entries == before[..from] + [joined] + before[end..]
 }
 
-// Whether the entry at this position has a sample, if they're numbered from 0 in the entries'
-// order. A merge joins neighbors, so a sample keeps its number through any merging.
-spec fn has_sample(entries: [Entry], at: Int, sample: Int) -> Bool {
-  0 <= at < entries.size and total_of(entries[..at]) <= sample < total_of(entries[..at + 1])
+// Whether two entries have a sample in common, if each list's samples are numbered in its order. A
+// merge joins neighbors, so a sample keeps its number through any merging.
+spec fn share_a_sample(a: [Entry], i: Int, b: [Entry], j: Int) -> Bool {
+  0 <= i < a.size
+    and 0 <= j < b.size
+    and total_of(a[..i]) < total_of(b[..j + 1])
+    and total_of(b[..j]) < total_of(a[..i + 1])
 }
 
 // Given two mergings of one histogram, whether no sample's bucket is wider in `a` than in `b`.
 pub spec fn is_no_wider(a: [Entry], b: [Entry]) -> Bool {
   every i in 0..a.size {
     every j in 0..b.size {
-      every sample: Int {
-        if has_sample(a, i, sample) and has_sample(b, j, sample) {
-          a[i].bucket.level <= b[j].bucket.level
+      if share_a_sample(a, i, b, j) { a[i].bucket.level <= b[j].bucket.level }
+    }
+  }
+}
+
+proof fn totals_grow(entries: [Entry]) {
+  claim every j in 0..=entries.size {
+    every i in 0..=j { total_of(entries[..i]) <= total_of(entries[..j]) }
+  }
+}
+
+pub proof fn is_as_wide_as_itself(entries: [Entry]) {
+  claim is_no_wider(entries, entries)
+
+  totals_grow(entries)
+}
+
+// Walks through the samples of two mergings of one histogram, side by side.
+pub fn Histogram.has_wider_sample_than(self, other: Histogram) -> Bool {
+  claim result == not is_no_wider(@entries, other.entries)
+
+  (own, others) = (@entries[..], other.entries[..])
+  proof totals_grow(own)
+  proof totals_grow(others)
+  var i: Size = 0, j: Size = 0, own_seen = 0, others_seen = 0
+  while i < own.size and j < others.size {
+    invariant i <= own.size and own_seen == total_of(own[..i])
+    invariant j <= others.size and others_seen == total_of(others[..j])
+    invariant i == own.size or others_seen < total_of(own[..i + 1])
+    invariant j == others.size or own_seen < total_of(others[..j + 1])
+    invariant every a in 0..own.size {
+      every b in 0..others.size {
+        if (a < i or b < j) and share_a_sample(own, a, others, b) {
+          own[a].bucket.level <= others[b].bucket.level
         }
       }
     }
+
+    if own[i].bucket.level > others[j].bucket.level { return true }
+    (own_end, others_end) = (own_seen + own[i].count, others_seen + others[j].count)
+    if own_end <= others_end { (i, own_seen) = (i + 1, own_end) }
+    if others_end <= own_end { (j, others_seen) = (j + 1, others_end) }
   }
+
+  false
 }
 
 // Whether `sum` says all that the other two say about their samples, and no more.

@@ -225,8 +225,9 @@ class Report {
   }
 
   // The same, but favors the histograms whose names begin with the prefix. Their fast buckets are
-  // merged after the others' fast ones, and their slow buckets last of all. A prefix is empty or a
-  // good name, and one that matches every name, or none, changes nothing.
+  // merged after the others' fast ones, and their slow buckets last of all. If that would put any
+  // of their samples in a wider bucket than no prefix does, the message is the one with no prefix.
+  // A prefix is empty or a good name, and one that matches every name, or none, changes nothing.
   std::vector<uint8_t> encode(WholeNumber allowance, WholeNumber slow_threshold,
                               const Name &favored_prefix) const {
     uint64_t room = detail::not_negative(allowance, latency_Problem_allowance_too_small);
