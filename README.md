@@ -143,4 +143,5 @@ Other times, and memory use, were only measured by hand.
 | cpp/ | The C++ wrapper, the example and the C++ tests |
 | test/hosts.sh | Builds the library and runs the C++ programs, from this folder |
 | test/names.sh | The same, for the tests of names, of prefixes, of sizes and of a collector's speed |
+| test/large.sh | The same, for the speed of combining and naming large reports |
 | test/races.sh | Runs the test of threads under Helgrind, if valgrind is installed |

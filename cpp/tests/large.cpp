@@ -1,0 +1,109 @@
+// Checks that reports with hundreds of thousands of names are combined and named quickly.
+#include <chrono>
+#include <cstdio>
+
+#include "expect.hpp"
+#include "latency.hpp"
+
+namespace {
+
+using latency::Report;
+using Names = std::vector<std::string>;
+
+const int name_count = 200'000;
+
+// Returns `name_count` names in order, each a prefix and a number of six digits.
+Names numbered(const std::string &prefix, int first = 0, int step = 1) {
+  Names names;
+  for (int i = 0; i < name_count; ++i) {
+    names.push_back(prefix + std::to_string(1'000'000 + first + i * step).substr(1));
+  }
+  return names;
+}
+
+std::vector<uint64_t> samples_at(int delay_in_ms, uint64_t count = 1) {
+  std::vector<uint64_t> counts(latency::slot_of(delay_in_ms * 1000) + 1);
+  counts.back() = count;
+  return counts;
+}
+
+// Each name has one sample. They have to be in order, or adding them one at a time is slow.
+Report report_of(const Names &names, int delay_in_ms) {
+  const std::vector<uint64_t> counts = samples_at(delay_in_ms);
+  Report report;
+  for (const std::string &name : names) report.add(name, counts);
+  return report;
+}
+
+Report copy_of(const Report &report) {
+  Report copy;
+  copy.combine(report);
+  return copy;
+}
+
+std::vector<uint8_t> message_of(const Report &report) { return report.encode(SIZE_MAX, 100'000); }
+
+void expect_quick(auto call) {
+  auto start = std::chrono::steady_clock::now();
+  call();
+  std::chrono::duration<double> taken = std::chrono::steady_clock::now() - start;
+  std::printf("A large call took %.2f s.\n", taken.count());
+  EXPECT(taken.count() < 5);
+}
+
+// Returns the sum, which has to be the same, and quick, either way round.
+Report sum_of(const Report &a, const Report &b) {
+  Report into_a = copy_of(a), into_b = copy_of(b);
+  expect_quick([&] { into_a.combine(b); });
+  expect_quick([&] { into_b.combine(a); });
+  EXPECT(message_of(into_a) == message_of(into_b));
+  return into_a;
+}
+
+// ---- Examples ----
+
+void two_collectors_combine_either_way_round(const Names &first, const Names &second) {
+  Report sum = sum_of(report_of(first, 18), report_of(second, 80));
+  EXPECT(sum.size() == 2 * name_count);
+  for (int i = 0; i < name_count; ++i) {
+    EXPECT(sum.total(first[i]) == 1 && sum.percentile(first[i], 0).low == 17'920);
+    EXPECT(sum.total(second[i]) == 1 && sum.percentile(second[i], 0).low == 79'872);
+  }
+}
+
+void one_total_that_is_too_large_changes_neither_collector() {
+  Report eu = report_of(numbered("eu/"), 18), us = report_of(numbered("us/"), 80);
+  for (Report *report : {&eu, &us}) report->add("zz", samples_at(18, uint64_t{1} << 62));
+  const std::vector<uint8_t> eu_before = message_of(eu), us_before = message_of(us);
+
+  EXPECT(is_refused(latency_Problem_total_too_large, [&] { eu.combine(us); }));
+  EXPECT(is_refused(latency_Problem_total_too_large, [&] { us.combine(eu); }));
+  EXPECT(eu.size() == name_count + 1 && message_of(eu) == eu_before);
+  EXPECT(us.size() == name_count + 1 && message_of(us) == us_before);
+}
+
+// The histogram at position i has i + 1 samples.
+Report unnamed_report() {
+  Report report;
+  for (int i = 0; i < name_count; ++i) report.add(samples_at(18, i + 1));
+  return report;
+}
+
+void names_are_given_in_reverse() {
+  Report report = unnamed_report();
+  Names names = numbered("eu/");
+  std::ranges::reverse(names);
+
+  expect_quick([&] { report.assign_names(names); });
+  EXPECT(report.name_at(0) == "eu/000000" && report.total(0) == name_count);
+  EXPECT(report.total("eu/199999") == 1);
+}
+
+}  // namespace
+
+int main() {
+  two_collectors_combine_either_way_round(numbered("eu/"), numbered("us/"));
+  two_collectors_combine_either_way_round(numbered("eu/", 0, 2), numbered("eu/", 1, 2));
+  one_total_that_is_too_large_changes_neither_collector();
+  names_are_given_in_reverse();
+}
