@@ -459,6 +459,14 @@ test "naming is refused if it would make a total too large" {
   expect report.assign_names(list_of("b,a")) succeeds
 }
 
+test "naming is refused for the first position that's wrong" {
+  var report = report_of([half])
+  for _ in 0..2 { report.add([half], 0) }
+
+  expect report.assign_names(list_of("z,z,a a")) fails :total_too_large
+  expect report.assign_names(list_of(each("z z,a,a", "a,z z,a"))) fails :bad_name
+}
+
 test "a report with no histograms takes no names, and can still become either kind" {
   var report = Report.new()
   expect report.assign_names(list_of("eu")) fails :different_sizes
@@ -791,6 +799,19 @@ test "the same counts give the same message, however they were put together" (
   message = added_by_name(parts).encode(u64.max_value(), 0)
   expect sum_of(halves).encode(u64.max_value(), 0) == message
   expect sum_of(halves.reversed()).encode(u64.max_value(), 0) == message
+}
+
+test "combining hundreds of names gives what adding them one at a time does" (seed: u64) {
+  var rng = random.new(seed), halves = [Report.new(), Report.new()], whole = Report.new()
+  for edit part in halves {
+    for _ in 0..rng.below(400) {
+      (name, counts) = ("{rng.below(1000)}", List.filled_by(rng.below(3), _ => u64(rng.below(3))))
+      part.add_named(name, counts, 0)
+      whole.add_named(name, counts, 0)
+    }
+  }
+
+  expect sum_of(halves) == whole and sum_of(halves.reversed()) == whole
 }
 
 test "a pool has the buckets that combining by position gives" (parts: List<Labeled>) {

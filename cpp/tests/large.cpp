@@ -1,6 +1,7 @@
 // Checks that reports with hundreds of thousands of names are combined and named quickly.
 #include <chrono>
 #include <cstdio>
+#include <random>
 
 #include "expect.hpp"
 #include "latency.hpp"
@@ -99,9 +100,63 @@ void names_are_given_in_reverse() {
   EXPECT(report.total("eu/199999") == 1);
 }
 
+// ---- Any order ----
+
+std::mt19937 random_bits(1);
+
+// Cuts the names into runs of this length, and shuffles the runs.
+Names shuffled_in_runs(const Names &names, int run) {
+  std::vector<int> starts;
+  for (int start = 0; start < name_count; start += run) starts.push_back(start);
+  std::ranges::shuffle(starts, random_bits);
+
+  Names shuffled;
+  for (int start : starts) shuffled.insert(shuffled.end(), &names[start], &names[start] + run);
+  return shuffled;
+}
+
+// The names are split between two reports, which have a tenth of them in common.
+void any_split_is_combined_quickly(const Names &names, int first_size) {
+  Names first(names.begin(), names.begin() + first_size);
+  Names second(names.begin() + first_size - name_count / 10, names.end());
+  std::ranges::sort(first);
+  std::ranges::sort(second);
+
+  Report sum = sum_of(report_of(first, 18), report_of(second, 80));
+  EXPECT(sum.size() == name_count);
+  for (int i = 0; i < name_count; ++i) {
+    EXPECT(sum.total(names[i]) == (i < first_size) + (i >= first_size - name_count / 10));
+  }
+}
+
+void any_order_is_named_quickly(const Names &names) {
+  Report report = unnamed_report();
+  expect_quick([&] { report.assign_names(names); });
+  for (int i = 0; i < name_count; ++i) EXPECT(report.total(names[i]) == i + 1);
+}
+
+// Being quick for large reports mustn't make a small one cost as much as the collector is large.
+void a_large_collector_takes_small_messages_quickly() {
+  const Names names = numbered("eu/"), later_names = numbered("us/");
+  Report collector = report_of(names, 18);
+  expect_quick([&] {
+    for (int i = 0; i < name_count; i += 4) {
+      collector.combine(report_of({names[i], later_names[i]}, 18));
+    }
+  });
+  EXPECT(collector.pool("").total(0) == name_count + name_count / 2);
+}
+
 }  // namespace
 
 int main() {
+  for (int run : {1, 100, 20'000}) {
+    Names names = shuffled_in_runs(numbered("eu/"), run);
+    any_order_is_named_quickly(names);
+    for (int tenths : {1, 5, 9}) any_split_is_combined_quickly(names, name_count / 10 * tenths);
+  }
+  a_large_collector_takes_small_messages_quickly();
+
   two_collectors_combine_either_way_round(numbered("eu/"), numbered("us/"));
   two_collectors_combine_either_way_round(numbered("eu/", 0, 2), numbered("eu/", 1, 2));
   one_total_that_is_too_large_changes_neither_collector();
