@@ -29,6 +29,7 @@ They hold for named reports, their messages and their pools, as for unnamed ones
 - If both an allowance and a threshold are negative, the allowance is the one that's refused.
 - A message may be under its allowance. It isn't padded, and bytes after its end are refused.
 - A report with no histograms combines with any other. One that has histograms, even empty ones, has to match in kind, and if it's unnamed, in number.
+- If a list of names has several faults, naming is refused for the one at the earliest position: a bad name, or a total that becomes too large there.
 - Naming changes the report itself. One with no histograms takes an empty list, and can still become either kind.
 - Asking for a bad name is refused as a bad name, and not as no such histogram. So is a null pointer, even as a prefix.
 - A message whose names are bad, repeated or out of order is refused as malformed.

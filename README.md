@@ -73,7 +73,7 @@ So a favored histogram does lose its crowded middle before any other loses its s
 
 Four histograms of about 200 buckets each take about 1,170 bytes unmerged. Fitting them into 256 took about 220 µs, or 310 µs with two favored, decoding and combining that message 2 µs, and a percentile 4 µs.
 
-A collector with 5,000 names of 200 buckets each decoded and combined 100,000 small messages in about 0.6 s. A name that's already there is found by a binary search. A new one moves those that come after it, so taking in 5,000 new names in the worst order took 0.01 s, and 100,000 took 4 s.
+A collector with 5,000 names of 200 buckets each decoded and combined 100,000 small messages in about 0.6 s. A name that's already there is found by a binary search. A new one moves those that come after it, so taking in 5,000 new names one call at a time, in the worst order, took 0.01 s, and 100,000 took 4 s. A single call is quick in any order: combining two reports of 200,000 names each, or naming 200,000 histograms, took about 0.2 s at most.
 
 ### When merges are passed over
 A merge can add bytes, so some choice of fast merges may fit where making them in order never does. If passing over some merges keeps the favored histograms whole, or failing that the slow buckets, the shortest message that does so is sent. It can be well under the allowance.
@@ -129,6 +129,7 @@ Where the proofs stop:
 - That the wrapper refuses a negative size, wherever it takes a message, a list or a string.
 - That the wrapper passes a name on whole, from each kind of string, and ends an array at its first zero.
 - That a collector with 5,000 names takes 100,000 messages in under 10 seconds.
+- That combining or naming 200,000 histograms takes under 5 seconds, with the names in order, reversed, interleaved or shuffled.
 - The rest of the wrapper, and that no number aborts a call on its way into Stet. The C++ tests also check totals, percentiles and the slow tail against raw samples, at every allowance for 90 made-up matches.
 - That several threads may call a report's const methods at once. Four threads have to get the answers that one does, and Helgrind has to see no race.
 

@@ -120,6 +120,37 @@ fn Report.add_under(edit self, name: Name, added: Histogram) fails Problem {
   }
 }
 
+// Adds those of the names that are new, with no samples. That rebuilds the report once, where
+// adding them one at a time would move all the later names for each.
+fn Report.make_room_for(edit self, take wanted: List<Name>) {
+  proved require not @is_unnamed()
+
+  spec before = old self
+
+  claim not @is_unnamed() and every name: Name {
+    @has(name) == (before.has(name) or (old wanted).has(name))
+      and @under(name) == before.under(name)
+  }
+
+  wanted.extend(@names)
+  all_names = names.in_order(wanted)
+  var histograms = List<Histogram>()
+  for i, name in all_names {
+    invariant histograms.size == i
+    invariant every j in 0..i { histograms[j].entries == before.under(all_names[j]) }
+    invariant @names == before.names and @histograms.size == @names.size
+    invariant every j in 0..@names.size {
+      @histograms[j] == before.histograms[j] or (i > 0 and @names[j] <= all_names[i - 1])
+    }
+
+    var moved = histogram.empty()
+    if names.find(@names, name) is some(at) { swap(edit moved, edit @histograms[at]) }
+    histograms.push(moved)
+  }
+
+  self = Report { names: all_names, histograms }
+}
+
 // Returns a message of at most `allowance` bytes, merging buckets if that's needed. Those that can
 // hold a delay above `slow_threshold` are merged last. Each name takes its length and one more
 // byte. Besides those, 8 bytes, and 13 for each histogram, are always enough.
@@ -228,8 +259,12 @@ pub spec fn Report.is_union_of(self, a: Report, b: Report) -> Bool {
   }
 }
 
+// Making room costs about as much for each name as moving one this many times.
+const moves_per_rebuild = 256
+
 // A collector has many more names than a message does, so this works in place, and leaves the rest
-// alone. That's why it checks every total before it changes any.
+// alone unless the new names would move them too often. That's why it checks every total before it
+// changes any.
 fn Report.combine_by_name(edit self, other: Report) fails Problem {
   proved require @is_named() and other.is_named()
 
@@ -238,21 +273,29 @@ fn Report.combine_by_name(edit self, other: Report) fails Problem {
   claim succeeds == before.has_room_for(other)
   claim if succeeds { @is_union_of(before, other) } else { self == before }
 
+  var moves: i128 = 0
   for i, name in other.names {
     invariant every j in 0..i {
       total_of(@under(other.names[j])) + other.histograms[j].total <= Int.max_value()
     }
 
-    at = names.find(@names, name) else continue
+    at = names.find(@names, name) else {
+      moves += @names.size - names.place_of(@names, name)
+      continue
+    }
+
     if other.histograms[i].total > Int.max_value() - @histograms[at].total { fail :total_too_large }
   }
 
+  if moves > moves_per_rebuild * (@names.size + other.names.size) { @make_room_for(other.names) }
+
+  spec roomy = self
   for i, name in other.names {
     invariant every each: Name {
       if any j in 0..i { other.names[j] == each } {
         @has(each) and is_sum_of(@under(each), before.under(each), other.under(each))
       } else {
-        @has(each) == before.has(each) and @under(each) == before.under(each)
+        @has(each) == roomy.has(each) and @under(each) == before.under(each)
       }
     }
 
@@ -276,9 +319,15 @@ export fn Report.assign_names(edit self, given: [[u8]]) fails Problem {
   if @is_named() { fail :other_kind }
   if given.size != @histograms.size { fail :different_sizes }
 
+  // A bad name is refused in its turn, since an earlier position's total may be too large.
   var named = Report.new()
+  named.make_room_for(given.filter_map(name => Name.of(copy name)))
   for i, name in given {
-    invariant named.is_naming_of(before[..i], given[..i])
+    invariant not named.is_unnamed() and every each: Name {
+      named.has(each) == (any other in given { other == each })
+        and has_same_counts(named.under(each), given_to(each, given[..i], before[..i]))
+    }
+
     invariant every each in given[..i] { is_name(each) }
 
     proof a_part_is_given_less(name, given, before, i + 1)
@@ -333,7 +382,7 @@ export fn Report.pool(self, prefix: [u8]) -> Report fails Problem {
   if not names.is_prefix(prefix) { fail :bad_name }
   if not @names.any(name => name.starts_with(prefix)) { fail :no_such_histogram }
 
-  var sum = histogram.from_counts([], 0)
+  var sum = histogram.empty()
   for i, name in @names {
     invariant has_same_counts(sum.entries, @pooled(prefix, i))
 

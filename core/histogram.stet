@@ -100,6 +100,8 @@ spec fn has_counts(entries: [Entry], counts: [u64], level: Level) -> Bool {
   }
 }
 
+pub fn empty() -> Histogram { Histogram { entries: [], total: 0 } }
+
 // Makes a histogram from the counts of one level's buckets, fastest first. Any that are left off
 // the end are empty.
 pub fn from_counts(counts: [u64], level: Level) -> Histogram fails Problem {

@@ -71,6 +71,16 @@ pub fn find(names: [Name], name: [u8]) -> Size? {
   if at < names.size and names[at] == name { at } else { none }
 }
 
+// Returns each of the names once, in order.
+pub fn in_order(take names: List<Name>) -> List<Name> {
+  claim are_in_order(result)
+  claim every name: Name { result.has(name) == (old names).has(name) }
+
+  names.sort()
+  names.dedup()
+  names
+}
+
 // Returns whether each name begins with the prefix. If all do, or none, the list is empty, since no
 // histogram is then favored over another.
 pub fn favored_by(names: [Name], prefix: [u8]) -> List<Bool> {
