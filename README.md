@@ -27,7 +27,13 @@ stet release latency.stet --lib c -o out
 c++ -std=c++20 -O2 -Icpp -Iout cpp/match_report.cpp out/liblatency.a -pthread -o out/match_report
 out/match_report
 ```
-[cpp/latency.hpp](cpp/latency.hpp) documents each call. One that's refused throws `latency::Error`, and changes nothing. A program without exceptions can use the C interface in out/latency.h, where combining a report with itself aborts the process. So does running out of memory inside the library.
+[cpp/latency.hpp](cpp/latency.hpp) documents each call. One that's refused throws `latency::Error`, and changes nothing. Running out of memory inside the library aborts the process.
+
+A program without exceptions can use the C interface in out/latency.h, but that has none of the wrapper's checks:
+- A negative allowance becomes a huge one, so `40 - 44` is no limit at all.
+- A fraction is cut off, so percentile `99.9` asks for 99 parts per million, which is usually the fastest packet.
+- A negative delay or threshold becomes a huge one, so a delay of -3 counts as 19 hours.
+- You have to pass true sizes. A size of -1 aborts the process, and so does combining a report with itself.
 
 The wrapper takes any integer or plain enum as a number. A floating-point value doesn't compile, even if it's whole. A negative allowance is refused as too small. A negative delay or threshold is refused as `latency_Problem_negative_delay`, so be ready for `slot_of` to throw if your clocks can disagree. There are two slips that nothing can catch:
 - `percentile(0, 99)` asks for 99 parts per million, even if you meant 99%.

@@ -1,5 +1,6 @@
 // The C++20 interface of the latency library. It wraps the generated latency.h, so that values free
-// themselves and a refusal is an exception. A program built without exceptions can use latency.h.
+// themselves and a refusal is an exception. A program built without exceptions can use latency.h,
+// which has none of the checks that are made here. README.md says what that allows.
 //
 // Every delay is in microseconds. A span, a string view or a list of names has to have its true
 // size. One of 2^63 or more, which is what a negative size becomes, is refused.
