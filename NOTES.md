@@ -31,7 +31,7 @@ They hold for named reports, their messages and their pools, as for unnamed ones
 - A report with no histograms combines with any other. One that has histograms, even empty ones, has to match in kind, and if it's unnamed, in number.
 - If a list of names has several faults, naming is refused for the one at the earliest position: a bad name, or a total that becomes too large there.
 - Naming changes the report itself. One with no histograms takes an empty list, and can still become either kind.
-- Asking for a bad name is refused as a bad name, and not as no such histogram. So is a null pointer, even as a prefix.
+- Asking for a bad name is refused as a bad name, and not as no such histogram. So is a null pointer in a variable, even as a prefix. A literal `NULL` is position 0 where a position may stand, and elsewhere doesn't compile. `nullptr` never does.
 - A message whose names are bad, repeated or out of order is refused as malformed.
 - An unnamed report has no pool, even for the empty prefix. Names that match but have no samples give a pool with no samples.
 - Asking for a percentile of an empty histogram is refused. Its total is 0.

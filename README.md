@@ -46,6 +46,8 @@ A size of 2^63 or more is refused, since that's what a negative one becomes, suc
 ## Names
 A name is 1 to 32 bytes, each a printable ASCII character other than a space, and any other is refused as `latency_Problem_bad_name`. Names compare byte for byte. Pass a literal, a `std::string`, a `std::string_view`, a `char` array or a C string. A literal or any other array ends at its first zero byte, if it has one, but every byte of a `std::string` or a `std::string_view` counts.
 
+A null pointer in a variable is refused as a bad name. But a literal `NULL` can't be told from the number 0, so where a position may stand, as in `total(NULL)`, it means position 0.
+
 | Call | What it does |
 |-|-|
 | `add(name, counts, level)` | Adds to that name's samples, and makes its histogram if it's new |

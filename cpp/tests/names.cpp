@@ -126,6 +126,19 @@ void a_bad_name_is_never_cut_short() {
   EXPECT(is_bad_name([] { report_a().total(std::string_view()); }));
 }
 
+// It takes a template to ask whether a call compiles.
+template <class R = Report>
+void a_literal_null_is_never_a_name() {
+  EXPECT(report_a().total(NULL) == 5 && report_a().buckets(NULL).size() == 5);
+  EXPECT(report_a().percentile(NULL, 500'000).low == 20'992);
+  EXPECT(!requires(R report) { report.add(NULL, Counts{}); });
+  EXPECT(!requires(R report) { report.position_of(NULL); });
+  EXPECT(!requires(R report) { report.pool(NULL); });
+  EXPECT(!requires(R report) { report.encode(64, 100'000, NULL); });
+  EXPECT(!requires(R report) { report.assign_names({NULL}); });
+  EXPECT(!requires(R report) { report.total(nullptr); });
+}
+
 Report older_report() {
   Report report;
   report.add(counts_in_ms({80}));
@@ -162,6 +175,7 @@ int main() {
   a_name_comes_in_any_form();
   an_array_ends_at_its_first_zero();
   a_bad_name_is_never_cut_short();
+  a_literal_null_is_never_a_name();
   a_list_of_names_comes_in_any_form();
   std::puts("Every name meant what was written.");
 }
