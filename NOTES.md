@@ -1,8 +1,7 @@
 # Notes
 
 ## Open questions about the spec
-- **Should a favored histogram's fast buckets outlast the others' slow tails?** The ticket has the others give up their detail first, but SPEC.md and rule 3 merge no slow bucket while a fast merge remains in any histogram, and the ticket doesn't name that rule. Decided: rule 3 stays. The order is the others' fast merges, the favored ones' fast merges, the others' slow merges, and then the favored ones' slow merges. So `eu/ranked` loses its middle before a casual mode loses its tail.
-- **May the others' fast merges be passed over to spare the favored histograms?** A merge can add bytes, so some of them may fit where making them in order never does. Decided: yes, as for the slow tail. The favored ones then arrive whole, and the others are as short as fast merges can make them.
+None.
 
 ## Rules that must always hold
 They hold for named reports, their messages and their pools, as for unnamed ones, and whatever is favored.
@@ -41,6 +40,9 @@ The owner has settled these:
 - Unnamed histograms are matched by position.
 - A merge makes the smallest bucket that holds its parts, and a lone bucket is never widened, even to spare the slow tail or to avoid a refusal. A byte isn't worth a wider range.
 - A merge that crosses the threshold is slow. So fast buckets can be left apart when slow ones begin to merge.
-- Where fast merges fit only if some are passed over, the shortest such message is sent, even if a longer one would fit.
+- Where fast merges fit only if some are passed over, the shortest such message is sent, even if a longer one would fit, unless rule 13 replaces it.
 - A `char` array, constant or not, holds a name or a prefix up to its first zero byte, or up to its end if it has none. That includes a literal. A string that has its own length counts every byte.
 - Messages are trusted, and the transport catches damage. A flipped bit often gives another valid message, and one hostile message can stop a running total from taking any more.
+- A favored histogram loses its middle before another loses its slow tail.
+- The others' fast merges may be passed over to keep the favored histograms whole.
+- More counts than a level has buckets are refused, even if the extra ones are zeros, or else the finest counts, passed as level 1 by mistake, would turn 20 ms into 24 s without a word.

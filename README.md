@@ -79,12 +79,12 @@ So a favored histogram does lose its crowded middle before any other loses its s
 - **Percentiles** are asked for in parts per million, so 99.9% is `999'000`. They go by nearest rank, and a range includes both its ends.
 - **Messages** have no checksum, so the transport has to catch damage. A decoded one takes up to some tens of times its size in memory. Their format is at the top of [core/wire.stet](core/wire.stet).
 
-Four histograms of about 200 buckets each take about 1,170 bytes unmerged. Fitting them into 256 took about 220 µs, or 310 µs with two favored, decoding and combining that message 2 µs, and a percentile 4 µs.
+Four histograms of about 200 buckets each take about 1,170 bytes unmerged. Fitting them into 256 took about 150 µs, or 390 µs with two favored, decoding and combining that message 2 µs, and a percentile 4 µs.
 
 A collector with 5,000 names of 200 buckets each decoded and combined 100,000 small messages in about 0.6 s. A name that's already there is found by a binary search. A new one moves those that come after it, so taking in 5,000 new names one call at a time, in the worst order, took 0.01 s, and 100,000 took 4 s. A single call is quick in any order: combining two reports of 200,000 names each, or naming 200,000 histograms, took about 0.2 s at most.
 
 ### When merges are passed over
-A merge can add bytes, so some choice of fast merges may fit where making them in order never does. If passing over some merges keeps the favored histograms whole, or failing that the slow buckets, the shortest message that does so is sent. It can be well under the allowance.
+A merge can add bytes, so some choice of fast merges may fit where making them in order never does. If passing over some merges keeps the favored histograms whole, or failing that the slow buckets, the shortest message that does so is sent. It can be well under the allowance. The message with no prefix still takes its place if that has a favored sample in a narrower bucket.
 
 ## What's proved
 These hold for any samples and any favored prefix, provided that the caller counts each sample where `slot_of` says. Most are stated in [proved.stet](proved.stet), a call at a time.

@@ -1,4 +1,5 @@
 # Reviews
+The owner has since decided all that these two reviews ask. NOTES.md and README.md say what holds today.
 
 ## 2027-01-09, after favoring was added
 **No bug found.** Four things are listed below for the owner to decide.
