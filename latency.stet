@@ -138,7 +138,6 @@ fn Report.make_room_for(edit self, take wanted: List<Name>) {
   for i, name in all_names {
     invariant histograms.size == i
     invariant every j in 0..i { histograms[j].entries == before.under(all_names[j]) }
-    invariant @names == before.names and @histograms.size == @names.size
     invariant every j in 0..@names.size {
       @histograms[j] == before.histograms[j] or (i > 0 and @names[j] <= all_names[i - 1])
     }

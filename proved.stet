@@ -355,9 +355,8 @@ pub proof fn favoring_never_backfires(
       or histogram.is_no_wider(received.entries, plain.entries)
   }
 
-  prove every each: Histogram { histogram.is_no_wider(each.entries, each.entries) } by {
-    histogram.is_as_wide_as_itself(each.entries)
-  }
+  // Where the message is the one with no prefix, a histogram is compared with itself.
+  prove every each: Histogram { histogram.is_no_wider(each.entries, each.entries) }
 }
 
 // Whether each name begins with the prefix.

@@ -224,12 +224,6 @@ proof fn totals_grow(entries: [Entry]) {
   }
 }
 
-pub proof fn is_as_wide_as_itself(entries: [Entry]) {
-  claim is_no_wider(entries, entries)
-
-  totals_grow(entries)
-}
-
 // Walks through the samples of two mergings of one histogram, side by side.
 pub fn Histogram.has_wider_sample_than(self, other: Histogram) -> Bool {
   claim result == not is_no_wider(@entries, other.entries)
