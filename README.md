@@ -129,7 +129,7 @@ Where the proofs stop:
 - To compare two messages, they number a histogram's samples in the order of its buckets. That merging keeps each sample's number is only tested, against a model that finds the narrowest bucket around it.
 
 ## What's only tested
-- That the message with no prefix never replaces a favored one if it has a slow merge.
+- That a favored message is only ever replaced by one that has no slow merge.
 - That the finest buckets are as narrow as stated. The test tries all 1,024.
 - That `add` without a name merges no buckets.
 - That the bytes follow the written format, and which problem a refusal names.
