@@ -398,6 +398,16 @@ test "buckets are merged to make room for the names" {
   expect report_a().encode(u64(each(0..15)), slow) fails :allowance_too_small
 }
 
+test "the threshold decides which buckets give up a byte" {
+  report = named_report([("eu", [18, 19, 21, 24, 200, 201, 250])])
+  (threshold, size, merged) =
+    each((slow, 20, (u64(16_384), u64(20_479), 2)), (500_000, 21, (196_608, 204_799, 2)))
+
+  expect report.encode(u64.max_value(), threshold).size == 22
+  expect report.encode(21, threshold).size == size
+  expect rows(received(report, 21, threshold)).filter(row => not rows(report).has(row)) == [merged]
+}
+
 test "a message is the same in whatever order it was added" {
   first = named_report([("eu", [18, 19, 21, 24, 250]), ("us", [80, 90])])
   in_two_calls = named_report([("eu", [21, 250]), ("us", [80, 90]), ("eu", [18, 19, 24])])
@@ -506,6 +516,17 @@ test "a prefix is empty, or else a good name" {
   expect with_modes().pool(each(bad_names.filter(name => not name.is_empty()))) fails :bad_name
 }
 
+test "a pool can be combined back in once it has a name" {
+  var report = named_report([("eu/a", [18, 19]), ("eu/b", [250]), ("us", [80])])
+  var pool = report.pool("eu/")
+  expect report.combine(pool) fails :other_kind
+
+  pool.assign_names(list_of("eu"))
+  report.combine(pool)
+  expect totals(report) == "eu=3 eu/a=2 eu/b=1 us=1"
+  expect report.pool("eu").total(0) == 6
+}
+
 test "a pool whose total would be too large is refused" {
   report = with_totals([("b", half), ("c", half)])
   expect report.pool("") fails :total_too_large
@@ -571,6 +592,30 @@ test "a prefix favors every name that begins with it" {
 
   tight = favoring(report_c(), "eu/", 55)
   expect rows(tight, 0).first() == (16_384, 20_479, 2) and rows(tight, 1) == rows(report_c(), 1)
+}
+
+test "the longest name can be a prefix, which doesn't favor a name that it begins with" {
+  (shorter, longer) = ("a".repeat(31), "a".repeat(32))
+  report = named_report([(shorter, [18, 19, 21, 24]), (longer, [18, 19, 21, 24]), ("b", [])])
+  expect report.encode(u64.max_value(), slow).size == 90
+  expect report.encode_favoring(84, slow, longer).size == 84
+  expect report.encode(84, slow).size == 83
+
+  arrived = favoring(report, longer, 84)
+  expect rows(arrived, 0) == in_one_bucket and rows(arrived, 1) == rows(report, 1)
+  expect totals(arrived) == "{shorter}=4 {longer}=4 b=0"
+}
+
+test "a collector that sends a sum on favors only by its own prefix" {
+  sum = sum_of([favoring(report_c(), "eu/ranked", 50), report_c()])
+  expect totals(sum) == "eu/casual=8 eu/ranked=8 us/casual=8"
+
+  expect sum.encode(50, slow).size == 48
+  expect rows(received(sum, 50, slow), 1) == [(16_384, 20_479, 4), (20_480, 24_575, 4)]
+
+  expect sum.encode_favoring(50, slow, "eu/ranked").size == 50
+  expect rows(favoring(sum, "eu/ranked", 50), 1) == rows(sum, 1)
+  expect rows(favoring(sum, "eu/ranked", 50), each(0, 2)) == [(16_384, 24_575, 8)]
 }
 
 test "another's wide merge comes before a favored narrow one" {

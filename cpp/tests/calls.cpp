@@ -43,6 +43,21 @@ void a_report_can_be_moved() {
   EXPECT(second.total(0) == 1);
 }
 
+void a_named_report_that_was_moved_from_can_become_unnamed() {
+  Report first;
+  first.add("eu", counts_of({18'000}));
+  Report constructed = std::move(first), assigned;
+  EXPECT(constructed.size() == 1 && constructed.total("eu") == 1);
+  assigned = std::move(constructed);
+  EXPECT(assigned.size() == 1 && assigned.total("eu") == 1);
+
+  for (Report *emptied : {&first, &constructed}) {
+    emptied->add(counts_of({1, 2}));
+    EXPECT(emptied->size() == 1 && emptied->total(0) == 2);
+    EXPECT(is_refused(latency_Problem_no_such_histogram, [&] { emptied->name_at(0); }));
+  }
+}
+
 // A collector hands over its running total each minute, and starts the next in the same variable.
 void a_report_that_was_handed_over_counts_afresh() {
   Report this_minute, last_minute;
@@ -99,6 +114,18 @@ void reports_combine_even_with_themselves() {
   EXPECT(report.total(0) == 10);
 }
 
+void a_report_that_cannot_be_doubled_is_left_as_it_was() {
+  const int64_t half = int64_t{1} << 62;
+  Counts many{};
+  many[latency::slot_of(18'000)] = half;
+
+  Report report;
+  report.add("a", counts_of({18'000}));
+  report.add("b", many);
+  EXPECT(is_refused(latency_Problem_total_too_large, [&] { report.combine(report); }));
+  EXPECT(report.total("a") == 1 && report.total("b") == half);
+}
+
 void a_tight_message_keeps_its_slow_tail() {
   Report report = report_of({10'000, 11'000, 12'000, 13'000, 14'000, 15'000, 250'000});
   std::vector<uint8_t> message = report.encode(8, 100'000);
@@ -151,6 +178,10 @@ void problems_keep_their_codes() {
   }
 }
 
+// A C caller writes these types out, and the generator names them in the order of the exports.
+static_assert(std::is_same_v<decltype(latency_Report_position_of({}, {})), latency_IntOrProblem>);
+static_assert(std::is_same_v<decltype(latency_Report_total({}, {})), latency_IntOrProblem_>);
+
 // The code may have come from a log, or from a newer version of the library.
 void an_unknown_problem_is_explained() {
   latency::Error error(latency_Problem_other_kind + 1);
@@ -162,9 +193,11 @@ void an_unknown_problem_is_explained() {
 int main() {
   counts_go_in_and_come_out();
   a_report_can_be_moved();
+  a_named_report_that_was_moved_from_can_become_unnamed();
   samples_are_only_where_they_were_put();
   a_report_that_was_handed_over_counts_afresh();
   reports_combine_even_with_themselves();
+  a_report_that_cannot_be_doubled_is_left_as_it_was();
   a_tight_message_keeps_its_slow_tail();
   bytes_that_encode_never_writes_throw();
   bad_arguments_throw_and_change_nothing();

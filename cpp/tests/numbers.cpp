@@ -93,6 +93,18 @@ void a_negative_delay_is_refused() {
   EXPECT(slot_of(INT64_MAX) == 1023 && slot_of(UINT64_MAX) == 1023);
 }
 
+void negative_numbers_are_refused_in_order_and_before_a_small_allowance() {
+  Counts counts{};
+  ++counts[slot_of(18'000)];
+  Report report;
+  report.add("eu", counts);
+
+  EXPECT(is_refused(latency_Problem_allowance_too_small, [&] { report.encode(-1, -1); }));
+  EXPECT(is_refused(latency_Problem_allowance_too_small, [&] { report.encode(-1, -1, "eu"); }));
+  EXPECT(is_refused(latency_Problem_negative_delay, [&] { report.encode(0, -1); }));
+  EXPECT(is_refused(latency_Problem_negative_delay, [&] { report.encode(0, -1, "eu"); }));
+}
+
 void a_large_number_keeps_its_high_bits() {
   const __int128_t huge = __int128_t{1} << 64;
   EXPECT(slot_of(huge + 3) == 1023);
@@ -264,6 +276,7 @@ int main() {
   a_negative_allowance_is_too_small();
   no_parameter_takes_a_negative_number();
   a_negative_delay_is_refused();
+  negative_numbers_are_refused_in_order_and_before_a_small_allowance();
   every_huge_number_gets_the_same_answer();
   a_large_number_keeps_its_high_bits();
   std::puts("Every number meant what was written.");
