@@ -1,9 +1,14 @@
 // Packs latency histograms into a fixed number of bytes, and reads back bounds on their
 // percentiles. Every delay is in microseconds.
+//
+// This file has the exports, each with its claims. The terms that those use for names are defined
+// in core/report_spec.stet.
 
 // A panic would abort the C++ program that made the call. For the same reason the exports take
 // plain numbers, and fail if one is out of range.
 must not panic
+
+part core/report_by_name, core/report_lemmas, core/report_spec
 
 import ./core/buckets { Level }
 import ./core/fitting
@@ -40,22 +45,6 @@ pub type Report { pub readonly names: List<Name>, pub readonly histograms: List<
 // A report with no histograms is neither named nor unnamed, and can become either.
 pub fn Report.is_named(self) -> Bool { not @names.is_empty() }
 pub fn Report.is_unnamed(self) -> Bool { @names.is_empty() and not @histograms.is_empty() }
-
-pub spec fn Report.has(self, name: [u8]) -> Bool {
-  any each in @names { each == name }
-}
-
-// What's counted under a name, which is nothing if the report doesn't have it.
-pub spec fn Report.under(self, name: [u8]) -> [Entry] {
-  claim every i in 0..@names.size {
-    if @names[i] == name { result == @histograms[i].entries }
-  }
-
-  claim @has(name) or result.is_empty()
-
-  at = @names.find_where(each => each == name) else return []
-  @histograms[at].entries
-}
 
 // Returns a report with no histograms.
 export fn Report.new() -> Report { Report { names: [], histograms: [] } }
@@ -96,58 +85,6 @@ export fn Report.add_named(edit self, name: [u8], counts: [u64], level: Int) fai
   if @is_unnamed() { fail :other_kind }
   added = histogram.from_counts(counts, Level.of(level) else fail :no_such_level)
   @add_under(names.checked(name), added)
-}
-
-// Whether this is the report from before, with these entries added under this name and no other.
-pub spec fn Report.has_gained(self, before: Report, name: [u8], added: [Entry]) -> Bool {
-  @has(name) and is_sum_of(@under(name), before.under(name), added) and every other: Name {
-    other == name or (@has(other) == before.has(other) and @under(other) == before.under(other))
-  }
-}
-
-fn Report.add_under(edit self, name: Name, added: Histogram) fails Problem {
-  proved require not @is_unnamed()
-
-  claim succeeds == (total_of((old self).under(name)) + added.total <= Int.max_value())
-  claim if succeeds { @has_gained(old self, name, added.entries) } else { self == old self }
-
-  if names.find(@names, name) is some(at) {
-    @histograms[at] = histogram.combined(@histograms[at], added)
-  } else {
-    at = names.place_of(@names, name)
-    @names.insert(at, name)
-    @histograms.insert(at, added)
-  }
-}
-
-// Adds those of the names that are new, with no samples. That rebuilds the report once, where
-// adding them one at a time would move all the later names for each.
-fn Report.make_room_for(edit self, take wanted: List<Name>) {
-  proved require not @is_unnamed()
-
-  spec before = old self
-
-  claim not @is_unnamed() and every name: Name {
-    @has(name) == (before.has(name) or (old wanted).has(name))
-      and @under(name) == before.under(name)
-  }
-
-  wanted.extend(@names)
-  all_names = names.in_order(wanted)
-  var histograms = List<Histogram>()
-  for i, name in all_names {
-    invariant histograms.size == i
-    invariant every j in 0..i { histograms[j].entries == before.under(all_names[j]) }
-    invariant every j in 0..@names.size {
-      @histograms[j] == before.histograms[j] or (i > 0 and @names[j] <= all_names[i - 1])
-    }
-
-    var moved = histogram.empty()
-    if names.find(@names, name) is some(at) { swap(edit moved, edit @histograms[at]) }
-    histograms.push(moved)
-  }
-
-  self = Report { names: all_names, histograms }
 }
 
 // Returns a message of at most `allowance` bytes, merging buckets if that's needed. Those that can
@@ -243,65 +180,6 @@ export fn Report.combine(edit self, other: Report) fails Problem {
   @histograms = sums
 }
 
-// Whether no name's total would be too large if the two were combined.
-pub spec fn Report.has_room_for(self, other: Report) -> Bool {
-  every name in other.names {
-    total_of(@under(name)) + total_of(other.under(name)) <= Int.max_value()
-  }
-}
-
-// Whether this has just the names that either has, each with what both have under it.
-pub spec fn Report.is_union_of(self, a: Report, b: Report) -> Bool {
-  not @is_unnamed() and every name: Name {
-    @has(name) == (a.has(name) or b.has(name))
-      and is_sum_of(@under(name), a.under(name), b.under(name))
-  }
-}
-
-// Making room costs about as much for each name as moving one this many times.
-const moves_per_rebuild = 256
-
-// A collector has many more names than a message does, so this works in place, and leaves the rest
-// alone unless the new names would move them too often. That's why it checks every total before it
-// changes any.
-fn Report.combine_by_name(edit self, other: Report) fails Problem {
-  proved require @is_named() and other.is_named()
-
-  spec before = old self
-
-  claim succeeds == before.has_room_for(other)
-  claim if succeeds { @is_union_of(before, other) } else { self == before }
-
-  var moves: i128 = 0
-  for i, name in other.names {
-    invariant every j in 0..i {
-      total_of(@under(other.names[j])) + other.histograms[j].total <= Int.max_value()
-    }
-
-    at = names.find(@names, name) else {
-      moves += @names.size - names.place_of(@names, name)
-      continue
-    }
-
-    if other.histograms[i].total > Int.max_value() - @histograms[at].total { fail :total_too_large }
-  }
-
-  if moves > moves_per_rebuild * (@names.size + other.names.size) { @make_room_for(other.names) }
-
-  spec roomy = self
-  for i, name in other.names {
-    invariant every each: Name {
-      if any j in 0..i { other.names[j] == each } {
-        @has(each) and is_sum_of(@under(each), before.under(each), other.under(each))
-      } else {
-        @has(each) == roomy.has(each) and @under(each) == before.under(each)
-      }
-    }
-
-    @add_under(name, other.histograms[i])
-  }
-}
-
 // Names an unnamed report's histograms, given one name for each position. Positions that get the
 // same name have their samples added.
 export fn Report.assign_names(edit self, given: [[u8]]) fails Problem {
@@ -336,33 +214,6 @@ export fn Report.assign_names(edit self, given: [[u8]]) fails Problem {
   self = named
 }
 
-// The entries of all the positions that are given this name.
-pub spec fn given_to(name: [u8], given: [[u8]], histograms: [Histogram]) -> [Entry] {
-  if given.is_empty() or histograms.size != given.size { return [] }
-  last = given.size - 1
-  earlier = given_to(name, given[..last], histograms[..last])
-  if given[last] == name { earlier + histograms[last].entries } else { earlier }
-}
-
-// Whether this has just the names that were given, each with the counts of its positions.
-pub spec fn Report.is_naming_of(self, histograms: [Histogram], given: [[u8]]) -> Bool {
-  not @is_unnamed() and every name: Name {
-    @has(name) == (any each in given { each == name })
-      and has_same_counts(@under(name), given_to(name, given, histograms))
-  }
-}
-
-proof fn a_part_is_given_less(name: [u8], given: [[u8]], histograms: [Histogram], size: Int) {
-  require 0 <= size <= given.size and histograms.size == given.size
-
-  claim total_of(given_to(name, given[..size], histograms[..size]))
-    <= total_of(given_to(name, given, histograms))
-
-  if size < given.size {
-    a_part_is_given_less(name, given[..given.size - 1], histograms[..given.size - 1], size)
-  }
-}
-
 // Returns a report with one unnamed histogram, which has the samples of every histogram whose name
 // begins with the prefix. An empty prefix takes every name, and any other has to be a good name.
 export fn Report.pool(self, prefix: [u8]) -> Report fails Problem {
@@ -390,21 +241,6 @@ export fn Report.pool(self, prefix: [u8]) -> Report fails Problem {
   }
 
   Report { names: [], histograms: [sum] }
-}
-
-// The entries of the histograms before `end` whose names begin with the prefix.
-pub spec fn Report.pooled(self, prefix: [u8], end: Int) -> [Entry] {
-  if not 1 <= end <= @names.size { return [] }
-  earlier = @pooled(prefix, end - 1)
-  if @names[end - 1].starts_with(prefix) { earlier + @histograms[end - 1].entries } else { earlier }
-}
-
-proof fn a_part_pools_less(report: Report, prefix: [u8], size: Int, end: Int) {
-  require 0 <= size <= end <= report.names.size
-
-  claim total_of(report.pooled(prefix, size)) <= total_of(report.pooled(prefix, end))
-
-  if size < end { a_part_pools_less(report, prefix, size, end - 1) }
 }
 
 // Returns how many histograms there are.
