@@ -18,19 +18,6 @@ import ./core/percentile { PerMillion }
 import ./core/problem { Problem }
 import ./core/wire
 
-// How many buckets a histogram has at level 0, which is the finest.
-export const slot_count = buckets.slot_count
-
-// Returns which bucket of level 0 counts a delay. Its bucket at level n is `slot_of(delay) >> n`.
-export fn slot_of(delay: u64) -> Int { buckets.slot_of(delay) }
-
-// Returns a sentence about a problem, given its code, for a log. It's a constant, so there's
-// nothing to free.
-export fn explain(code: u8) -> Str {
-  problem = Problem.all.get(code) else return "that isn't a problem that this library knows"
-  problem.message
-}
-
 // The delays from `low` to `high`, including both.
 pub data DelayRange { low: u64, high: u64 }
 
@@ -45,6 +32,14 @@ pub type Report { pub readonly names: List<Name>, pub readonly histograms: List<
 // A report with no histograms is neither named nor unnamed, and can become either.
 pub fn Report.is_named(self) -> Bool { not @names.is_empty() }
 pub fn Report.is_unnamed(self) -> Bool { @names.is_empty() and not @histograms.is_empty() }
+
+// ## Counting
+
+// How many buckets a histogram has at level 0, which is the finest.
+export const slot_count = buckets.slot_count
+
+// Returns which bucket of level 0 counts a delay. Its bucket at level n is `slot_of(delay) >> n`.
+export fn slot_of(delay: u64) -> Int { buckets.slot_of(delay) }
 
 // Returns a report with no histograms.
 export fn Report.new() -> Report { Report { names: [], histograms: [] } }
@@ -86,6 +81,74 @@ export fn Report.add_named(edit self, name: [u8], counts: [u64], level: Int) fai
   added = histogram.from_counts(counts, Level.of(level) else fail :no_such_level)
   @add_under(names.checked(name), added)
 }
+
+// ## Reading
+
+// `position_of` has to stay above `total`. The C types of their results are named in this order, so
+// the two would swap names.
+
+// Returns how many histograms there are.
+export fn Report.size(self) -> Size { @histograms.size }
+
+// Returns the name of the histogram at a position.
+export fn Report.name_at(self, position: Int) -> List<u8> fails Problem {
+  claim succeeds == (0 <= position < @names.size)
+  claim if succeeds { result == @names[position] }
+
+  @names.get(position) else fail :no_such_histogram
+}
+
+// Returns the position of the histogram with this name, for the calls that take a position. It
+// holds until an earlier name is added.
+export fn Report.position_of(self, name: [u8]) -> Size fails Problem {
+  claim terminates
+  claim succeeds == any each in @names { each == name }
+  claim if succeeds { result < @names.size and @names[result] == name }
+
+  if not is_name(name) { fail :bad_name }
+  names.find(@names, name) else fail :no_such_histogram
+}
+
+// Returns how many samples a histogram has.
+export fn Report.total(self, position: Int) -> Int fails Problem { @histogram_at(position).total }
+
+// Returns a range that has a percentile of a histogram's original samples. The percentile is in
+// parts per million, so the median is 500,000, and 99.9% is 999,000.
+export fn Report.percentile(self, position: Int, per_million: Int) -> DelayRange fails Problem {
+  claim terminates
+  claim succeeds
+    == (0 <= position < @histograms.size
+      and 0 <= per_million <= 1_000_000
+      and @histograms[position].total > 0)
+
+  chosen = @histogram_at(position)
+  share = PerMillion.of(per_million) else fail :no_such_percentile
+  if chosen.total == 0 { fail :no_samples }
+  (first, last) = percentile.slots_of_rank(chosen, percentile.rank_of(share, chosen.total))
+  delays_of(first, last)
+}
+
+// Returns a histogram's buckets that have samples, ordered by their low ends. After combining, one
+// may be inside another, but each sample is counted in just one.
+export fn Report.buckets(self, position: Int) -> List<BucketCount> fails Problem {
+  claim terminates
+  claim succeeds == (0 <= position < @histograms.size)
+
+  @histogram_at(position).entries.map(entry => BucketCount {
+    delays: delays_of(entry.bucket.first, entry.bucket.last()),
+    count: entry.count,
+  })
+}
+
+fn Report.histogram_at(self, position: Int) -> read Histogram fails Problem {
+  @histograms.get(position) else fail :no_such_histogram
+}
+
+fn delays_of(first: buckets.Slot, last: buckets.Slot) -> DelayRange {
+  DelayRange { low: buckets.lowest_delay(first), high: buckets.highest_delay(last) }
+}
+
+// ## Sending
 
 // Returns a message of at most `allowance` bytes, merging buckets if that's needed. Those that can
 // hold a delay above `slow_threshold` are merged last. Each name takes its length and one more
@@ -133,6 +196,8 @@ export fn Report.decode(message: [u8]) -> Report fails Problem {
   (histograms, found_names) = wire.read(message)
   Report { names: found_names, histograms }
 }
+
+// ## Combining, naming and pooling
 
 // Adds the samples of each of another report's histograms to the one with the same name here, and
 // keeps every name that either has. Unnamed ones are matched by position. A report with no
@@ -243,63 +308,11 @@ export fn Report.pool(self, prefix: [u8]) -> Report fails Problem {
   Report { names: [], histograms: [sum] }
 }
 
-// Returns how many histograms there are.
-export fn Report.size(self) -> Size { @histograms.size }
+// ## Problems
 
-// Returns the name of the histogram at a position.
-export fn Report.name_at(self, position: Int) -> List<u8> fails Problem {
-  claim succeeds == (0 <= position < @names.size)
-  claim if succeeds { result == @names[position] }
-
-  @names.get(position) else fail :no_such_histogram
-}
-
-// Returns the position of the histogram with this name, for the calls that take a position. It
-// holds until an earlier name is added.
-export fn Report.position_of(self, name: [u8]) -> Size fails Problem {
-  claim terminates
-  claim succeeds == any each in @names { each == name }
-  claim if succeeds { result < @names.size and @names[result] == name }
-
-  if not is_name(name) { fail :bad_name }
-  names.find(@names, name) else fail :no_such_histogram
-}
-
-// Returns how many samples a histogram has.
-export fn Report.total(self, position: Int) -> Int fails Problem { @histogram_at(position).total }
-
-// Returns a range that has a percentile of a histogram's original samples. The percentile is in
-// parts per million, so the median is 500,000, and 99.9% is 999,000.
-export fn Report.percentile(self, position: Int, per_million: Int) -> DelayRange fails Problem {
-  claim terminates
-  claim succeeds
-    == (0 <= position < @histograms.size
-      and 0 <= per_million <= 1_000_000
-      and @histograms[position].total > 0)
-
-  chosen = @histogram_at(position)
-  share = PerMillion.of(per_million) else fail :no_such_percentile
-  if chosen.total == 0 { fail :no_samples }
-  (first, last) = percentile.slots_of_rank(chosen, percentile.rank_of(share, chosen.total))
-  delays_of(first, last)
-}
-
-// Returns a histogram's buckets that have samples, ordered by their low ends. After combining, one
-// may be inside another, but each sample is counted in just one.
-export fn Report.buckets(self, position: Int) -> List<BucketCount> fails Problem {
-  claim terminates
-  claim succeeds == (0 <= position < @histograms.size)
-
-  @histogram_at(position).entries.map(entry => BucketCount {
-    delays: delays_of(entry.bucket.first, entry.bucket.last()),
-    count: entry.count,
-  })
-}
-
-fn Report.histogram_at(self, position: Int) -> read Histogram fails Problem {
-  @histograms.get(position) else fail :no_such_histogram
-}
-
-fn delays_of(first: buckets.Slot, last: buckets.Slot) -> DelayRange {
-  DelayRange { low: buckets.lowest_delay(first), high: buckets.highest_delay(last) }
+// Returns a sentence about a problem, given its code, for a log. It's a constant, so there's
+// nothing to free.
+export fn explain(code: u8) -> Str {
+  problem = Problem.all.get(code) else return "that isn't a problem that this library knows"
+  problem.message
 }
