@@ -5,7 +5,7 @@
 // rest. A step offers one turn to one histogram, which passes if the round isn't its own. Merges
 // are made out of turn only where that saves the slow buckets, or the favored histograms.
 
-part fitting_lemmas
+part fitting_lemmas, fitting_spec
 
 import ./buckets
 import ./histogram { Histogram }
@@ -27,141 +27,6 @@ const round_turns = fast_turns
 
 // `favored` has an answer for each position, or is empty if no histogram is favored.
 pub fn is_favored(favored: [Bool], position: Int) -> Bool { favored.get(position) == true }
-
-// Whether the histograms that are sent are the originals, or coarser.
-pub spec fn is_honest(sent: [Histogram], originals: [Histogram]) -> Bool {
-  sent.size == originals.size
-    and every i in 0..sent.size { is_coarsening(sent[i].entries, originals[i].entries) }
-}
-
-// Whether each bucket is an original one, or the smallest that contains two of them.
-pub spec fn is_snug(sent: [Histogram], originals: [Histogram]) -> Bool {
-  sent.size == originals.size
-    and every i in 0..sent.size { merging.is_snug(sent[i].entries, originals[i].entries) }
-}
-
-// Whether every slow bucket is as it was.
-pub spec fn keeps_slow_buckets(sent: [Histogram], originals: [Histogram], threshold: u64) -> Bool {
-  sent.size == originals.size and every i in 0..sent.size {
-    slow_entries(sent[i].entries, threshold) == slow_entries(originals[i].entries, threshold)
-  }
-}
-
-// Whether every favored histogram is as it was.
-pub spec fn keeps_favored(sent: [Histogram], originals: [Histogram], favored: [Bool]) -> Bool {
-  sent.size == originals.size and every i in 0..sent.size {
-    if is_favored(favored, i) { sent[i] == originals[i] }
-  }
-}
-
-// Whether every slow bucket of a favored histogram is as it was.
-pub spec fn keeps_favored_tails(
-  sent: [Histogram],
-  originals: [Histogram],
-  favored: [Bool],
-  threshold: u64,
-) -> Bool {
-  sent.size == originals.size and every i in 0..sent.size {
-    if is_favored(favored, i) {
-      slow_entries(sent[i].entries, threshold) == slow_entries(originals[i].entries, threshold)
-    }
-  }
-}
-
-pub spec fn others_have_no_fast_merge(sent: [Histogram], favored: [Bool], threshold: u64) -> Bool {
-  every i in 0..sent.size {
-    is_favored(favored, i) or has_no_fast_merge(sent[i].entries, threshold)
-  }
-}
-
-pub spec fn others_have_no_merge(sent: [Histogram], favored: [Bool]) -> Bool {
-  every i in 0..sent.size { is_favored(favored, i) or sent[i].entries.size <= 1 }
-}
-
-// Whether each histogram is the original after some choice of fast merges.
-pub spec fn is_by_fast_merges(sent: [Histogram], originals: [Histogram], threshold: u64) -> Bool {
-  sent.size == originals.size and every i in 0..sent.size {
-    shortest.is_by_fast_merges(sent[i].entries, originals[i].entries, threshold)
-  }
-}
-
-// Whether there's any choice of fast merges after which the message would fit.
-pub spec fn fast_merges_are_enough(originals: [Histogram], allowance: u64, threshold: u64) -> Bool {
-  opaque
-
-  any other: List<Histogram> {
-    is_by_fast_merges(other, originals, threshold) and wire.message_bytes(other).size <= allowance
-  }
-}
-
-// The same, with no merge in a favored histogram.
-pub spec fn others_fast_merges_are_enough(
-  originals: [Histogram],
-  favored: [Bool],
-  allowance: u64,
-  threshold: u64,
-) -> Bool {
-  opaque
-
-  any other: List<Histogram> {
-    is_by_fast_merges(other, originals, threshold)
-      and keeps_favored(other, originals, favored)
-      and wire.message_bytes(other).size <= allowance
-  }
-}
-
-// Whether merges were made in their order, and the message was too large at every earlier step.
-pub spec fn is_first_fit(
-  sent: [Histogram],
-  originals: [Histogram],
-  favored: [Bool],
-  allowance: u64,
-  threshold: u64,
-) -> Bool {
-  opaque
-
-  any steps: i128 {
-    steps >= 1
-      and is_after_steps(sent, originals, favored, steps, threshold)
-      and are_all_too_few(steps, originals, favored, allowance, threshold)
-  }
-}
-
-// Whether these are a choice of fast merges, where making them in their order never fits. It spares
-// the favored histograms, unless their merges in order never fit either.
-pub spec fn is_out_of_turn(
-  sent: [Histogram],
-  originals: [Histogram],
-  favored: [Bool],
-  allowance: u64,
-  threshold: u64,
-) -> Bool {
-  rounds = if keeps_favored(sent, originals, favored) { 1 } else { 2 }
-  is_by_fast_merges(sent, originals, threshold)
-    and are_all_too_few(
-      rounds * round_turns * originals.size + 1,
-      originals,
-      favored,
-      allowance,
-      threshold,
-    )
-}
-
-// Whether the rounds would put a favored sample in a wider bucket than favoring nothing does.
-pub spec fn backfires(
-  originals: [Histogram],
-  favored: [Bool],
-  allowance: u64,
-  threshold: u64,
-) -> Bool {
-  fitted(originals, favored, allowance, threshold) is some(sent)
-    and fitted(originals, [], allowance, threshold) is some(plain)
-    and any i in 0..originals.size {
-      is_favored(favored, i)
-        and sent[i] != originals[i]
-        and not histogram.is_no_wider(sent[i].entries, plain[i].entries)
-    }
-}
 
 // Returns the histograms to send, or none if they don't fit even with one bucket each. The others'
 // merges can add bytes, which a favored histogram then has to make up for. If that would leave it
@@ -393,71 +258,4 @@ fn fits_in_round(
 
   proof turns_are_steps(sent, originals, favored, end, 0, threshold)
   false
-}
-
-// Whether these are the originals with the merges of that many steps made, and no others.
-spec fn is_after_steps(
-  sent: [Histogram],
-  originals: [Histogram],
-  favored: [Bool],
-  steps: Int,
-  threshold: u64,
-) -> Bool {
-  round_steps = round_turns * originals.size
-  is_honest(sent, originals)
-    and is_snug(sent, originals)
-    and (every i in 0..sent.size {
-      turns = turns_taken(turns_of(i, sent.size, steps), is_favored(favored, i))
-      merging.is_after_turns(sent[i].entries, originals[i].entries, turns, threshold)
-    })
-    and (if steps <= round_steps { keeps_favored(sent, originals, favored) })
-    and (if steps >= round_steps { others_have_no_fast_merge(sent, favored, threshold) })
-    and (if steps <= 2 * round_steps { keeps_slow_buckets(sent, originals, threshold) })
-    and (if steps >= 2 * round_steps {
-      every each in sent { has_no_fast_merge(each.entries, threshold) }
-    })
-    and (if steps <= 3 * round_steps { keeps_favored_tails(sent, originals, favored, threshold) })
-    and (if steps >= 3 * round_steps { others_have_no_merge(sent, favored) })
-}
-
-// How many of the turns that it was offered a histogram has taken. It takes those of every second
-// round, and a favored one passes in the first.
-spec fn turns_taken(offered: Int, is_passing_first: Bool) -> Int {
-  since = if is_passing_first { offered - round_turns } else { offered }
-  min(max(since, 0), round_turns) + min(max(since - 2 * round_turns, 0), round_turns)
-}
-
-// How many turns a histogram is offered, if steps are dealt out to them all like cards.
-spec fn turns_of(position: Int, histograms: Int, steps: Int) -> Int {
-  opaque
-
-  require histograms >= 1
-
-  steps / histograms + if position < steps % histograms { 1 } else { 0 }
-}
-
-// Whether the message is too large after each number of steps that's under `end`.
-spec fn are_all_too_few(
-  end: Int,
-  originals: [Histogram],
-  favored: [Bool],
-  allowance: u64,
-  threshold: u64,
-) -> Bool {
-  every steps in 0..end { is_too_few(steps, originals, favored, allowance, threshold) }
-}
-
-spec fn is_too_few(
-  steps: Int,
-  originals: [Histogram],
-  favored: [Bool],
-  allowance: u64,
-  threshold: u64,
-) -> Bool {
-  opaque
-
-  any finer: List<Histogram> {
-    is_after_steps(finer, originals, favored, steps, threshold)
-      and wire.message_bytes(finer).size > allowance
-  }
 }

@@ -2,23 +2,6 @@
 
 part of fitting
 
-// Whether the histograms before this position have been offered this turn, and the others are about
-// to be. Here turns are counted through all the rounds.
-spec fn is_at_turn(
-  sent: [Histogram],
-  originals: [Histogram],
-  favored: [Bool],
-  turn: Int,
-  position: Int,
-  threshold: u64,
-) -> Bool {
-  sent.size == originals.size and every i in 0..sent.size {
-    turns = turns_taken(if i < position { turn + 1 } else { turn }, is_favored(favored, i))
-    merging.is_merged_for(sent[i].entries, originals[i].entries, turns, threshold)
-      and if turns == 0 { sent[i] == originals[i] }
-  }
-}
-
 proof fn originals_are_at_the_start(originals: [Histogram], favored: [Bool], threshold: u64) {
   claim is_at_turn(originals, originals, favored, 0, 0, threshold)
 }
