@@ -185,7 +185,8 @@ export fn Report.encode_favoring(
   if not names.is_prefix(prefix) { fail :bad_name }
   room = allowance.checked_sub(u64(wire.names_size(@names))) else fail :allowance_too_small
   favored = names.favored_by(@names, prefix)
-  sent = fitting.to_send(@histograms, favored, room, slow_threshold) else fail :allowance_too_small
+  sent = fitting.fit_without_backfiring(@histograms, favored, room, slow_threshold)
+    else fail :allowance_too_small
   wire.write(sent, @names)
 }
 

@@ -276,7 +276,7 @@ pub proof fn merging_stops_where_it_fits(
     favored = if fitting.backfires(originals, asked, room, threshold) { [] } else { asked }
     received == originals
       or fitting.is_first_fit(received, originals, favored, room, threshold)
-      or fitting.is_out_of_turn(received, originals, favored, room, threshold)
+      or fitting.passes_merges_over(received, originals, favored, room, threshold)
   }
 }
 
@@ -408,7 +408,7 @@ pub proof fn the_others_give_way_first(
     room = allowance - u64(cost_of_names(report))
     received[favorite] == originals[favorite]
       or has_no_fast_merge(received[other].entries, threshold)
-      or fitting.is_out_of_turn(received, originals, favored, room, threshold)
+      or fitting.passes_merges_over(received, originals, favored, room, threshold)
       or fitting.backfires(originals, favored, room, threshold)
   }
 

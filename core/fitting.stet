@@ -1,9 +1,16 @@
 // Decides how far a message's histograms have to be merged to fit its allowance.
 //
-// Merging goes in four rounds, each for the favored histograms or for the others. A round's
-// histograms go through the same turns, one after another, so none is more than a turn ahead of the
-// rest. A step offers one turn to one histogram, which passes if the round isn't its own. Merges
-// are made out of turn only where that saves the slow buckets, or the favored histograms.
+// `fit_once` merges in four rounds, each for the favored histograms or for the others, and stops as
+// soon as the message fits. A merge can add bytes. So before it goes on to the favored histograms,
+// and again before the slow buckets, it tries passing over some of the fast merges.
+//
+// The bytes that the others' merges add can also make favoring backfire. So if a favored histogram
+// was merged, `fit_without_backfiring` fits the message a second time, with nothing favored, and
+// chooses that one if any favored sample is in a narrower bucket there.
+//
+// A round's histograms go through the same turns, one after another, so none is more than a turn
+// ahead of the rest. A step offers one turn to one histogram, which passes if the round isn't its
+// own.
 
 part fitting_lemmas, fitting_spec
 
@@ -28,10 +35,9 @@ const round_turns = fast_turns
 // `favored` has an answer for each position, or is empty if no histogram is favored.
 pub fn is_favored(favored: [Bool], position: Int) -> Bool { favored.get(position) == true }
 
-// Returns the histograms to send, or none if they don't fit even with one bucket each. The others'
-// merges can add bytes, which a favored histogram then has to make up for. If that would leave it
-// worse off than favoring nothing, nothing is favored.
-pub fn to_send(
+// Returns the histograms to send, or none if they don't fit even with one bucket each. If favoring
+// would leave a favored histogram worse off than favoring nothing, nothing is favored.
+pub fn fit_without_backfiring(
   originals: [Histogram],
   favored: [Bool],
   allowance: u64,
@@ -39,9 +45,9 @@ pub fn to_send(
 ) -> List<Histogram>? {
   claim result
     == if backfires(originals, favored, allowance, threshold) {
-      fitted(originals, [], allowance, threshold)
+      fit_once(originals, [], allowance, threshold)
     } else {
-      fitted(originals, favored, allowance, threshold)
+      fit_once(originals, favored, allowance, threshold)
     }
 
   claim if fast_merges_are_enough(originals, allowance, threshold) {
@@ -52,11 +58,11 @@ pub fn to_send(
     result is some(sent) and keeps_favored(sent, originals, favored)
   }
 
-  sent = try fitted(originals, favored, allowance, threshold)
+  sent = try fit_once(originals, favored, allowance, threshold)
   is_whole = every i in 0..sent.size { not is_favored(favored, i) or sent[i] == originals[i] }
   if is_whole { return sent }
 
-  plain = try fitted(originals, [], allowance, threshold)
+  plain = try fit_once(originals, [], allowance, threshold)
   for i, merged in sent {
     if not is_favored(favored, i) or merged == originals[i] { continue }
     if merged.has_wider_sample_than(plain[i]) { return plain }
@@ -65,8 +71,9 @@ pub fn to_send(
   sent
 }
 
-// Returns the histograms after the rounds of merging, or none if they never fit.
-pub fn fitted(
+// Returns the histograms after the rounds of merging, or none if they never fit. Favoring may have
+// backfired in them.
+pub fn fit_once(
   originals: [Histogram],
   favored: [Bool],
   allowance: u64,
@@ -103,7 +110,7 @@ pub fn fitted(
 
   claim if result is some(sent) and not keeps_favored(sent, originals, favored) {
     others_have_no_fast_merge(sent, favored, threshold)
-      or is_out_of_turn(sent, originals, favored, allowance, threshold)
+      or passes_merges_over(sent, originals, favored, allowance, threshold)
   }
 
   claim if result is some(sent) {
@@ -112,7 +119,7 @@ pub fn fitted(
 
   claim if result is some(sent) and sent != originals {
     is_first_fit(sent, originals, favored, allowance, threshold)
-      or is_out_of_turn(sent, originals, favored, allowance, threshold)
+      or passes_merges_over(sent, originals, favored, allowance, threshold)
   }
 
   start: ProofOnly<List<Histogram>> = proof_only(originals)
@@ -127,6 +134,8 @@ pub fn fitted(
   if fits(sparing, allowance) { return sparing }
 
   if fits_in_round(edit sent, :favored_fast, favored, allowance, threshold, start) { return sent }
+
+  // With nothing favored, `sparing` was this same choice, so it isn't worked out again.
   if not favored.is_empty() {
     chosen = shortest_by_fast_merges(originals, [], threshold)
     if fits(chosen, allowance) { return chosen }
@@ -210,6 +219,7 @@ fn fits_in_round(
       and are_all_too_few(end * count + 1, originals, favored, allowance, threshold)
   }
 
+  // No histogram takes part in this round, so going through it would only take time.
   if round.is_favored and favored.is_empty() {
     proof passed_turns_are_too_few(sent, originals, favored, start, end, allowance, threshold)
     proof turns_are_steps(sent, originals, favored, end, 0, threshold)

@@ -95,9 +95,9 @@ fn expect_best_fit(originals: [Histogram], favored: [Bool], threshold: u64) {
   least = fewest_bytes(by_any_merges)
   stages = merged_in_order(originals, favored, threshold)
 
-  expect fitted(originals, favored, least - 1, threshold) is none
+  expect fit_once(originals, favored, least - 1, threshold) is none
   for allowance in least..=u64(wire.write(originals).size) {
-    sent = fitted(originals, favored, allowance, threshold) else panic("{allowance} was refused")
+    sent = fit_once(originals, favored, allowance, threshold) else panic("{allowance} was refused")
     (fewest, allowed) = kinds.first_where(kind => kind.0 <= allowance) else never
     for i, merged in sent { expect allowed[i].has(merged) }
 
@@ -106,12 +106,13 @@ fn expect_best_fit(originals: [Histogram], favored: [Bool], threshold: u64) {
     if is_allowed { expect sent == first_fit } else { expect wire.write(sent).size == fewest }
 
     if favored.is_empty() { continue }
-    plain = fitted(originals, [], allowance, threshold) else panic("{allowance} was refused")
+    plain = fit_once(originals, [], allowance, threshold) else panic("{allowance} was refused")
     is_worse = any i in 0..favored.size {
       favored[i] and widens_a_sample(originals[i], sent[i], plain[i])
     }
 
-    expect to_send(originals, favored, allowance, threshold) == if is_worse { plain } else { sent }
+    expect fit_without_backfiring(originals, favored, allowance, threshold)
+      == if is_worse { plain } else { sent }
     expect not is_worse or every i in 0..plain.size { by_fast_merges[i].has(plain[i]) }
   }
 }

@@ -107,9 +107,10 @@ pub spec fn is_first_fit(
   }
 }
 
-// Whether these are a choice of fast merges, where making them in their order never fits. It spares
-// the favored histograms, unless their merges in order never fit either.
-pub spec fn is_out_of_turn(
+// Whether merges were passed over: these are a choice of fast merges, where making them in their
+// order never fits. It spares the favored histograms, unless their merges in order never fit
+// either.
+pub spec fn passes_merges_over(
   sent: [Histogram],
   originals: [Histogram],
   favored: [Bool],
@@ -134,8 +135,8 @@ pub spec fn backfires(
   allowance: u64,
   threshold: u64,
 ) -> Bool {
-  fitted(originals, favored, allowance, threshold) is some(sent)
-    and fitted(originals, [], allowance, threshold) is some(plain)
+  fit_once(originals, favored, allowance, threshold) is some(sent)
+    and fit_once(originals, [], allowance, threshold) is some(plain)
     and any i in 0..originals.size {
       is_favored(favored, i)
         and sent[i] != originals[i]
