@@ -8,9 +8,11 @@
 // was merged, `fit_without_backfiring` fits the message a second time, with nothing favored, and
 // chooses that one if any favored sample is in a narrower bucket there.
 //
-// A round's histograms go through the same turns, one after another, so none is more than a turn
-// ahead of the rest. A step offers one turn to one histogram, which passes if the round isn't its
-// own.
+// Three words say how far merging has gone:
+// - A turn is a bucket's place in the order of merges, which merging.stet gives.
+// - A sweep takes one turn to each histogram, so that they're merged evenly. A round has a sweep
+//   for each fast turn, or for each slow one. Sweeps are counted through all the rounds.
+// - A step is a sweep's visit to one histogram, which skips it if the round isn't its own.
 
 part fitting_lemmas, fitting_spec
 
@@ -29,8 +31,8 @@ table Round    | is_favored: Bool | first_turn: Size {
   favored_slow | true             | fast_turns
 }
 
-// There are as many slow turns as fast ones.
-const round_turns = fast_turns
+// Every round has this many, since there are as many slow turns as fast ones.
+const round_sweeps = fast_turns
 
 // `favored` has an answer for each position, or is empty if no histogram is favored.
 pub fn is_favored(favored: [Bool], position: Int) -> Bool { favored.get(position) == true }
@@ -125,7 +127,7 @@ pub fn fit_once(
   start: ProofOnly<List<Histogram>> = proof_only(originals)
   var sent = copy originals
   proof originals_are_at_the_start(originals, favored, threshold)
-  proof turns_are_steps(sent, originals, favored, 0, 0, threshold)
+  proof sweeps_are_steps(sent, originals, favored, 0, 0, threshold)
   if fits(sent, allowance) { return sent }
   if fits_in_round(edit sent, :others_fast, favored, allowance, threshold, start) { return sent }
 
@@ -144,7 +146,7 @@ pub fn fit_once(
   if fits_in_round(edit sent, :others_slow, favored, allowance, threshold, start) { return sent }
   if fits_in_round(edit sent, :favored_slow, favored, allowance, threshold, start) { return sent }
 
-  proof turns_are_steps(sent, originals, favored, 4 * round_turns, 0, threshold)
+  proof sweeps_are_steps(sent, originals, favored, 4 * round_sweeps, 0, threshold)
   proof no_merging_is_smaller(sent, originals)
   proof wire.merged_message_is_small(sent)
   none
@@ -200,10 +202,10 @@ fn fits_in_round(
   originals: ProofOnly<List<Histogram>>,
 ) -> Bool {
   spec count = originals.size
-  spec start = Int(round) * round_turns
-  spec end = start + round_turns
+  spec start = Int(round) * round_sweeps
+  spec end = start + round_sweeps
 
-  proved require is_at_turn(sent, originals, favored, start, 0, threshold)
+  proved require is_at_sweep(sent, originals, favored, start, 0, threshold)
   proved require wire.message_bytes(sent).size > allowance
   proved require are_all_too_few(start * count + 1, originals, favored, allowance, threshold)
 
@@ -215,37 +217,37 @@ fn fits_in_round(
   claim if result {
     is_first_fit(sent, originals, favored, allowance, threshold)
   } else {
-    is_at_turn(sent, originals, favored, end, 0, threshold)
+    is_at_sweep(sent, originals, favored, end, 0, threshold)
       and are_all_too_few(end * count + 1, originals, favored, allowance, threshold)
   }
 
   // No histogram takes part in this round, so going through it would only take time.
   if round.is_favored and favored.is_empty() {
-    proof passed_turns_are_too_few(sent, originals, favored, start, end, allowance, threshold)
-    proof turns_are_steps(sent, originals, favored, end, 0, threshold)
+    proof skipped_steps_are_too_few(sent, originals, favored, start, end, allowance, threshold)
+    proof sweeps_are_steps(sent, originals, favored, end, 0, threshold)
     return false
   }
 
   var size = wire.message_size(sent)
-  for turn in 0..round_turns {
-    spec offered = start + turn
+  for turn in round.first_turn..round.first_turn + round_sweeps {
+    spec sweep = start + turn - round.first_turn
 
     invariant size == wire.message_bytes(sent).size and size > allowance
-    invariant is_at_turn(sent, originals, favored, offered, 0, threshold)
-    invariant are_all_too_few(offered * count + 1, originals, favored, allowance, threshold)
+    invariant is_at_sweep(sent, originals, favored, sweep, 0, threshold)
+    invariant are_all_too_few(sweep * count + 1, originals, favored, allowance, threshold)
 
-    bucket = merging.bucket_of_turn(round.first_turn + turn, threshold) else {
-      proof idle_steps_are_too_few(sent, originals, favored, offered, allowance, threshold)
+    bucket = merging.bucket_of_turn(turn, threshold) else {
+      proof idle_steps_are_too_few(sent, originals, favored, sweep, allowance, threshold)
       continue
     }
 
     for i in 0..sent.size {
       invariant size == wire.message_bytes(sent).size and size > allowance
-      invariant is_at_turn(sent, originals, favored, offered, i, threshold)
-      invariant are_all_too_few(offered * count + i + 1, originals, favored, allowance, threshold)
+      invariant is_at_sweep(sent, originals, favored, sweep, i, threshold)
+      invariant are_all_too_few(sweep * count + i + 1, originals, favored, allowance, threshold)
 
       if is_favored(favored, i) != round.is_favored {
-        proof turns_are_steps(sent, originals, favored, offered, i + 1, threshold)
+        proof sweeps_are_steps(sent, originals, favored, sweep, i + 1, threshold)
         continue
       }
 
@@ -258,7 +260,7 @@ fn fits_in_round(
         bucket,
         threshold,
       )
-      proof turns_are_steps(sent, originals, favored, offered, i + 1, threshold)
+      proof sweeps_are_steps(sent, originals, favored, sweep, i + 1, threshold)
       proof wire.one_histogram_changes(sent, before, i)
       prove size + growth == wire.message_size(sent)
       size += growth
@@ -266,6 +268,6 @@ fn fits_in_round(
     }
   }
 
-  proof turns_are_steps(sent, originals, favored, end, 0, threshold)
+  proof sweeps_are_steps(sent, originals, favored, end, 0, threshold)
   false
 }

@@ -3,99 +3,99 @@
 part of fitting
 
 proof fn originals_are_at_the_start(originals: [Histogram], favored: [Bool], threshold: u64) {
-  claim is_at_turn(originals, originals, favored, 0, 0, threshold)
+  claim is_at_sweep(originals, originals, favored, 0, 0, threshold)
 }
 
-proof fn turns_are_dealt_out(i: Int, histograms: Int, turn: Int, position: Int) {
-  require 0 <= i < histograms and 0 <= position <= histograms and turn >= 0
+proof fn steps_are_dealt_out(i: Int, histograms: Int, sweep: Int, position: Int) {
+  require 0 <= i < histograms and 0 <= position <= histograms and sweep >= 0
 
-  claim turns_of(i, histograms, turn * histograms + position)
-    == if i < position { turn + 1 } else { turn }
+  claim sweeps_of(i, histograms, sweep * histograms + position)
+    == if i < position { sweep + 1 } else { sweep }
 }
 
-proof fn turns_are_steps(
+proof fn sweeps_are_steps(
   sent: [Histogram],
   originals: [Histogram],
   favored: [Bool],
-  turn: Int,
+  sweep: Int,
   position: Int,
   threshold: u64,
 ) {
-  require turn >= 0 and 0 <= position <= originals.size
-  require is_at_turn(sent, originals, favored, turn, position, threshold)
+  require sweep >= 0 and 0 <= position <= originals.size
+  require is_at_sweep(sent, originals, favored, sweep, position, threshold)
 
-  spec steps = turn * originals.size + position
-  spec round_steps = round_turns * originals.size
+  spec steps = sweep * originals.size + position
+  spec round_steps = round_sweeps * originals.size
 
   claim is_after_steps(sent, originals, favored, steps, threshold)
-  claim if turn >= 4 * round_turns {
+  claim if sweep >= 4 * round_sweeps {
     every each in sent { each.entries.size <= 1 }
   }
 
   prove every i in 0..sent.size {
-    offered = turns_of(i, sent.size, steps)
-    turns = turns_taken(offered, is_favored(favored, i))
+    sweeps = sweeps_of(i, sent.size, steps)
+    turns = turns_taken(sweeps, is_favored(favored, i))
     merging.is_merged_for(sent[i].entries, originals[i].entries, turns, threshold)
       and (if turns == 0 { sent[i] == originals[i] })
       and (if turns >= fast_turns { has_no_fast_merge(sent[i].entries, threshold) })
       and (if turns >= all_turns { sent[i].entries.size <= 1 })
-      and (if steps <= round_steps { offered <= round_turns })
-      and (if steps <= 2 * round_steps { offered <= 2 * round_turns })
-      and (if steps <= 3 * round_steps { offered <= 3 * round_turns })
-      and (if steps >= round_steps { offered >= round_turns })
-      and (if steps >= 2 * round_steps { offered >= 2 * round_turns })
-      and (if steps >= 3 * round_steps { offered >= 3 * round_turns })
-      and offered >= turn
+      and (if steps <= round_steps { sweeps <= round_sweeps })
+      and (if steps <= 2 * round_steps { sweeps <= 2 * round_sweeps })
+      and (if steps <= 3 * round_steps { sweeps <= 3 * round_sweeps })
+      and (if steps >= round_steps { sweeps >= round_sweeps })
+      and (if steps >= 2 * round_steps { sweeps >= 2 * round_sweeps })
+      and (if steps >= 3 * round_steps { sweeps >= 3 * round_sweeps })
+      and sweeps >= sweep
   } by {
-    spec taken = turns_taken(turns_of(i, sent.size, steps), is_favored(favored, i))
+    spec taken = turns_taken(sweeps_of(i, sent.size, steps), is_favored(favored, i))
 
-    // Dealing out this many steps offers each histogram the turns that `is_at_turn` says it had.
-    turns_are_dealt_out(i, sent.size, turn, position)
+    // Dealing out this many steps gives each histogram the sweeps that `is_at_sweep` says it had.
+    steps_are_dealt_out(i, sent.size, sweep, position)
     merging.what_turns_leave(sent[i].entries, originals[i].entries, taken, threshold)
   }
 }
 
-// The message stays too large through a turn that no bucket has, or just a single slot.
+// The message stays too large through a sweep whose turn no bucket has, or just a single slot.
 proof fn idle_steps_are_too_few(
   sent: [Histogram],
   originals: [Histogram],
   favored: [Bool],
-  turn: Size,
+  sweep: Size,
   allowance: u64,
   threshold: u64,
 ) {
-  require is_at_turn(sent, originals, favored, turn, 0, threshold) and sent.size <= 1 << 48
+  require is_at_sweep(sent, originals, favored, sweep, 0, threshold) and sent.size <= 1 << 48
   require wire.message_bytes(sent).size > allowance
-  require are_all_too_few(turn * sent.size + 1, originals, favored, allowance, threshold)
+  require are_all_too_few(sweep * sent.size + 1, originals, favored, allowance, threshold)
   require every i in 0..sent.size {
-    taken = turns_taken(turn, is_favored(favored, i))
-    taken == turns_taken(turn + 1, is_favored(favored, i)) or every bucket: buckets.Bucket {
+    taken = turns_taken(sweep, is_favored(favored, i))
+    taken == turns_taken(sweep + 1, is_favored(favored, i)) or every bucket: buckets.Bucket {
       merging.turn_of(bucket, threshold) != taken or bucket.level == 0
     }
   }
 
-  claim is_at_turn(sent, originals, favored, turn + 1, 0, threshold)
-  claim are_all_too_few((turn + 1) * sent.size + 1, originals, favored, allowance, threshold)
+  claim is_at_sweep(sent, originals, favored, sweep + 1, 0, threshold)
+  claim are_all_too_few((sweep + 1) * sent.size + 1, originals, favored, allowance, threshold)
 
   prove every i in 0..sent.size {
-    turns = turns_taken(turn + 1, is_favored(favored, i))
+    turns = turns_taken(sweep + 1, is_favored(favored, i))
     merging.is_merged_for(sent[i].entries, originals[i].entries, turns, threshold)
   } by {
-    spec taken = turns_taken(turn, is_favored(favored, i))
-    if taken != turns_taken(turn + 1, is_favored(favored, i)) {
+    spec taken = turns_taken(sweep, is_favored(favored, i))
+    if taken != turns_taken(sweep + 1, is_favored(favored, i)) {
       merging.idle_turn(sent[i].entries, originals[i].entries, taken, threshold)
     }
   }
 
-  prove every steps in turn * sent.size..=(turn + 1) * sent.size {
+  prove every steps in sweep * sent.size..=(sweep + 1) * sent.size {
     is_too_few(steps, originals, favored, allowance, threshold)
   } by {
-    turns_are_steps(sent, originals, favored, turn, steps - turn * sent.size, threshold)
+    sweeps_are_steps(sent, originals, favored, sweep, steps - sweep * sent.size, threshold)
   }
 }
 
-// It does through any turns that every histogram passes, too.
-proof fn passed_turns_are_too_few(
+// It does through any sweeps that every histogram skips, too.
+proof fn skipped_steps_are_too_few(
   sent: [Histogram],
   originals: [Histogram],
   favored: [Bool],
@@ -104,7 +104,7 @@ proof fn passed_turns_are_too_few(
   allowance: u64,
   threshold: u64,
 ) {
-  require is_at_turn(sent, originals, favored, from, 0, threshold) and sent.size <= 1 << 48
+  require is_at_sweep(sent, originals, favored, from, 0, threshold) and sent.size <= 1 << 48
   require wire.message_bytes(sent).size > allowance
   require are_all_too_few(from * sent.size + 1, originals, favored, allowance, threshold)
   require from <= end and every i in 0..sent.size {
@@ -113,12 +113,12 @@ proof fn passed_turns_are_too_few(
 
   decreases end - from
 
-  claim is_at_turn(sent, originals, favored, end, 0, threshold)
+  claim is_at_sweep(sent, originals, favored, end, 0, threshold)
   claim are_all_too_few(end * sent.size + 1, originals, favored, allowance, threshold)
 
   if from < end {
     idle_steps_are_too_few(sent, originals, favored, from, allowance, threshold)
-    passed_turns_are_too_few(sent, originals, favored, from + 1, end, allowance, threshold)
+    skipped_steps_are_too_few(sent, originals, favored, from + 1, end, allowance, threshold)
   }
 }
 

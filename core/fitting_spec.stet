@@ -120,7 +120,7 @@ pub spec fn passes_merges_over(
   rounds = if keeps_favored(sent, originals, favored) { 1 } else { 2 }
   is_by_fast_merges(sent, originals, threshold)
     and are_all_too_few(
-      rounds * round_turns * originals.size + 1,
+      rounds * round_sweeps * originals.size + 1,
       originals,
       favored,
       allowance,
@@ -154,11 +154,11 @@ spec fn is_after_steps(
   steps: Int,
   threshold: u64,
 ) -> Bool {
-  round_steps = round_turns * originals.size
+  round_steps = round_sweeps * originals.size
   is_honest(sent, originals)
     and is_snug(sent, originals)
     and (every i in 0..sent.size {
-      turns = turns_taken(turns_of(i, sent.size, steps), is_favored(favored, i))
+      turns = turns_taken(sweeps_of(i, sent.size, steps), is_favored(favored, i))
       merging.is_after_turns(sent[i].entries, originals[i].entries, turns, threshold)
     })
     and (if steps <= round_steps { keeps_favored(sent, originals, favored) })
@@ -171,32 +171,31 @@ spec fn is_after_steps(
     and (if steps >= 3 * round_steps { others_have_no_merge(sent, favored) })
 }
 
-// Whether the histograms before this position have been offered this turn, and the others are about
-// to be. Here turns are counted through all the rounds.
-spec fn is_at_turn(
+// Whether this sweep has visited the histograms before this position, and none of the others.
+spec fn is_at_sweep(
   sent: [Histogram],
   originals: [Histogram],
   favored: [Bool],
-  turn: Int,
+  sweep: Int,
   position: Int,
   threshold: u64,
 ) -> Bool {
   sent.size == originals.size and every i in 0..sent.size {
-    turns = turns_taken(if i < position { turn + 1 } else { turn }, is_favored(favored, i))
+    turns = turns_taken(if i < position { sweep + 1 } else { sweep }, is_favored(favored, i))
     merging.is_merged_for(sent[i].entries, originals[i].entries, turns, threshold)
       and if turns == 0 { sent[i] == originals[i] }
   }
 }
 
-// How many of the turns that it was offered a histogram has taken. It takes those of every second
-// round, and a favored one passes in the first.
-spec fn turns_taken(offered: Int, is_passing_first: Bool) -> Int {
-  since = if is_passing_first { offered - round_turns } else { offered }
-  min(max(since, 0), round_turns) + min(max(since - 2 * round_turns, 0), round_turns)
+// How many turns a histogram has taken after this many sweeps. It skips every second round, and a
+// favored one skips the first.
+spec fn turns_taken(sweeps: Int, is_favored: Bool) -> Int {
+  since = if is_favored { sweeps - round_sweeps } else { sweeps }
+  min(max(since, 0), round_sweeps) + min(max(since - 2 * round_sweeps, 0), round_sweeps)
 }
 
-// How many turns a histogram is offered, if steps are dealt out to them all like cards.
-spec fn turns_of(position: Int, histograms: Int, steps: Int) -> Int {
+// How many sweeps have visited a histogram, if steps are dealt out to them all like cards.
+spec fn sweeps_of(position: Int, histograms: Int, steps: Int) -> Int {
   opaque
 
   require histograms >= 1
