@@ -1,6 +1,58 @@
-// The lemmas about a message's size.
+// The lemmas about a message's bytes and its size.
 
 part of wire
+
+// ## Reading
+
+pub proof fn bytes_of_one_more(entries: [Entry], added: Entry, from: Int) {
+  require histogram.is_in_order(entries) and histogram.is_in_order(entries + [added])
+  require 0 <= from <= entries.size
+  decreases entries.size - from
+
+  claim entries_bytes(entries + [added], from)
+    == entries_bytes(entries, from) + entry_bytes(added, bucket_before(entries, entries.size))
+
+  if from < entries.size { bytes_of_one_more(entries, added, from + 1) }
+}
+
+proof fn unpadded_is_as_written(bytes: [u8], size: Int) {
+  require 1 <= size <= min(bytes.size, 10) and every i in 0..size - 1 { bytes[i] >= 128 }
+  require bytes[size - 1] < 128 and (size == 1 or bytes[size - 1] != 0)
+  require size < 10 or bytes[9] <= 1
+
+  claim bytes[..size] == leb128.encoding(Int(leb128.value(bytes, size)))
+
+  if size > 1 {
+    unpadded_is_as_written(bytes[1..], size - 1)
+    lowest_bits_come_first(bytes, size)
+  }
+}
+
+proof fn lowest_bits_come_first(bytes: [u8], size: Int) {
+  require 1 <= size <= min(bytes.size, 10) and (size < 10 or bytes[9] <= 1)
+
+  claim leb128.value(bytes, size) % 128 == bytes[0] % 128
+  claim leb128.value(bytes, size) / 128 == leb128.value(bytes[1..], size - 1)
+
+  if size > 1 { lowest_bits_come_first(bytes, size - 1) }
+}
+
+// ## A message's size is the sum of its parts'
+
+proof fn size_of_names(sent: [Name]) {
+  claim sent.flat_map(name_bytes).size == sent.sum(name => 1 + name.size)
+
+  if sent.size >= 1 { size_of_names(sent[..sent.size - 1]) }
+}
+
+pub proof fn shorter_parts_are_shorter(a: [Histogram], b: [Histogram]) {
+  require a.size == b.size
+  require every i in 0..a.size { histogram_bytes(a[i]).size <= histogram_bytes(b[i]).size }
+
+  claim a.flat_map(histogram_bytes).size <= b.flat_map(histogram_bytes).size
+
+  if a.size >= 1 { shorter_parts_are_shorter(a[..a.size - 1], b[..b.size - 1]) }
+}
 
 // ## A change to one part leaves the size of the rest alone
 
@@ -34,6 +86,36 @@ pub proof fn one_histogram_changes(after: [Histogram], before: [Histogram], at: 
 
   prove before == before[..at] + [before[at]] + before[at + 1..]
   prove after == before[..at] + [after[at]] + before[at + 1..]
+}
+
+// ## A single bucket for each histogram takes few bytes
+
+// A histogram with one entry needs a byte to say so, 10 at most for its count, and 2 for its place.
+pub proof fn merged_message_is_small(histograms: [Histogram]) {
+  require histograms.size <= 1 << 48 and every each in histograms { each.entries.size <= 1 }
+
+  claim message_bytes(histograms).size <= 8 + 13 * histograms.size
+
+  prove leb128.encoding(histograms.size).size <= 7
+
+  merged_histograms_are_small(histograms)
+}
+
+proof fn merged_histograms_are_small(histograms: [Histogram]) {
+  require every each in histograms { each.entries.size <= 1 }
+
+  claim histograms.flat_map(histogram_bytes).size <= 13 * histograms.size
+
+  if histograms.last() is some(last) {
+    merged_histogram_is_small(last)
+    merged_histograms_are_small(histograms[..histograms.size - 1])
+  }
+}
+
+proof fn merged_histogram_is_small(sent: Histogram) {
+  require sent.entries.size <= 1
+
+  claim histogram_bytes(sent).size <= 13
 }
 
 // ## No message is smaller than the one with a single bucket for each histogram
