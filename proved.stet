@@ -293,7 +293,7 @@ pub proof fn no_bucket_is_needlessly_wide(
 
 pub proof fn what_fits_loses_nothing(report: Report, allowance: u64, threshold: u64, prefix: [u8]) {
   require is_prefix(prefix)
-  require wire.message_bytes(report.histograms).size + cost_of_names(report) <= allowance
+  require wire.unnamed_bytes(report.histograms).size + cost_of_names(report) <= allowance
 
   claim Report.decode(report.encode_favoring(allowance, threshold, prefix)) == report
 }

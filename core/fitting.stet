@@ -82,7 +82,7 @@ pub fn fit_once(
   threshold: u64,
 ) -> List<Histogram>? {
   claim if result is some(sent) {
-    wire.message_bytes(sent).size <= allowance
+    wire.unnamed_bytes(sent).size <= allowance
       and is_honest(sent, originals)
       and is_snug(sent, originals)
   }
@@ -93,7 +93,7 @@ pub fn fit_once(
 
   claim if allowance >= wire.size_with_one_bucket_each(originals) { result is not none }
   claim if allowance >= 8 + 13 * originals.size { result is not none }
-  claim if wire.message_bytes(originals).size <= allowance {
+  claim if wire.unnamed_bytes(originals).size <= allowance {
     result is some(sent) and sent == originals
   }
 
@@ -163,7 +163,7 @@ fn shortest_by_fast_merges(
   claim keeps_favored(result, originals, spared)
   claim every other: List<Histogram> {
     if is_by_fast_merges(other, originals, threshold) and keeps_favored(other, originals, spared) {
-      wire.message_bytes(result).size <= wire.message_bytes(other).size
+      wire.unnamed_bytes(result).size <= wire.unnamed_bytes(other).size
     }
   } by {
     wire.shorter_parts_are_shorter(result, other)
@@ -206,10 +206,10 @@ fn fits_in_round(
   spec end = start + round_sweeps
 
   proved require is_at_sweep(sent, originals, favored, start, 0, threshold)
-  proved require wire.message_bytes(sent).size > allowance
+  proved require wire.unnamed_bytes(sent).size > allowance
   proved require are_all_too_few(start * count + 1, originals, favored, allowance, threshold)
 
-  claim result == (wire.message_bytes(sent).size <= allowance)
+  claim result == (wire.unnamed_bytes(sent).size <= allowance)
   claim any steps in start * count..=end * count {
     is_after_steps(sent, originals, favored, steps, threshold)
   }
@@ -228,11 +228,11 @@ fn fits_in_round(
     return false
   }
 
-  var size = wire.message_size(sent)
+  var size = wire.unnamed_size(sent)
   for turn in round.first_turn..round.first_turn + round_sweeps {
     spec sweep = start + turn - round.first_turn
 
-    invariant size == wire.message_bytes(sent).size and size > allowance
+    invariant size == wire.unnamed_bytes(sent).size and size > allowance
     invariant is_at_sweep(sent, originals, favored, sweep, 0, threshold)
     invariant are_all_too_few(sweep * count + 1, originals, favored, allowance, threshold)
 
@@ -242,7 +242,7 @@ fn fits_in_round(
     }
 
     for i in 0..sent.size {
-      invariant size == wire.message_bytes(sent).size and size > allowance
+      invariant size == wire.unnamed_bytes(sent).size and size > allowance
       invariant is_at_sweep(sent, originals, favored, sweep, i, threshold)
       invariant are_all_too_few(sweep * count + i + 1, originals, favored, allowance, threshold)
 
@@ -262,7 +262,7 @@ fn fits_in_round(
       )
       proof sweeps_are_steps(sent, originals, favored, sweep, i + 1, threshold)
       proof wire.one_histogram_changes(sent, before, i)
-      prove size + growth == wire.message_size(sent)
+      prove size + growth == wire.unnamed_size(sent)
       size += growth
       if size <= allowance { return true }
     }

@@ -65,7 +65,7 @@ proof fn idle_steps_are_too_few(
   threshold: u64,
 ) {
   require is_at_sweep(sent, originals, favored, sweep, 0, threshold) and sent.size <= 1 << 48
-  require wire.message_bytes(sent).size > allowance
+  require wire.unnamed_bytes(sent).size > allowance
   require are_all_too_few(sweep * sent.size + 1, originals, favored, allowance, threshold)
   require every i in 0..sent.size {
     taken = turns_taken(sweep, is_favored(favored, i))
@@ -105,7 +105,7 @@ proof fn skipped_steps_are_too_few(
   threshold: u64,
 ) {
   require is_at_sweep(sent, originals, favored, from, 0, threshold) and sent.size <= 1 << 48
-  require wire.message_bytes(sent).size > allowance
+  require wire.unnamed_bytes(sent).size > allowance
   require are_all_too_few(from * sent.size + 1, originals, favored, allowance, threshold)
   require from <= end and every i in 0..sent.size {
     turns_taken(from, is_favored(favored, i)) == turns_taken(end, is_favored(favored, i))
@@ -126,9 +126,9 @@ proof fn skipped_steps_are_too_few(
 pub proof fn no_merging_is_smaller(sent: [Histogram], originals: [Histogram]) {
   require is_honest(sent, originals) and is_snug(sent, originals)
 
-  claim wire.message_bytes(sent).size >= wire.size_with_one_bucket_each(originals)
+  claim wire.unnamed_bytes(sent).size >= wire.size_with_one_bucket_each(originals)
   claim if every each in sent { each.entries.size <= 1 } {
-    wire.message_bytes(sent).size == wire.size_with_one_bucket_each(originals)
+    wire.unnamed_bytes(sent).size == wire.size_with_one_bucket_each(originals)
   }
 
   prove every i in 0..sent.size {

@@ -68,7 +68,7 @@ pub spec fn fast_merges_are_enough(originals: [Histogram], allowance: u64, thres
   opaque
 
   any other: List<Histogram> {
-    is_by_fast_merges(other, originals, threshold) and wire.message_bytes(other).size <= allowance
+    is_by_fast_merges(other, originals, threshold) and wire.unnamed_bytes(other).size <= allowance
   }
 }
 
@@ -84,7 +84,7 @@ pub spec fn others_fast_merges_are_enough(
   any other: List<Histogram> {
     is_by_fast_merges(other, originals, threshold)
       and keeps_favored(other, originals, favored)
-      and wire.message_bytes(other).size <= allowance
+      and wire.unnamed_bytes(other).size <= allowance
   }
 }
 
@@ -225,6 +225,6 @@ spec fn is_too_few(
 
   any finer: List<Histogram> {
     is_after_steps(finer, originals, favored, steps, threshold)
-      and wire.message_bytes(finer).size > allowance
+      and wire.unnamed_bytes(finer).size > allowance
   }
 }

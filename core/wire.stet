@@ -33,13 +33,13 @@ const named_version: u8 = 2
 
 // A message without names. Merging only has to reckon with this, since it doesn't change what the
 // names add.
-pub spec fn message_bytes(histograms: [Histogram]) -> List<u8> {
+pub spec fn unnamed_bytes(histograms: [Histogram]) -> List<u8> {
   [unnamed_version] + leb128.encoding(histograms.size) + histograms.flat_map(histogram_bytes)
 }
 
 // A message of either version.
 pub spec fn bytes_with_names(histograms: [Histogram], sent_names: [Name]) -> List<u8> {
-  claim result.size == message_bytes(histograms).size + sent_names.sum(name => 1 + name.size) by {
+  claim result.size == unnamed_bytes(histograms).size + sent_names.sum(name => 1 + name.size) by {
     size_of_names(sent_names)
   }
 
@@ -49,7 +49,7 @@ pub spec fn bytes_with_names(histograms: [Histogram], sent_names: [Name]) -> Lis
     + sent_names.flat_map(name_bytes)
 }
 
-// The size of the message that has each histogram in the smallest bucket that holds all of it.
+// The size without names when each histogram is in the smallest bucket that holds all of it.
 pub spec fn size_with_one_bucket_each(histograms: [Histogram]) -> Int {
   1
     + leb128.encoding(histograms.size).size
@@ -81,9 +81,9 @@ pub fn write(histograms: [Histogram], sent_names: [Name] = []) -> List<u8> {
   out
 }
 
-// It's quicker than writing the message.
-pub fn message_size(histograms: [Histogram]) -> i128 {
-  claim result == message_bytes(histograms).size
+// The size of the message without names, which is quicker than writing it.
+pub fn unnamed_size(histograms: [Histogram]) -> i128 {
+  claim result == unnamed_bytes(histograms).size
 
   header = 1 + number_size(u64(histograms.size))
   var size = i128(header)
@@ -96,8 +96,9 @@ pub fn message_size(histograms: [Histogram]) -> i128 {
   size
 }
 
+// The allowance is what's left after any names.
 pub fn fits(histograms: [Histogram], allowance: u64) -> Bool {
-  message_size(histograms) <= allowance
+  unnamed_size(histograms) <= allowance
 }
 
 pub fn read(message: [u8]) -> (List<Histogram>, List<Name>) fails Problem {

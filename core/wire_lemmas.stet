@@ -81,7 +81,7 @@ pub proof fn one_histogram_changes(after: [Histogram], before: [Histogram], at: 
   require 0 <= at < before.size and after.size == before.size
   require every i in 0..before.size { i == at or after[i] == before[i] }
 
-  claim message_bytes(after).size - message_bytes(before).size
+  claim unnamed_bytes(after).size - unnamed_bytes(before).size
     == histogram_bytes(after[at]).size - histogram_bytes(before[at]).size
 
   prove before == before[..at] + [before[at]] + before[at + 1..]
@@ -94,7 +94,7 @@ pub proof fn one_histogram_changes(after: [Histogram], before: [Histogram], at: 
 pub proof fn merged_message_is_small(histograms: [Histogram]) {
   require histograms.size <= 1 << 48 and every each in histograms { each.entries.size <= 1 }
 
-  claim message_bytes(histograms).size <= 8 + 13 * histograms.size
+  claim unnamed_bytes(histograms).size <= 8 + 13 * histograms.size
 
   prove leb128.encoding(histograms.size).size <= 7
 
