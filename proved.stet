@@ -118,6 +118,13 @@ proof fn tally_bounds(counts: [u64], level: Level, samples: [u64], size: Int, sl
 // Each name costs its length and one more byte.
 spec fn cost_of_names(report: Report) -> Int { report.names.sum(name => 1 + name.size) }
 
+// What the names leave of an allowance.
+spec fn room_after_names(report: Report, allowance: u64) -> u64 {
+  require allowance >= cost_of_names(report)
+
+  allowance - u64(cost_of_names(report))
+}
+
 // So the rules below, which are of any prefix, hold for `encode` too.
 pub proof fn no_prefix_is_the_empty_one(report: Report, allowance: u64, threshold: u64) {
   claim if report.encode(allowance, threshold) returns message {
@@ -247,7 +254,7 @@ pub proof fn the_tail_is_kept_if_it_can_be(
   require allowance >= cost_of_names(report)
   require fitting.fast_merges_are_enough(
     report.histograms,
-    allowance - u64(cost_of_names(report)),
+    room_after_names(report, allowance),
     threshold,
   )
 
@@ -271,7 +278,7 @@ pub proof fn merging_stops_where_it_fits(
 
   claim if report.encode_favoring(allowance, threshold, prefix) returns message {
     received = Report.decode(message).histograms
-    room = allowance - u64(cost_of_names(report))
+    room = room_after_names(report, allowance)
     asked = names.favored_by(report.names, prefix)
     favored = if fitting.backfires(originals, asked, room, threshold) { [] } else { asked }
     received == originals
@@ -375,7 +382,7 @@ pub proof fn the_favored_are_kept_if_they_can_be(
   require fitting.others_fast_merges_are_enough(
     report.histograms,
     matching(report, prefix),
-    allowance - u64(cost_of_names(report)),
+    room_after_names(report, allowance),
     threshold,
   )
 
@@ -405,7 +412,7 @@ pub proof fn the_others_give_way_first(
 
   claim if report.encode_favoring(allowance, threshold, prefix) returns message {
     received = Report.decode(message).histograms
-    room = allowance - u64(cost_of_names(report))
+    room = room_after_names(report, allowance)
     received[favorite] == originals[favorite]
       or has_no_fast_merge(received[other].entries, threshold)
       or fitting.passes_merges_over(received, originals, favored, room, threshold)
@@ -414,7 +421,7 @@ pub proof fn the_others_give_way_first(
 
   claim if report.encode_favoring(allowance, threshold, prefix) returns message {
     received = Report.decode(message).histograms
-    room = allowance - u64(cost_of_names(report))
+    room = room_after_names(report, allowance)
     slow_entries(received[favorite].entries, threshold)
         == slow_entries(originals[favorite].entries, threshold)
       or received[other].entries.size <= 1
@@ -422,7 +429,7 @@ pub proof fn the_others_give_way_first(
   }
 
   claim if report.encode_favoring(allowance, threshold, prefix) returns message {
-    room = allowance - u64(cost_of_names(report))
+    room = room_after_names(report, allowance)
     if fitting.backfires(originals, favored, room, threshold) {
       message == report.encode(allowance, threshold)
     }
