@@ -184,19 +184,28 @@ pub fn Histogram.join(edit self, bucket: Bucket, from: Size, end: Size) {
   claim is_joined(@entries, old @entries, bucket, from, end)
 
   spec before = @entries
+
+  // Keep these steps, though `stet prove` passes without them. Unless the loop shows that its sum
+  // can't overflow, claims about sending are proved only on the assumption that `encode` returns,
+  // as `stet prove -v` then says. Pruning overlooks that, but it leaves a step that has a comment.
   prove before == before[..from] + before[from..end] + before[end..]
   var joined = Entry { bucket, count: @entries[from].count }
   for i in from + 1..end {
+    // It has the samples of the entries so far.
     invariant joined.bucket == bucket and joined.count == total_of(before[from..i])
 
-    // The sum can't overflow, since it's a part of the total.
+    // With the next entry, those are still only some of the entries.
     prove before == before[..from] + before[from..i + 1] + before[i + 1..]
+
+    // So their sum can't overflow.
     prove total_of(before[from..i + 1]) <= @total
     joined.count += @entries[i].count
   }
 
   @entries[from] = joined
   @entries.remove_range(from + 1, end)
+
+  // The entries on either side are as they were.
   prove @entries == before[..from] + [joined] + before[end..]
 }
 
