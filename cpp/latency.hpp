@@ -105,7 +105,7 @@ namespace detail {
 
 // Returns a range's size. One of 2^63 or more was negative, such as the -1 of a failed read, and
 // is refused before any item is read.
-size_t checked_size(auto &range, latency_Problem otherwise) {
+size_t size_not_negative(auto &range, latency_Problem otherwise) {
   auto size = static_cast<size_t>(std::ranges::size(range));
   if (size > INT64_MAX) throw Error(otherwise);
   return size;
@@ -125,7 +125,7 @@ class Name {
     requires std::is_class_v<T> && std::is_convertible_v<const T &, std::string_view>
   Name(const T &text) {
     std::string_view view(text);
-    text_.assign(view.data(), detail::checked_size(view, latency_Problem_bad_name));
+    text_.assign(view.data(), detail::size_not_negative(view, latency_Problem_bad_name));
   }
 
   // An array ends at its first zero, if it has one, and may have anything after that.
@@ -151,9 +151,9 @@ class Name {
 
 namespace detail {
 
-// Throws if a call failed. Every result's `kind` has the same two values.
+// Returns the result of a call that succeeded. Every result's `kind` has the same two values.
 template <class Result>
-Result checked(Result result) {
+Result throw_if_failed(Result result) {
   if (result.kind == latency_NothingOrProblem_failed) throw Error(result.failed);
   return result;
 }
@@ -203,15 +203,16 @@ class Report {
 
   // Appends an unnamed histogram. At level n, a delay is counted in `counts[slot_of(delay) >> n]`.
   void add(std::span<const uint64_t> counts, WholeNumber level = 0) {
-    size_t size = detail::checked_size(counts, latency_Problem_too_many_buckets);
-    detail::checked(latency_Report_add(&handle_, {counts.data(), size}, level.closest<int64_t>()));
+    size_t size = detail::size_not_negative(counts, latency_Problem_too_many_buckets);
+    detail::throw_if_failed(
+        latency_Report_add(&handle_, {counts.data(), size}, level.closest<int64_t>()));
   }
 
   // Adds samples to the histogram of this name, which is made if it's new.
   void add(const Name &name, std::span<const uint64_t> counts, WholeNumber level = 0) {
-    size_t size = detail::checked_size(counts, latency_Problem_too_many_buckets);
-    detail::checked(latency_Report_add_named(&handle_, name.bytes(), {counts.data(), size},
-                                             level.closest<int64_t>()));
+    size_t size = detail::size_not_negative(counts, latency_Problem_too_many_buckets);
+    detail::throw_if_failed(latency_Report_add_named(&handle_, name.bytes(), {counts.data(), size},
+                                                     level.closest<int64_t>()));
   }
 
   // Returns a message of at most `allowance` bytes, merging buckets if that's needed. Those that can
@@ -219,10 +220,7 @@ class Report {
   // byte. Besides those, 8 bytes, and 13 for each histogram, are always enough, and a negative
   // allowance never is. A negative threshold is refused.
   std::vector<uint8_t> encode(WholeNumber allowance, WholeNumber slow_threshold) const {
-    uint64_t room = detail::not_negative(allowance, latency_Problem_allowance_too_small);
-    uint64_t threshold = detail::not_negative(slow_threshold, latency_Problem_negative_delay);
-    auto message = detail::checked(latency_Report_encode(&handle_, room, threshold));
-    return detail::to_vector(message.ok, latency_drop_U8List);
+    return encode_by(latency_Report_encode, allowance, slow_threshold);
   }
 
   // The same, but favors the histograms whose names begin with the prefix. Their fast buckets are
@@ -231,17 +229,14 @@ class Report {
   // A prefix is empty or a good name, and one that matches every name, or none, changes nothing.
   std::vector<uint8_t> encode(WholeNumber allowance, WholeNumber slow_threshold,
                               const Name &favored_prefix) const {
-    uint64_t room = detail::not_negative(allowance, latency_Problem_allowance_too_small);
-    uint64_t threshold = detail::not_negative(slow_threshold, latency_Problem_negative_delay);
-    auto message = detail::checked(
-        latency_Report_encode_favoring(&handle_, room, threshold, favored_prefix.bytes()));
-    return detail::to_vector(message.ok, latency_drop_U8List);
+    return encode_by(latency_Report_encode_favoring, allowance, slow_threshold,
+                     favored_prefix.bytes());
   }
 
   // Reads a message, and refuses any bytes that `encode` couldn't have returned.
   static Report decode(std::span<const uint8_t> message) {
-    size_t size = detail::checked_size(message, latency_Problem_malformed);
-    return Report(detail::checked(latency_Report_decode({message.data(), size})).ok);
+    size_t size = detail::size_not_negative(message, latency_Problem_malformed);
+    return Report(detail::throw_if_failed(latency_Report_decode({message.data(), size})).ok);
   }
 
   // Adds the samples of each of another report's histograms to the one with the same name here, and
@@ -254,7 +249,7 @@ class Report {
       copy.combine(other);
       return combine(copy);
     }
-    detail::checked(latency_Report_combine(&handle_, &other.handle_));
+    detail::throw_if_failed(latency_Report_combine(&handle_, &other.handle_));
   }
 
   // Names an unnamed report's histograms, given one name for each position, in braces or in any
@@ -262,20 +257,20 @@ class Report {
   template <class Names = std::initializer_list<Name>>
   void assign_names(Names &&names) {
     if constexpr (std::ranges::sized_range<Names>) {
-      detail::checked_size(names, latency_Problem_different_sizes);
+      detail::size_not_negative(names, latency_Problem_different_sizes);
     }
     std::vector<Name> owned;
     for (auto &&name : names) owned.push_back(name);
     std::vector<latency_Bytes> given;
     for (const Name &name : owned) given.push_back(name.bytes());
-    detail::checked(latency_Report_assign_names(&handle_, {given.data(), given.size()}));
+    detail::throw_if_failed(latency_Report_assign_names(&handle_, {given.data(), given.size()}));
   }
 
   // A new report with one unnamed histogram, which has the samples of every histogram whose name
   // begins with the prefix. An empty prefix takes every name, and any other has to be a good name.
   // It's refused if no name matches.
   Report pool(const Name &prefix) const {
-    return Report(detail::checked(latency_Report_pool(&handle_, prefix.bytes())).ok);
+    return Report(detail::throw_if_failed(latency_Report_pool(&handle_, prefix.bytes())).ok);
   }
 
   // How many histograms there are.
@@ -283,32 +278,34 @@ class Report {
 
   // The name of the histogram at a position.
   std::string name_at(WholeNumber position) const {
-    auto name = detail::checked(latency_Report_name_at(&handle_, position.closest<int64_t>()));
+    int64_t at = position.closest<int64_t>();
+    auto name = detail::throw_if_failed(latency_Report_name_at(&handle_, at));
     std::vector<uint8_t> bytes = detail::to_vector(name.ok, latency_drop_U8List);
     return std::string(bytes.begin(), bytes.end());
   }
 
   // The position of the histogram with this name, which holds until an earlier name is added.
   int64_t position_of(const Name &name) const {
-    return detail::checked(latency_Report_position_of(&handle_, name.bytes())).ok;
+    return detail::throw_if_failed(latency_Report_position_of(&handle_, name.bytes())).ok;
   }
 
   // How many samples a histogram has.
   int64_t total(WholeNumber position) const {
-    return detail::checked(latency_Report_total(&handle_, position.closest<int64_t>())).ok;
+    return detail::throw_if_failed(latency_Report_total(&handle_, position.closest<int64_t>())).ok;
   }
 
   // A range that has a percentile of a histogram's original samples. The percentile is in parts per
   // million, so the median is 500'000, and 99.9% is 999'000.
   DelayRange percentile(WholeNumber position, WholeNumber per_million) const {
     int64_t at = position.closest<int64_t>(), share = per_million.closest<int64_t>();
-    return detail::checked(latency_Report_percentile(&handle_, at, share)).ok;
+    return detail::throw_if_failed(latency_Report_percentile(&handle_, at, share)).ok;
   }
 
   // A histogram's buckets that have samples, ordered by their low ends. After combining, one may
   // be inside another, but each sample is counted in just one.
   std::vector<BucketCount> buckets(WholeNumber position) const {
-    auto found = detail::checked(latency_Report_buckets(&handle_, position.closest<int64_t>()));
+    int64_t at = position.closest<int64_t>();
+    auto found = detail::throw_if_failed(latency_Report_buckets(&handle_, at));
     return detail::to_vector(found.ok, latency_drop_BucketCountList);
   }
 
@@ -321,6 +318,15 @@ class Report {
 
  private:
   explicit Report(latency_Report owned) : handle_(owned) {}
+
+  // Checks the numbers for either form of `encode`, and makes its C call, with the prefix if any.
+  std::vector<uint8_t> encode_by(auto c_call, WholeNumber allowance, WholeNumber slow_threshold,
+                                 auto... prefix) const {
+    uint64_t room = detail::not_negative(allowance, latency_Problem_allowance_too_small);
+    uint64_t threshold = detail::not_negative(slow_threshold, latency_Problem_negative_delay);
+    auto message = detail::throw_if_failed(c_call(&handle_, room, threshold, prefix...));
+    return detail::to_vector(message.ok, latency_drop_U8List);
+  }
 
   latency_Report handle_;
 };
