@@ -232,7 +232,7 @@ test "the largest total survives the tightest message" {
 test "a message with any byte changed is refused, or is what another report encodes to" {
   var report = report_of(counts_of([3, 4, 4, 90, 20_000]))
   report.add([200, 1], 9)
-  message = each(report, report_a()).encode(100, 0)
+  message = each(report, eu_and_us()).encode(100, 0)
 
   for at in 0..message.size {
     for byte in 0..256 {
@@ -258,9 +258,11 @@ fn named_report(parts: [(Str, List<u64>)]) -> Report {
   report
 }
 
-fn report_a() -> Report {
+fn eu_and_us() -> Report {
   named_report([("us", [80, 90]), ("eu", [18, 19, 21, 24, 250])])
 }
+
+fn without_names(report: Report) -> Report { Report { names: [], histograms: report.histograms } }
 
 // Each name and its total, by position.
 fn totals(report: Report) -> Text {
@@ -268,7 +270,7 @@ fn totals(report: Report) -> Text {
 }
 
 test "a histogram is found by its name" {
-  report = report_a()
+  report = eu_and_us()
   expect totals(report) == "eu=5 us=2"
   expect report.position_of("eu") == 0 and report.position_of("us") == 1
   expect report.percentile(0, 500_000) == DelayRange { low: 20_992, high: 21_503 }
@@ -288,7 +290,7 @@ test "an unnamed report has no names to ask about" {
 }
 
 test "adding under a name that's there adds to its samples, and merges no buckets" {
-  expect named_report([("eu", [250, 18]), ("us", [80, 90]), ("eu", [19, 21, 24])]) == report_a()
+  expect named_report([("eu", [250, 18]), ("us", [80, 90]), ("eu", [19, 21, 24])]) == eu_and_us()
 
   var report = Report.new()
   report.add_named("eu", [0, 0, 0, 2], 0)
@@ -314,51 +316,55 @@ const bad_names: List<List<u8>> = [
 
 test "any other name is refused, and changes nothing" {
   name = each(bad_names)
-  var report = report_a()
+  var report = eu_and_us()
   expect report.add_named(name, [1], 0) fails :bad_name
   expect report.position_of(name) fails :bad_name
-  expect report == report_a()
+  expect report == eu_and_us()
 }
 
 test "counts that are refused leave no name behind" {
-  var report = report_a()
+  var report = eu_and_us()
   expect report.add_named("za", [1], each(-1, 11)) fails :no_such_level
   expect report.add_named("za", [1, 1], 10) fails :too_many_buckets
   expect report.add_named("za", [max_total, 1], 0) fails :total_too_large
   expect report.add_named("us", [max_total - 1], 0) fails :total_too_large
-  expect report == report_a()
+  expect report == eu_and_us()
 
   report.add_named("us", [max_total - 2], 0)
   expect report.total(1) == Int.max_value()
 }
 
 test "adding the other kind is refused" {
-  var named = report_a(), unnamed = report_of([])
+  var named = eu_and_us(), unnamed = report_of([])
   expect named.add([1], 0) fails :other_kind
   expect unnamed.add_named("eu", [1], 0) fails :other_kind
-  expect named == report_a() and unnamed == report_of([])
+  expect named == eu_and_us() and unnamed == report_of([])
 }
 
 // ## Combining by name
 
-fn report_b() -> Report { named_report([("za", []), ("us", [85]), ("Asia", [180])]) }
+fn asia_us_and_empty_za() -> Report { named_report([("za", []), ("us", [85]), ("Asia", [180])]) }
 
 test "combining keeps every name, and adds the samples of equal ones" {
-  sum = sum_of([received(report_a(), 64, slow), Report.new(), received(report_b(), 64, slow)])
+  sum = sum_of([
+    received(eu_and_us(), 64, slow),
+    Report.new(),
+    received(asia_us_and_empty_za(), 64, slow),
+  ])
   expect totals(sum) == "Asia=1 eu=5 us=3 za=0"
   expect sum.percentile(sum.position_of("us"), 500_000) == DelayRange { low: 83_968, high: 86_015 }
-  expect sum == sum_of([report_b(), report_a()])
+  expect sum == sum_of([asia_us_and_empty_za(), eu_and_us()])
   expect totals(sum_of([sum, sum])) == "Asia=2 eu=10 us=6 za=0"
 }
 
 test "combining the other kind is refused, either way round" {
-  var named = report_a(), unnamed = report_of([1])
+  var named = eu_and_us(), unnamed = report_of([1])
   unnamed.add([1], 0)
   before = unnamed
 
   expect named.combine(unnamed) fails :other_kind
   expect unnamed.combine(named) fails :other_kind
-  expect named == report_a() and unnamed == before
+  expect named == eu_and_us() and unnamed == before
 }
 
 // Each name has that many samples, all in the first bucket.
@@ -385,17 +391,17 @@ const slow: u64 = 100_000
 
 test "a message has its names whole, however little room is left" {
   (allowance, size) = each((u64(64), 27), (26, 25), (19, 19), (15, 15))
-  expect report_a().encode(allowance, slow).size == size
-  expect totals(received(report_a(), allowance, slow)) == "eu=5 us=2"
+  expect eu_and_us().encode(allowance, slow).size == size
+  expect totals(received(eu_and_us(), allowance, slow)) == "eu=5 us=2"
 }
 
 test "buckets are merged to make room for the names" {
-  expect received(report_a(), 27, slow) == report_a()
-  expect rows(received(report_a(), 26, slow), 0).first() == (16_384, 20_479, 2)
-  expect rows(received(report_a(), 19, slow), 0) == [(16_384, 24_575, 4), (249_856, 253_951, 1)]
-  expect rows(received(report_a(), 19, slow), 1) == [(65_536, 98_303, 2)]
-  expect rows(received(report_a(), 15, slow), 0) == [(4_096, 1_048_575, 5)]
-  expect report_a().encode(u64(each(0..15)), slow) fails :allowance_too_small
+  expect received(eu_and_us(), 27, slow) == eu_and_us()
+  expect rows(received(eu_and_us(), 26, slow), 0).first() == (16_384, 20_479, 2)
+  expect rows(received(eu_and_us(), 19, slow), 0) == [(16_384, 24_575, 4), (249_856, 253_951, 1)]
+  expect rows(received(eu_and_us(), 19, slow), 1) == [(65_536, 98_303, 2)]
+  expect rows(received(eu_and_us(), 15, slow), 0) == [(4_096, 1_048_575, 5)]
+  expect eu_and_us().encode(u64(each(0..15)), slow) fails :allowance_too_small
 }
 
 test "the threshold decides which buckets give up a byte" {
@@ -411,17 +417,17 @@ test "the threshold decides which buckets give up a byte" {
 test "a message is the same in whatever order it was added" {
   first = named_report([("eu", [18, 19, 21, 24, 250]), ("us", [80, 90])])
   in_two_calls = named_report([("eu", [21, 250]), ("us", [80, 90]), ("eu", [18, 19, 24])])
-  expect each(first, in_two_calls).encode(64, slow) == report_a().encode(64, slow)
+  expect each(first, in_two_calls).encode(64, slow) == eu_and_us().encode(64, slow)
 }
 
 test "a message with a name that's repeated or out of order is refused" {
-  message = report_a().encode(64, slow)
+  message = eu_and_us().encode(64, slow)
   expect Report.decode(message.replace("us", each("eu", "ab"))) fails :malformed
   expect totals(Report.decode(message.replace("us", "ev"))) == "eu=5 ev=2"
 }
 
 test "a message with names that's cut short anywhere is refused" {
-  expect Report.decode(report_a().encode(64, slow)[..each(0..27)]) fails :truncated
+  expect Report.decode(eu_and_us().encode(64, slow)[..each(0..27)]) fails :truncated
 }
 
 // ## Naming an older server's report
@@ -438,7 +444,7 @@ fn list_of(words: Str) -> List<[u8]> { words.bytes.split(',').list() }
 test "positions that get the same name have their samples added" {
   var report = older_report()
   report.assign_names(list_of("us,eu,us"))
-  expect report.encode(64, slow) == report_a().encode(64, slow)
+  expect report.encode(64, slow) == eu_and_us().encode(64, slow)
 }
 
 test "a list that can't name a report leaves it unnamed" {
@@ -454,9 +460,9 @@ test "a list that can't name a report leaves it unnamed" {
 }
 
 test "a report can't be named twice" {
-  var report = report_a()
+  var report = eu_and_us()
   expect report.assign_names(list_of("eu,us")) fails :other_kind
-  expect report == report_a()
+  expect report == eu_and_us()
 }
 
 test "naming is refused if it would make a total too large" {
@@ -509,7 +515,7 @@ test "a pool has the samples of every name that begins with the prefix" {
 test "a pool that takes no name is refused, but one with no samples isn't" {
   expect with_modes().pool(each("ranked", "EU", "eu/ranked/")) fails :no_such_histogram
   expect each(Report.new(), report_of([1])).pool("") fails :no_such_histogram
-  expect report_b().pool("z") == report_of([])
+  expect asia_us_and_empty_za().pool("z") == report_of([])
 }
 
 test "a prefix is empty, or else a good name" {
@@ -540,12 +546,12 @@ fn favoring(report: Report, prefix: [u8], allowance: u64, threshold: u64 = slow)
   Report.decode(report.encode_favoring(allowance, threshold, prefix))
 }
 
-fn report_c() -> Report {
+fn three_equal_modes() -> Report {
   delays: List<u64> = [18, 19, 21, 24]
   named_report([("eu/casual", delays), ("eu/ranked", delays), ("us/casual", delays)])
 }
 
-// Any of report C's histograms, after all its merges.
+// The samples at 18, 19, 21 and 24 ms, after all their merges.
 const in_one_bucket: List<(u64, u64, Int)> = [(16_384, 24_575, 4)]
 
 test "a favored message is as long as its merges make it, and has every name and total" {
@@ -558,40 +564,43 @@ test "a favored message is as long as its merges make it, and has every name and
     ("eu/", 55, 54),
   )
 
-  expect report_c().encode_favoring(allowance, slow, prefix).size == size
-  expect totals(favoring(report_c(), prefix, allowance)) == "eu/casual=4 eu/ranked=4 us/casual=4"
+  expect three_equal_modes().encode_favoring(allowance, slow, prefix).size == size
+  expect totals(favoring(three_equal_modes(), prefix, allowance))
+    == "eu/casual=4 eu/ranked=4 us/casual=4"
 }
 
 test "the others give up their detail first, and evenly" {
   other = each(0, 2)
-  expect favoring(report_c(), "eu/ranked", 62) == report_c()
+  expect favoring(three_equal_modes(), "eu/ranked", 62) == three_equal_modes()
 
-  roomy = favoring(report_c(), "eu/ranked", 59)
-  expect rows(roomy, 1) == rows(report_c(), 1)
+  roomy = favoring(three_equal_modes(), "eu/ranked", 59)
+  expect rows(roomy, 1) == rows(three_equal_modes(), 1)
   expect rows(roomy, other).first() == (16_384, 20_479, 2)
 
-  tight = favoring(report_c(), "eu/ranked", 50)
-  expect rows(tight, 1) == rows(report_c(), 1) and rows(tight, other) == in_one_bucket
+  tight = favoring(three_equal_modes(), "eu/ranked", 50)
+  expect rows(tight, 1) == rows(three_equal_modes(), 1) and rows(tight, other) == in_one_bucket
   expect tight.percentile(1, 500_000) == DelayRange { low: 18_944, high: 19_455 }
-  expect received(report_c(), 50, slow).percentile(1, 500_000)
+  expect received(three_equal_modes(), 50, slow).percentile(1, 500_000)
     == DelayRange { low: 16_384, high: 20_479 }
 }
 
 test "a favored histogram is merged once the others have nothing left to give" {
-  tight = favoring(report_c(), "eu/ranked", 49)
+  tight = favoring(three_equal_modes(), "eu/ranked", 49)
   expect rows(tight, each(0, 2)) == in_one_bucket
   expect rows(tight, 1) == [(16_384, 20_479, 2), (20_992, 21_503, 1), (23_552, 24_063, 1)]
-  expect rows(favoring(report_c(), "eu/ranked", 44), each(0..3)) == in_one_bucket
-  expect report_c().encode_favoring(43, slow, "eu/ranked") fails :allowance_too_small
+  expect rows(favoring(three_equal_modes(), "eu/ranked", 44), each(0..3)) == in_one_bucket
+  expect three_equal_modes().encode_favoring(43, slow, "eu/ranked") fails :allowance_too_small
 }
 
 test "a prefix favors every name that begins with it" {
-  roomy = favoring(report_c(), "eu/", 56)
-  expect rows(roomy, 0) == rows(report_c(), 0) and rows(roomy, 1) == rows(report_c(), 1)
+  roomy = favoring(three_equal_modes(), "eu/", 56)
+  expect rows(roomy, 0) == rows(three_equal_modes(), 0)
+    and rows(roomy, 1) == rows(three_equal_modes(), 1)
   expect rows(roomy, 2) == in_one_bucket
 
-  tight = favoring(report_c(), "eu/", 55)
-  expect rows(tight, 0).first() == (16_384, 20_479, 2) and rows(tight, 1) == rows(report_c(), 1)
+  tight = favoring(three_equal_modes(), "eu/", 55)
+  expect rows(tight, 0).first() == (16_384, 20_479, 2)
+    and rows(tight, 1) == rows(three_equal_modes(), 1)
 }
 
 test "the longest name can be a prefix, which doesn't favor a name that it begins with" {
@@ -607,7 +616,7 @@ test "the longest name can be a prefix, which doesn't favor a name that it begin
 }
 
 test "a collector that sends a sum on favors only by its own prefix" {
-  sum = sum_of([favoring(report_c(), "eu/ranked", 50), report_c()])
+  sum = sum_of([favoring(three_equal_modes(), "eu/ranked", 50), three_equal_modes()])
   expect totals(sum) == "eu/casual=8 eu/ranked=8 us/casual=8"
 
   expect sum.encode(50, slow).size == 48
@@ -619,9 +628,9 @@ test "a collector that sends a sum on favors only by its own prefix" {
 }
 
 test "another's wide merge comes before a favored narrow one" {
-  expect report_a().encode_favoring(26, slow, "eu").size == 25
-  expect rows(favoring(report_a(), "eu", 26), 0) == rows(report_a(), 0)
-  expect rows(favoring(report_a(), "eu", 26), 1) == [(65_536, 98_303, 2)]
+  expect eu_and_us().encode_favoring(26, slow, "eu").size == 25
+  expect rows(favoring(eu_and_us(), "eu", 26), 0) == rows(eu_and_us(), 0)
+  expect rows(favoring(eu_and_us(), "eu", 26), 1) == [(65_536, 98_303, 2)]
 }
 
 test "the others' slow buckets are merged before the favored slow ones" {
@@ -653,20 +662,19 @@ test "another's costly merge is passed over if that keeps the favored histogram 
   expect rows(tight, 2) == rows(report, 2)
 }
 
-fn unnamed_c() -> Report { Report { names: [], histograms: report_c().histograms } }
-
 test "a prefix that matches every name, or none, changes no byte" {
   (prefix, allowance) = (each("", "asia", "ranked"), u64(each(44..=62)))
-  expect report_c().encode_favoring(allowance, slow, prefix) == report_c().encode(allowance, slow)
+  expect three_equal_modes().encode_favoring(allowance, slow, prefix)
+    == three_equal_modes().encode(allowance, slow)
 }
 
 test "a prefix matches nothing in a report that has no names" {
-  report = each(unnamed_c(), Report.new())
+  report = each(without_names(three_equal_modes()), Report.new())
   expect report.encode_favoring(20, slow, "eu") == report.encode(20, slow)
 }
 
 test "a bad prefix can't be favored, whatever the report" {
-  report = each(report_c(), unnamed_c(), Report.new())
+  report = each(three_equal_modes(), without_names(three_equal_modes()), Report.new())
   prefix = each(bad_names.filter(name => not name.is_empty()))
   expect report.encode_favoring(1000, slow, prefix) fails :bad_name
 }
@@ -870,7 +878,7 @@ test "names cost their lengths and a byte each, and change nothing else" (
   threshold: u16,
 ) {
   named = added_by_name(parts)
-  unnamed = Report { names: [], histograms: named.histograms }
+  unnamed = without_names(named)
   cost = named.names.sum(name => name.size + 1)
   allowance = u64(room) + u64(cost)
 

@@ -18,7 +18,7 @@ Counts counts_in_ms(std::initializer_list<int> delays) {
   return counts;
 }
 
-Report report_a() {
+Report eu_and_us() {
   Report report;
   report.add("us", counts_in_ms({80, 90}));
   report.add("eu", counts_in_ms({18, 19, 21, 24, 250}));
@@ -30,7 +30,7 @@ std::vector<uint8_t> message_of(const Report &report) { return report.encode(64,
 bool is_bad_name(auto call) { return is_refused(latency_Problem_bad_name, call); }
 
 void a_histogram_is_read_by_name_or_position() {
-  Report report = Report::decode(message_of(report_a()));
+  Report report = Report::decode(message_of(eu_and_us()));
   EXPECT(report.size() == 2 && report.name_at(0) == "eu" && report.position_of("us") == 1);
   EXPECT(report.total("eu") == 5 && report.total(0) == 5 && report.total({}) == 5);
   EXPECT(report.percentile("eu", 500'000).low == 20'992);
@@ -44,12 +44,12 @@ void a_histogram_is_read_by_name_or_position() {
 }
 
 void a_prefix_is_favored() {
-  std::vector<uint8_t> message = report_a().encode(26, 100'000, "eu");
+  std::vector<uint8_t> message = eu_and_us().encode(26, 100'000, "eu");
   Report report = Report::decode(message);
   EXPECT(message.size() == 25 && report.buckets("eu").size() == 5);
   EXPECT(report.buckets("us").size() == 1 && report.total("us") == 2);
   for (const char *prefix : {"", "asia"}) {
-    EXPECT(report_a().encode(26, 100'000, prefix) == report_a().encode(26, 100'000));
+    EXPECT(eu_and_us().encode(26, 100'000, prefix) == eu_and_us().encode(26, 100'000));
   }
 }
 
@@ -59,7 +59,7 @@ void a_name_comes_in_any_form() {
   char reused[] = "europe", full[2] = {'u', 's'};
   std::strcpy(reused, "us");
 
-  Report report = report_a();
+  Report report = eu_and_us();
   for (const latency::Name &name : std::initializer_list<latency::Name>{
            "us", "us"s, "usa"sv.substr(0, 2), pointer, padded, unended, reused, &reused[0], full}) {
     EXPECT(report.total(name) == 2);
@@ -68,7 +68,7 @@ void a_name_comes_in_any_form() {
 
 // Every call that takes a name has to read this one as `eu`. It keeps its type, const or not.
 void expect_eu_everywhere(auto &name) {
-  Report report = report_a(), older;
+  Report report = eu_and_us(), older;
   EXPECT(report.position_of(name) == 0 && report.total(name) == 5);
   EXPECT(report.percentile(name, 500'000).low == 20'992 && report.buckets(name).size() == 5);
   EXPECT(report.pool(name).total(0) == 5);
@@ -93,12 +93,12 @@ void an_array_ends_at_its_first_zero() {
   expect_eu_everywhere(settings.letters);
   expect_eu_everywhere(constant.letters);
   expect_eu_everywhere("eu\0x");
-  EXPECT(is_bad_name([] { report_a().total("\0eu"); }));
+  EXPECT(is_bad_name([] { eu_and_us().total("\0eu"); }));
 }
 
 // Every call that takes a name has to refuse this one, and change nothing.
 void expect_refused_everywhere(const auto &name) {
-  Report report = report_a(), older;
+  Report report = eu_and_us(), older;
   older.add(Counts{});
   EXPECT(is_bad_name([&] { report.add(name, Counts{1}); }));
   EXPECT(is_bad_name([&] { report.position_of(name); }));
@@ -109,7 +109,7 @@ void expect_refused_everywhere(const auto &name) {
   EXPECT(is_bad_name([&] { report.encode(1000, 100'000, name); }));
   EXPECT(is_bad_name([&] { older.encode(1000, 100'000, name); }));
   EXPECT(is_bad_name([&] { older.assign_names({name}); }));
-  EXPECT(message_of(report) == message_of(report_a()));
+  EXPECT(message_of(report) == message_of(eu_and_us()));
   EXPECT(message_of(older) == std::vector<uint8_t>({1, 1, 0}));
 }
 
@@ -122,15 +122,15 @@ void a_bad_name_is_never_cut_short() {
   expect_refused_everywhere(std::string(33, 'a'));
   expect_refused_everywhere(std::string(256 + 2, 'a'));
   expect_refused_everywhere(static_cast<const char *>(nullptr));
-  EXPECT(is_bad_name([] { report_a().add("", Counts{}); }));
-  EXPECT(is_bad_name([] { report_a().total(std::string_view()); }));
+  EXPECT(is_bad_name([] { eu_and_us().add("", Counts{}); }));
+  EXPECT(is_bad_name([] { eu_and_us().total(std::string_view()); }));
 }
 
 // It takes a template to ask whether a call compiles.
 template <class R = Report>
 void a_literal_null_is_never_a_name() {
-  EXPECT(report_a().total(NULL) == 5 && report_a().buckets(NULL).size() == 5);
-  EXPECT(report_a().percentile(NULL, 500'000).low == 20'992);
+  EXPECT(eu_and_us().total(NULL) == 5 && eu_and_us().buckets(NULL).size() == 5);
+  EXPECT(eu_and_us().percentile(NULL, 500'000).low == 20'992);
   EXPECT(!requires(R report) { report.add(NULL, Counts{}); });
   EXPECT(!requires(R report) { report.position_of(NULL); });
   EXPECT(!requires(R report) { report.pool(NULL); });
@@ -148,23 +148,23 @@ Report older_report() {
 }
 
 void a_list_of_names_comes_in_any_form() {
-  auto gives_a = [](auto &&names) {
+  auto gives_eu_and_us = [](auto &&names) {
     Report report = older_report();
     report.assign_names(names);
-    return message_of(report) == message_of(report_a());
+    return message_of(report) == message_of(eu_and_us());
   };
   const char rows[][8] = {"us", "eu", "us"};
   auto made_afresh = [](int i) { return i == 1 ? "eu"s : "us"s; };
-  EXPECT(gives_a(std::vector<std::string>{"us", "eu", "us"}));
-  EXPECT(gives_a(std::array{"us", "eu", "us"}));
-  EXPECT(gives_a(rows));
-  EXPECT(gives_a(std::views::iota(0, 3) | std::views::transform(made_afresh)));
+  EXPECT(gives_eu_and_us(std::vector<std::string>{"us", "eu", "us"}));
+  EXPECT(gives_eu_and_us(std::array{"us", "eu", "us"}));
+  EXPECT(gives_eu_and_us(rows));
+  EXPECT(gives_eu_and_us(std::views::iota(0, 3) | std::views::transform(made_afresh)));
 
   Report report = older_report();
   EXPECT(is_refused(latency_Problem_different_sizes, [&] { report.assign_names({}); }));
   EXPECT(is_refused(latency_Problem_different_sizes, [&] { report.assign_names({"us", "eu"}); }));
   report.assign_names({"us", "eu"s, "us"sv});
-  EXPECT(message_of(report) == message_of(report_a()));
+  EXPECT(message_of(report) == message_of(eu_and_us()));
 }
 
 }  // namespace
