@@ -62,7 +62,7 @@ pub fn counts_of(delays: [u64], level: Level = 0) -> List<u64> {
 }
 
 // The first sample, in order, by which that share of them has been seen.
-fn true_percentile(delays: [u64], per_million: Int) -> u64 {
+pub fn true_percentile(delays: [u64], per_million: Int) -> u64 {
   for i, delay in delays.sorted() {
     if (i + 1) * 1_000_000 >= delays.size * per_million { return delay }
   }
@@ -70,7 +70,7 @@ fn true_percentile(delays: [u64], per_million: Int) -> u64 {
   panic("there are no samples")
 }
 
-fn exactly(delay: u64) -> DelayRange { DelayRange { low: delay, high: delay } }
+pub fn exactly(delay: u64) -> DelayRange { DelayRange { low: delay, high: delay } }
 
 test "a percentile is the sample at the nearest rank" {
   report = report_of(counts_of([10, 20, 30, 40]))
@@ -111,39 +111,6 @@ pub fn sum_of(reports: [Report]) -> Report {
   var sum = Report.new()
   for report in reports { sum.combine(report) }
   sum
-}
-
-test "a coarse histogram doesn't blur a fine one that it's combined with" {
-  sum = sum_of([report_of(counts_of([3, 3, 30])), report_of([1], 3), report_of(counts_of([3]))])
-  expect rows(sum) == [(0, 7, 1), (3, 3, 3), (30, 30, 1)]
-  expect sum.percentile(0, 0) == DelayRange { low: 0, high: 3 }
-  expect sum.percentile(0, 500_000) == exactly(3)
-  expect sum.percentile(0, 800_000) == DelayRange { low: 3, high: 7 }
-  expect sum.percentile(0, 1_000_000) == exactly(30)
-}
-
-test "a refusal to combine changes no histogram" {
-  var report = report_of([1])
-  report.add([max_total], 0)
-  before = report
-
-  expect report.combine(report_of([1])) fails :different_sizes
-  expect report.combine(before) fails :total_too_large
-  expect report == before
-}
-
-data Measured { delays: List<u64>, level: Level }
-
-test "combining keeps every sample, in any order" (matches: List<Measured>, share: PerMillion) {
-  delays = matches.flat_map(it => it.delays)
-  if delays.is_empty() { return }
-  reports = matches.map(it => report_of(counts_of(it.delays, it.level), it.level))
-  sum = sum_of(reports)
-  range = sum.percentile(0, share)
-
-  expect sum.total(0) == delays.size
-  expect range.low <= true_percentile(delays, share) <= range.high
-  expect sum == sum_of(reports.reversed() + [Report.new()])
 }
 
 // ## Messages
@@ -258,47 +225,18 @@ test "adding the other kind is refused" {
 
 // ## Combining by name
 
-fn asia_us_and_empty_za() -> Report { named_report([("za", []), ("us", [85]), ("Asia", [180])]) }
-
-test "combining keeps every name, and adds the samples of equal ones" {
-  sum = sum_of([
-    received(eu_and_us(), 64, slow),
-    Report.new(),
-    received(asia_us_and_empty_za(), 64, slow),
-  ])
-  expect totals(sum) == "Asia=1 eu=5 us=3 za=0"
-  expect sum.percentile(sum.position_of("us"), 500_000) == DelayRange { low: 83_968, high: 86_015 }
-  expect sum == sum_of([asia_us_and_empty_za(), eu_and_us()])
-  expect totals(sum_of([sum, sum])) == "Asia=2 eu=10 us=6 za=0"
-}
-
-test "combining the other kind is refused, either way round" {
-  var named = eu_and_us(), unnamed = report_of([1])
-  unnamed.add([1], 0)
-  before = unnamed
-
-  expect named.combine(unnamed) fails :other_kind
-  expect unnamed.combine(named) fails :other_kind
-  expect named == eu_and_us() and unnamed == before
+pub fn asia_us_and_empty_za() -> Report {
+  named_report([("za", []), ("us", [85]), ("Asia", [180])])
 }
 
 // Each name has that many samples, all in the first bucket.
-fn with_totals(parts: [(Str, u64)]) -> Report {
+pub fn with_totals(parts: [(Str, u64)]) -> Report {
   var report = Report.new()
   for (name, total) in parts { report.add_named(name, [total], 0) }
   report
 }
 
-const half: u64 = 1 << 62
-
-test "one total that's too large stops every name from being combined" {
-  var report = with_totals([("b", half), ("c", half)])
-  expect report.combine(with_totals([("a", 1), ("b", 1), ("c", half)])) fails :total_too_large
-  expect totals(report) == "b={half} c={half}"
-
-  report.combine(with_totals([("a", half), ("c", half - 1)]))
-  expect totals(report) == "a={half} b={half} c={max_total}"
-}
+pub const half: u64 = 1 << 62
 
 // ## Messages with names
 
@@ -306,113 +244,9 @@ pub const slow: u64 = 100_000
 
 // ## Naming an older server's report
 
-fn older_report() -> Report {
-  var report = report_of(counts_in_ms([80]))
-  report.add(counts_in_ms([18, 19, 21, 24, 250]), 0)
-  report.add(counts_in_ms([90]), 0)
-  report
-}
-
-fn list_of(words: Str) -> List<[u8]> { words.bytes.split(',').list() }
-
-test "positions that get the same name have their samples added" {
-  var report = older_report()
-  report.assign_names(list_of("us,eu,us"))
-  expect report.encode(64, slow) == eu_and_us().encode(64, slow)
-}
-
-test "a list that can't name a report leaves it unnamed" {
-  var report = older_report()
-  expect report.assign_names(each([], list_of("us,eu"), list_of("a,b,c,d"))) fails :different_sizes
-  expect report.assign_names(list_of("us,eu,u s")) fails :bad_name
-  expect report.assign_names([
-    "us".bytes,
-    "eu".bytes,
-    bad_names[each(0..bad_names.size)][..],
-  ]) fails :bad_name
-  expect report == older_report()
-}
-
-test "a report can't be named twice" {
-  var report = eu_and_us()
-  expect report.assign_names(list_of("eu,us")) fails :other_kind
-  expect report == eu_and_us()
-}
-
-test "naming is refused if it would make a total too large" {
-  var report = report_of([half])
-  report.add([half], 0)
-  before = report
-
-  expect report.assign_names(list_of("a,a")) fails :total_too_large
-  expect report == before
-  expect report.assign_names(list_of("b,a")) succeeds
-}
-
-test "naming is refused for the first position that's wrong" {
-  var report = report_of([half])
-  for _ in 0..2 { report.add([half], 0) }
-
-  expect report.assign_names(list_of("z,z,a a")) fails :total_too_large
-  expect report.assign_names(list_of(each("z z,a,a", "a,z z,a"))) fails :bad_name
-}
-
-test "a report with no histograms takes no names, and can still become either kind" {
-  var report = Report.new()
-  expect report.assign_names(list_of("eu")) fails :different_sizes
-  report.assign_names([])
-  expect report == Report.new()
-}
+pub fn list_of(words: Str) -> List<[u8]> { words.bytes.split(',').list() }
 
 // ## Pooling
-
-fn with_modes() -> Report {
-  var report = named_report([("eu/casual", [18, 19]), ("eu/ranked", [250])])
-  report.add_named("europe", counts_in_ms([21], 3), 3)
-  report.add_named("us/ranked", counts_in_ms([80, 90]), 0)
-  report
-}
-
-test "a pool has the samples of every name that begins with the prefix" {
-  (prefix, total, share, low, high) = each(
-    ("eu/", 3, 500_000, u64(18_944), u64(19_455)),
-    ("eu", 4, 750_000, 20_480, 24_575),
-    ("", 6, 750_000, 88_064, 90_111),
-    ("eu/ranked", 1, 0, 249_856, 253_951),
-  )
-
-  pool = with_modes().pool(prefix)
-  expect pool.size() == 1 and pool.is_unnamed() and pool.total(0) == total
-  expect pool.percentile(0, share) == DelayRange { low, high }
-}
-
-test "a pool that takes no name is refused, but one with no samples isn't" {
-  expect with_modes().pool(each("ranked", "EU", "eu/ranked/")) fails :no_such_histogram
-  expect each(Report.new(), report_of([1])).pool("") fails :no_such_histogram
-  expect asia_us_and_empty_za().pool("z") == report_of([])
-}
-
-test "a prefix is empty, or else a good name" {
-  expect with_modes().pool(each(bad_names.filter(name => not name.is_empty()))) fails :bad_name
-}
-
-test "a pool can be combined back in once it has a name" {
-  var report = named_report([("eu/a", [18, 19]), ("eu/b", [250]), ("us", [80])])
-  var pool = report.pool("eu/")
-  expect report.combine(pool) fails :other_kind
-
-  pool.assign_names(list_of("eu"))
-  report.combine(pool)
-  expect totals(report) == "eu=3 eu/a=2 eu/b=1 us=1"
-  expect report.pool("eu").total(0) == 6
-}
-
-test "a pool whose total would be too large is refused" {
-  report = with_totals([("b", half), ("c", half)])
-  expect report.pool("") fails :total_too_large
-  expect report.pool("c").total(0) == half
-  expect with_totals([("b", half), ("c", half - 1)]).pool("").total(0) == Int.max_value()
-}
 
 // ## Names, against a plain list of what was measured
 
@@ -483,22 +317,4 @@ test "a sample is counted under its own name and in its pools, and nowhere else"
       expect_true_to(collector.pool(prefix), 0, pooled, share)
     }
   }
-}
-
-test "combining hundreds of names gives what adding them one at a time does" (seed: u64) {
-  var rng = random.new(seed), halves = [Report.new(), Report.new()], whole = Report.new()
-  for edit part in halves {
-    for _ in 0..rng.below(400) {
-      (name, counts) = ("{rng.below(1000)}", List.filled_by(rng.below(3), _ => u64(rng.below(3))))
-      part.add_named(name, counts, 0)
-      whole.add_named(name, counts, 0)
-    }
-  }
-
-  expect sum_of(halves) == whole and sum_of(halves.reversed()) == whole
-}
-
-test "a pool has the buckets that combining by position gives" (parts: List<Labeled>) {
-  if parts.is_empty() { return }
-  expect added_by_name(parts).pool("") == sum_of(parts.map(it => report_of(it.counts(), it.level)))
 }
