@@ -3,24 +3,13 @@
 #include <random>
 
 #include "expect.hpp"
+#include "helpers.hpp"
 #include "latency.hpp"
 
 namespace {
 
 using latency::Counts;
 using latency::Report;
-
-Counts counts_of(const std::vector<uint64_t> &delays) {
-  Counts counts{};
-  for (uint64_t delay : delays) ++counts[latency::slot_of(delay)];
-  return counts;
-}
-
-Report report_of(const std::vector<uint64_t> &delays) {
-  Report report;
-  report.add(counts_of(delays));
-  return report;
-}
 
 void counts_go_in_and_come_out() {
   Report report = report_of({20'000, 20'100, UINT64_MAX});

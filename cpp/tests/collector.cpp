@@ -1,8 +1,6 @@
 // Checks that a collector with thousands of names takes small messages quickly.
-#include <chrono>
-#include <cstdio>
-
 #include "expect.hpp"
+#include "helpers.hpp"
 #include "latency.hpp"
 
 using latency::Report;
@@ -21,13 +19,11 @@ int main() {
     messages.push_back(match.encode(64, 100'000));
   }
 
-  auto start = std::chrono::steady_clock::now();
-  for (int i = 0; i < message_count; ++i) {
-    collector.combine(Report::decode(messages[i % name_count]));
-  }
-  std::chrono::duration<double> taken = std::chrono::steady_clock::now() - start;
-  std::printf("The collector took %.2f s.\n", taken.count());
-  EXPECT(taken.count() < 10);
+  expect_under_seconds(10, [&] {
+    for (int i = 0; i < message_count; ++i) {
+      collector.combine(Report::decode(messages[i % name_count]));
+    }
+  });
 
   // All of it can be pooled, and sent on as tightly as it's promised to fit.
   size_t allowance = 8;

@@ -1,4 +1,4 @@
-// What the C++ tests share.
+// How the C++ tests state what they expect.
 #pragma once
 
 #include <cstdio>

@@ -1,9 +1,8 @@
 // Checks that reports with hundreds of thousands of names are combined and named quickly.
-#include <chrono>
-#include <cstdio>
 #include <random>
 
 #include "expect.hpp"
+#include "helpers.hpp"
 #include "latency.hpp"
 
 namespace {
@@ -22,35 +21,22 @@ Names numbered(const std::string &prefix, int first = 0, int step = 1) {
   return names;
 }
 
+// Unlike `counts_of`, this stops at the last bucket that has samples, so it's quicker to add.
 std::vector<uint64_t> samples_at(int delay_in_ms, uint64_t count = 1) {
   std::vector<uint64_t> counts(latency::slot_of(delay_in_ms * 1000) + 1);
   counts.back() = count;
   return counts;
 }
 
-// Each name has one sample. They have to be in order, or adding them one at a time is slow.
-Report report_of(const Names &names, int delay_in_ms) {
+// The names have to be in order, or adding them one at a time is slow.
+Report one_sample_each(const Names &names, int delay_in_ms) {
   const std::vector<uint64_t> counts = samples_at(delay_in_ms);
   Report report;
   for (const std::string &name : names) report.add(name, counts);
   return report;
 }
 
-Report copy_of(const Report &report) {
-  Report copy;
-  copy.combine(report);
-  return copy;
-}
-
-std::vector<uint8_t> message_of(const Report &report) { return report.encode(SIZE_MAX, 100'000); }
-
-void expect_quick(auto call) {
-  auto start = std::chrono::steady_clock::now();
-  call();
-  std::chrono::duration<double> taken = std::chrono::steady_clock::now() - start;
-  std::printf("A large call took %.2f s.\n", taken.count());
-  EXPECT(taken.count() < 5);
-}
+void expect_quick(auto call) { expect_under_seconds(5, call); }
 
 // Returns the sum, which has to be the same, and quick, either way round.
 Report sum_of(const Report &a, const Report &b) {
@@ -64,7 +50,7 @@ Report sum_of(const Report &a, const Report &b) {
 // ---- Examples ----
 
 void two_collectors_combine_either_way_round(const Names &first, const Names &second) {
-  Report sum = sum_of(report_of(first, 18), report_of(second, 80));
+  Report sum = sum_of(one_sample_each(first, 18), one_sample_each(second, 80));
   EXPECT(sum.size() == 2 * name_count);
   for (int i = 0; i < name_count; ++i) {
     EXPECT(sum.total(first[i]) == 1 && sum.percentile(first[i], 0).low == 17'920);
@@ -73,7 +59,7 @@ void two_collectors_combine_either_way_round(const Names &first, const Names &se
 }
 
 void one_total_that_is_too_large_changes_neither_collector() {
-  Report eu = report_of(numbered("eu/"), 18), us = report_of(numbered("us/"), 80);
+  Report eu = one_sample_each(numbered("eu/"), 18), us = one_sample_each(numbered("us/"), 80);
   for (Report *report : {&eu, &us}) report->add("zz", samples_at(18, uint64_t{1} << 62));
   const std::vector<uint8_t> eu_before = message_of(eu), us_before = message_of(us);
 
@@ -122,7 +108,7 @@ void any_split_is_combined_quickly(const Names &names, int first_size) {
   std::ranges::sort(first);
   std::ranges::sort(second);
 
-  Report sum = sum_of(report_of(first, 18), report_of(second, 80));
+  Report sum = sum_of(one_sample_each(first, 18), one_sample_each(second, 80));
   EXPECT(sum.size() == name_count);
   for (int i = 0; i < name_count; ++i) {
     EXPECT(sum.total(names[i]) == (i < first_size) + (i >= first_size - name_count / 10));
@@ -138,10 +124,10 @@ void any_order_is_named_quickly(const Names &names) {
 // Being quick for large reports mustn't make a small one cost as much as the collector is large.
 void a_large_collector_takes_small_messages_quickly() {
   const Names names = numbered("eu/"), later_names = numbered("us/");
-  Report collector = report_of(names, 18);
+  Report collector = one_sample_each(names, 18);
   expect_quick([&] {
     for (int i = 0; i < name_count; i += 4) {
-      collector.combine(report_of({names[i], later_names[i]}, 18));
+      collector.combine(one_sample_each({names[i], later_names[i]}, 18));
     }
   });
   EXPECT(collector.pool("").total(0) == name_count + name_count / 2);

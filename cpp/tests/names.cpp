@@ -4,6 +4,7 @@
 #include <ranges>
 
 #include "expect.hpp"
+#include "helpers.hpp"
 #include "latency.hpp"
 
 namespace {
@@ -11,23 +12,6 @@ namespace {
 using latency::Counts;
 using latency::Report;
 using namespace std::literals;
-
-Counts counts_in_ms(std::initializer_list<int> delays) {
-  Counts counts{};
-  for (int delay : delays) ++counts[latency::slot_of(delay * 1000)];
-  return counts;
-}
-
-Report eu_and_us() {
-  Report report;
-  report.add("us", counts_in_ms({80, 90}));
-  report.add("eu", counts_in_ms({18, 19, 21, 24, 250}));
-  return report;
-}
-
-std::vector<uint8_t> message_of(const Report &report) { return report.encode(64, 100'000); }
-
-bool is_bad_name(auto call) { return is_refused(latency_Problem_bad_name, call); }
 
 void a_histogram_is_read_by_name_or_position() {
   Report report = Report::decode(message_of(eu_and_us()));
@@ -140,10 +124,9 @@ void a_literal_null_is_never_a_name() {
 }
 
 Report older_report() {
-  Report report;
-  report.add(counts_in_ms({80}));
-  report.add(counts_in_ms({18, 19, 21, 24, 250}));
-  report.add(counts_in_ms({90}));
+  Report report = report_of({80'000});
+  report.add(counts_of({18'000, 19'000, 21'000, 24'000, 250'000}));
+  report.add(counts_of({90'000}));
   return report;
 }
 

@@ -7,6 +7,7 @@
 #include <variant>
 
 #include "expect.hpp"
+#include "helpers.hpp"
 #include "latency.hpp"
 
 namespace {
@@ -15,18 +16,11 @@ using latency::Counts;
 using latency::Report;
 using latency::slot_of;
 
-Report five_samples() {
-  Counts counts{};
-  for (int delay : {18'000, 19'000, 21'000, 24'000, 250'000}) ++counts[slot_of(delay)];
-  Report report;
-  report.add(counts);
-  return report;
-}
+Report five_samples() { return report_of({18'000, 19'000, 21'000, 24'000, 250'000}); }
 
 // Returns a copy of a report that has one histogram, with that one named `eu`.
 Report named(const Report &report) {
-  Report copy;
-  copy.combine(report);
+  Report copy = copy_of(report);
   copy.assign_names({"eu"});
   return copy;
 }
@@ -94,11 +88,7 @@ void a_negative_delay_is_refused() {
 }
 
 void negative_numbers_are_refused_in_order_and_before_a_small_allowance() {
-  Counts counts{};
-  ++counts[slot_of(18'000)];
-  Report report;
-  report.add("eu", counts);
-
+  Report report = named(report_of({18'000}));
   EXPECT(is_refused(latency_Problem_allowance_too_small, [&] { report.encode(-1, -1); }));
   EXPECT(is_refused(latency_Problem_allowance_too_small, [&] { report.encode(-1, -1, "eu"); }));
   EXPECT(is_refused(latency_Problem_negative_delay, [&] { report.encode(0, -1); }));
@@ -166,7 +156,7 @@ Answer answer(auto parameter, auto &&n) {
   try {
     return parameter(report, n);
   } catch (const latency::Error &error) {
-    EXPECT(report.encode(64, 0) == five_samples().encode(64, 0));
+    EXPECT(message_of(report) == message_of(five_samples()));
     return error.problem;
   }
 }

@@ -3,6 +3,7 @@
 #include <ranges>
 
 #include "expect.hpp"
+#include "helpers.hpp"
 #include "latency.hpp"
 
 namespace {
@@ -12,20 +13,6 @@ using latency::Report;
 
 const uint8_t buffer[256] = {};
 const Counts counts = {1, 2};
-
-Report unnamed_report() {
-  Report report;
-  report.add(counts);
-  return report;
-}
-
-Report named_report() {
-  Report report;
-  report.add("eu", counts);
-  return report;
-}
-
-std::vector<uint8_t> message_of(const Report &report) { return report.encode(SIZE_MAX, 100'000); }
 
 // ---- Examples ----
 
@@ -38,7 +25,7 @@ void a_failed_read_is_refused() {
 
 void counts_and_names_of_size_minus_one_are_refused() {
   const int64_t size = -1;
-  Report named = named_report(), unnamed = unnamed_report();
+  Report named = eu_and_us(), unnamed = report_of({0, 1, 1});
 
   std::span bad_counts(counts.data(), size);
   EXPECT(is_refused(latency_Problem_too_many_buckets, [&] { unnamed.add(bad_counts); }));
@@ -51,19 +38,18 @@ void counts_and_names_of_size_minus_one_are_refused() {
   EXPECT(is_refused(latency_Problem_bad_name, [&] { named.pool(name); }));
   EXPECT(is_refused(latency_Problem_bad_name, [&] { named.encode(64, 100'000, name); }));
 
-  EXPECT(message_of(named) == message_of(named_report()));
-  EXPECT(message_of(unnamed) == message_of(unnamed_report()));
+  EXPECT(message_of(named) == message_of(eu_and_us()));
+  EXPECT(message_of(unnamed) == message_of(report_of({0, 1, 1})));
 }
 
 // ---- Every parameter that has a size, with every kind of negative one ----
 
 bool is_too_many(auto call) { return is_refused(latency_Problem_too_many_buckets, call); }
-bool is_bad_name(auto call) { return is_refused(latency_Problem_bad_name, call); }
 bool is_other_size(auto call) { return is_refused(latency_Problem_different_sizes, call); }
 
 // Every message, list or string that the wrapper takes is listed here.
 void expect_refused_everywhere(size_t size) {
-  Report named = named_report(), unnamed = unnamed_report(), empty;
+  Report named = eu_and_us(), unnamed = report_of({0, 1, 1}), empty;
 
   EXPECT(is_refused(latency_Problem_malformed, [&] { Report::decode({buffer, size}); }));
 
@@ -88,8 +74,8 @@ void expect_refused_everywhere(size_t size) {
     EXPECT(is_other_size([&] { report->assign_names(viewed); }));
   }
 
-  EXPECT(message_of(named) == message_of(named_report()));
-  EXPECT(message_of(unnamed) == message_of(unnamed_report()));
+  EXPECT(message_of(named) == message_of(eu_and_us()));
+  EXPECT(message_of(unnamed) == message_of(report_of({0, 1, 1})));
   EXPECT(empty.size() == 0);
 }
 
