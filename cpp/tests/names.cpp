@@ -6,6 +6,7 @@
 #include "expect.hpp"
 #include "helpers.hpp"
 #include "latency.hpp"
+#include "name_calls.hpp"
 
 namespace {
 
@@ -50,19 +51,12 @@ void a_name_comes_in_any_form() {
   }
 }
 
-// Every call that takes a name has to read this one as `eu`. It keeps its type, const or not.
+// Every call that takes a name has to read this one as `eu`.
 void expect_eu_everywhere(auto &name) {
-  Report report = eu_and_us(), older;
-  EXPECT(report.position_of(name) == 0 && report.total(name) == 5);
-  EXPECT(report.percentile(name, 500'000).low == 20'992 && report.buckets(name).size() == 5);
-  EXPECT(report.pool(name).total(0) == 5);
-  EXPECT(report.encode(26, 100'000, name) == report.encode(26, 100'000, "eu"sv));
-
-  report.add(name, Counts{1});
-  EXPECT(report.size() == 2 && report.total("eu") == 6);
-  older.add(Counts{});
-  older.assign_names({name});
-  EXPECT(older.name_at(0) == "eu");
+  for (const NameCall &call : calls_with(name)) {
+    Report report = call.make_report();
+    EXPECT(call.reads_as_eu(report));
+  }
 }
 
 void an_array_ends_at_its_first_zero() {
@@ -82,19 +76,12 @@ void an_array_ends_at_its_first_zero() {
 
 // Every call that takes a name has to refuse this one, and change nothing.
 void expect_refused_everywhere(const auto &name) {
-  Report report = eu_and_us(), older;
-  older.add(Counts{});
-  EXPECT(is_bad_name([&] { report.add(name, Counts{1}); }));
-  EXPECT(is_bad_name([&] { report.position_of(name); }));
-  EXPECT(is_bad_name([&] { report.total(name); }));
-  EXPECT(is_bad_name([&] { report.percentile(name, 0); }));
-  EXPECT(is_bad_name([&] { report.buckets(name); }));
-  EXPECT(is_bad_name([&] { report.pool(name); }));
-  EXPECT(is_bad_name([&] { report.encode(1000, 100'000, name); }));
-  EXPECT(is_bad_name([&] { older.encode(1000, 100'000, name); }));
-  EXPECT(is_bad_name([&] { older.assign_names({name}); }));
-  EXPECT(message_of(report) == message_of(eu_and_us()));
-  EXPECT(message_of(older) == std::vector<uint8_t>({1, 1, 0}));
+  for (const NameCall &call : calls_with(name)) expect_bad_name(call, call.make_report());
+
+  // A prefix is checked even where there's no name for it to match.
+  Report unnamed = report_of({});
+  EXPECT(is_bad_name([&] { unnamed.encode(1000, 100'000, name); }));
+  EXPECT(message_of(unnamed) == std::vector<uint8_t>({1, 1, 0}));
 }
 
 void a_bad_name_is_never_cut_short() {

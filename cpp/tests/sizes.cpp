@@ -5,6 +5,7 @@
 #include "expect.hpp"
 #include "helpers.hpp"
 #include "latency.hpp"
+#include "name_calls.hpp"
 
 namespace {
 
@@ -25,21 +26,17 @@ void a_failed_read_is_refused() {
 
 void counts_and_names_of_size_minus_one_are_refused() {
   const int64_t size = -1;
-  Report named = eu_and_us(), unnamed = report_of({0, 1, 1});
+  Report named = eu_and_us(), unnamed = one_unnamed();
 
   std::span bad_counts(counts.data(), size);
   EXPECT(is_refused(latency_Problem_too_many_buckets, [&] { unnamed.add(bad_counts); }));
   EXPECT(is_refused(latency_Problem_too_many_buckets, [&] { named.add("eu", bad_counts); }));
 
   std::string_view name("eu", size);
-  EXPECT(is_refused(latency_Problem_bad_name, [&] { named.add(name, counts); }));
-  EXPECT(is_refused(latency_Problem_bad_name, [&] { named.total(name); }));
-  EXPECT(is_refused(latency_Problem_bad_name, [&] { unnamed.assign_names({name}); }));
-  EXPECT(is_refused(latency_Problem_bad_name, [&] { named.pool(name); }));
-  EXPECT(is_refused(latency_Problem_bad_name, [&] { named.encode(64, 100'000, name); }));
+  for (const NameCall &call : calls_with(name)) expect_bad_name(call, call.make_report());
 
   EXPECT(message_of(named) == message_of(eu_and_us()));
-  EXPECT(message_of(unnamed) == message_of(report_of({0, 1, 1})));
+  EXPECT(message_of(unnamed) == message_of(one_unnamed()));
 }
 
 // ---- Every parameter that has a size, with every kind of negative one ----
@@ -47,9 +44,9 @@ void counts_and_names_of_size_minus_one_are_refused() {
 bool is_too_many(auto call) { return is_refused(latency_Problem_too_many_buckets, call); }
 bool is_other_size(auto call) { return is_refused(latency_Problem_different_sizes, call); }
 
-// Every message, list or string that the wrapper takes is listed here.
+// Every message or list that the wrapper takes is listed here, and every string in `calls_with`.
 void expect_refused_everywhere(size_t size) {
-  Report named = eu_and_us(), unnamed = report_of({0, 1, 1}), empty;
+  Report named = eu_and_us(), unnamed = one_unnamed(), empty;
 
   EXPECT(is_refused(latency_Problem_malformed, [&] { Report::decode({buffer, size}); }));
 
@@ -58,13 +55,7 @@ void expect_refused_everywhere(size_t size) {
     EXPECT(is_too_many([&] { report->add("us", {counts.data(), size}, 3); }));
 
     std::string_view name("eu", size);
-    EXPECT(is_bad_name([&] { report->add(name, counts); }));
-    EXPECT(is_bad_name([&] { report->position_of(name); }));
-    EXPECT(is_bad_name([&] { report->total(name); }));
-    EXPECT(is_bad_name([&] { report->percentile(name, 0); }));
-    EXPECT(is_bad_name([&] { report->buckets(name); }));
-    EXPECT(is_bad_name([&] { report->pool(name); }));
-    EXPECT(is_bad_name([&] { report->encode(64, 100'000, name); }));
+    for (const NameCall &call : calls_with(name)) expect_bad_name(call, copy_of(*report));
     EXPECT(is_bad_name([&] { report->assign_names(std::array{name}); }));
 
     const std::string_view one_name[] = {"eu"};
@@ -75,7 +66,7 @@ void expect_refused_everywhere(size_t size) {
   }
 
   EXPECT(message_of(named) == message_of(eu_and_us()));
-  EXPECT(message_of(unnamed) == message_of(report_of({0, 1, 1})));
+  EXPECT(message_of(unnamed) == message_of(one_unnamed()));
   EXPECT(empty.size() == 0);
 }
 
