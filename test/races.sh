@@ -8,7 +8,7 @@ if ! command -v valgrind > /dev/null; then
   exit 0
 fi
 
-stet build --lib c latency.stet -o dist/races
-c++ -std=c++20 -O1 -g -Icpp -Idist/races cpp/tests/threads.cpp dist/races/liblatency.a -pthread \
-  -o dist/watched_threads
-valgrind --tool=helgrind --quiet --error-exitcode=1 dist/watched_threads
+. cpp/tests/build.sh
+
+compile cpp/tests/threads.cpp
+valgrind --tool=helgrind --quiet --error-exitcode=1 "$program"
