@@ -229,14 +229,14 @@ fn fits_in_round(
   }
 
   var size = wire.unnamed_size(sent)
-  for turn in round.first_turn..round.first_turn + round_sweeps {
-    spec sweep = start + turn - round.first_turn
+  for offset in 0..round_sweeps {
+    spec sweep = start + offset
 
     invariant size == wire.unnamed_bytes(sent).size and size > allowance
     invariant is_at_sweep(sent, originals, favored, sweep, 0, threshold)
     invariant are_all_too_few(sweep * count + 1, originals, favored, allowance, threshold)
 
-    bucket = merging.bucket_of_turn(turn, threshold) else {
+    bucket = merging.bucket_of_turn(round.first_turn + offset, threshold) else {
       proof idle_steps_are_too_few(sent, originals, favored, sweep, allowance, threshold)
       continue
     }
