@@ -30,7 +30,7 @@ Reports:
 - Of n samples in order, percentile p is the one at position ceil(n × p / 100), counting from 1, and percentile 0 is the fastest. An empty histogram has a total of 0, and asking for a percentile of it is refused.
 - A report with no histograms combines with any other. One that has histograms, even empty ones, has to match in kind, and if it's unnamed, in number.
 - Naming changes the report itself. One with no histograms takes an empty list, and can still become either kind.
-- No prefix matches anything in an unnamed report, so it has no pool, even for the empty prefix. Names that match but have no samples give a pool with no samples.
+- A prefix matches nothing in an unnamed report, so it has no pool, even for the empty prefix. Names that match but have no samples give a pool with no samples.
 
 Odd arguments, and which one is refused:
 - Asking for a bad name is refused as a bad name, and not as no such histogram. A bad prefix is refused that way whatever the report, but if a number is wrong as well, either may be the one that's refused.
